@@ -1,0 +1,86 @@
+// Icelandic names: how one is taken apart, and when two spellings are the same name.
+import unicode
+import ./variants { Variants }
+
+pub type Sex = male | female
+
+// A person's name. All but `written` is folded by `unicode.name_key`, ready to be compared.
+pub data Name { written: Text, first: Text, patronymic: Patronymic? }
+
+// A last name that's made from a parent's first name, whether the father's or the mother's.
+// For Jónsdóttir, `word` is "jónsdóttir" and `stem` is "jón".
+pub data Patronymic { word: Text, stem: Text, sex: Sex }
+
+// Censuses were often kept in Danish, or abbreviated. Family names such as Thorarensen end in -sen
+// too, so that ending counts only after a name that the historian has listed.
+table Ending   | text: Str | sex: Sex | needs_listed_stem: Bool {
+  son          | "son"     | :male    | false
+  sen          | "sen"     | :male    | true
+  short_son    | "s."      | :male    | false
+  dottir       | "dóttir"  | :female  | false
+  plain_dottir | "dottir"  | :female  | false
+  dotter       | "dotter"  | :female  | false
+  datter       | "datter"  | :female  | false
+  short_dottir | "d."      | :female  | false
+}
+
+// The historian's name forms: how each name is spelled, and how it begins a patronymic.
+pub type NameForms { pub readonly spellings: Variants, pub readonly stems: Variants }
+
+pub fn NameForms.new() -> NameForms { NameForms { spellings: Variants(), stems: Variants() } }
+
+// Adds one name. Each spelling serves as a stem too, so that listing Jon beside Jón is enough to
+// make Jonsson a variant of Jónsson.
+pub fn NameForms.add(edit self, spellings: [Str], genitives: [Str]) {
+  spelling_keys = spellings.map(unicode.name_key)
+  genitive_keys = genitives.map(unicode.name_key)
+  @spellings.add(spelling_keys)
+  @stems.add((spelling_keys + genitive_keys).map(key => stem_of(key)))
+}
+
+// Clerks wrote both Jónsson and Jónson, so a stem is compared without any final s.
+fn stem_of(key: Str) -> Text { unicode.split_suffix_where(key, letter => letter == 's').0 }
+
+// Returns none if the name is blank. Middle names, family names and words like "yngri" (the
+// younger) are kept only in `written`.
+pub fn NameForms.read_name(self, written: Str) -> Name? {
+  words = unicode.words(written)
+  keys = words.map(unicode.name_key)
+  first = try keys.first()
+  patronymics = keys[1..].filter_map(key => @read_patronymic(key))
+  Name { written: words.join(" "), first, patronymic: patronymics.last() }
+}
+
+fn NameForms.read_patronymic(self, word: Str) -> Patronymic? {
+  ending = try Ending.all.first_where(each => word.ends_with(each.text))
+  stem = stem_of(word.trim_suffix(ending.text))
+  if stem.is_empty() or (ending.needs_listed_stem and not @stems.has(stem)) { return none }
+  Patronymic { word, stem, sex: ending.sex }
+}
+
+// Whether each part that both names have is spelled alike, or listed as variants of one name.
+pub spec fn NameForms.differ_only_by_variants(self, a: Name, b: Name) -> Bool {
+  (a.first == b.first or @spellings.are_listed_together(a.first, b.first))
+    and if a.patronymic is some(ours) and b.patronymic is some(theirs) {
+      ours.word == theirs.word
+        or ours.stem == theirs.stem
+        or @spellings.are_listed_together(ours.word, theirs.word)
+        or @stems.are_listed_together(ours.stem, theirs.stem)
+    } else {
+      true
+    }
+}
+
+// Whether one person could have been written down under both names.
+pub fn NameForms.agree(self, a: Name, b: Name) -> Bool {
+  claim result == @differ_only_by_variants(a, b)
+
+  if not @share_first_name(a, b) { return false }
+  ours = a.patronymic else return true
+  theirs = b.patronymic else return true
+  @stems.are_one_name(ours.stem, theirs.stem) or @spellings.are_one_name(ours.word, theirs.word)
+}
+
+pub fn NameForms.share_first_name(self, a: Name, b: Name) -> Bool {
+  @spellings.are_one_name(a.first, b.first)
+}

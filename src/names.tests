@@ -1,0 +1,40 @@
+import ./samples { forms, name }
+
+fn agree(a: Str, b: Str) -> Bool { forms().agree(name(a), name(b)) }
+
+test "a name is taken apart" {
+  expect name(" Anna  María Jónsdóttir yngri ") == Name {
+    written: "Anna María Jónsdóttir yngri",
+    first: "anna",
+    patronymic: Patronymic { word: "jónsdóttir", stem: "jón", sex: :female },
+  }
+
+  expect forms().read_name(" \u{a0}") is none
+}
+
+test "family names, initials and first names aren't patronymics" {
+  expect name(each("Bjarni Thorarensen", "Páll Briem", "Jón S.", "Samson")).patronymic is none
+}
+
+test "listed variants agree, in a first name and in a patronymic" {
+  expect agree("Jón Sigurðsson", "{each("Jon", "Joen")} {each("Sigurðarson", "Sivertsen")}")
+  expect agree("Guðrún Jónsdóttir", "Gudrun {each("Jonsdottir", "Joensdatter", "Jónsd.")}")
+  expect agree("Jón Magnússon", each("Jón Magnúsarson", "Jón Magnúson", "Jón Magnúss."))
+}
+
+test "whole last names can be listed as variants" {
+  var listed = forms()
+  listed.add(["Björnsson", "Bjarnarson"], [])
+  expect listed.agree(name("Jón Björnsson"), name("Jón Bjarnarson"))
+}
+
+test "case and the way an accent was typed don't matter" {
+  expect agree("Þórður Jónsson", each("ÞÓRÐUR JÓNSSON", "Þo\u{301}rður Jo\u{301}nsson"))
+}
+
+test "a missing patronymic agrees with any" { expect agree("Jón", "Jón Magnússon") }
+
+test "other names don't agree, however alike they look" {
+  expect not agree("Jón Jónsson", each("Jónas Jónsson", "Jón Sigurðsson", "Jón Jónasson"))
+  expect not agree("Árni", "Arni")
+}

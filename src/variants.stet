@@ -1,0 +1,63 @@
+// Lists of spellings, each of which stands for one name.
+//
+// A spelling may be in several lists, as Gunna is short for both Guðrún and Gunnhildur. It then
+// matches the spellings of each, but doesn't make those two one name.
+
+pub type Variants { lists: List<List<Text>> = [], lists_by_spelling: Map<Text, List<Size>> = Map() }
+  // The index finds every list that a spelling is in, and no other.
+  claim every at, list in @lists {
+    every spelling in list {
+      @lists_by_spelling.get(spelling) is some(found) and found.has(at)
+    }
+  }
+  claim every spelling, found in @lists_by_spelling {
+    every at in found { at < @lists.size and @lists[at].has(spelling) }
+  }
+
+pub fn Variants.new() -> Variants {
+  claim every a: Text, b: Text { not result.are_listed_together(a, b) }
+
+  Variants {}
+}
+
+pub spec fn Variants.are_listed_together(self, a: Str, b: Str) -> Bool {
+  any list in @lists { list.has(a) and list.has(b) }
+}
+
+pub fn Variants.add(edit self, spellings: [Text]) {
+  // These spellings are now listed together, and nothing else has changed.
+  claim every a: Text, b: Text {
+    @are_listed_together(a, b)
+      == ((old self).are_listed_together(a, b) or (spellings.has(a) and spellings.has(b)))
+  }
+
+  for spelling in spellings {
+    @lists_by_spelling.get_or_insert(spelling, []).push(@lists.size)
+  }
+
+  @lists.push(copy spellings)
+}
+
+pub fn Variants.has(self, spelling: Str) -> Bool { @lists_by_spelling.has(spelling) }
+
+pub fn Variants.are_one_name(self, a: Str, b: Str) -> Bool {
+  claim result == (a == b or @are_listed_together(a, b))
+
+  if a == b { return true }
+  found = @lists_by_spelling.get(a) else return false
+  found.any(at => @lists[at].has(b))
+}
+
+test "a spelling in two lists matches both, and doesn't join them" {
+  var variants = Variants()
+  variants.add(["guðrún", "gunna"])
+  variants.add(["gunnhildur", "gunna"])
+
+  expect variants.are_one_name("gunna", "guðrún") and variants.are_one_name("gunnhildur", "gunna")
+  expect not variants.are_one_name("guðrún", "gunnhildur")
+}
+
+test "a spelling that isn't listed matches only itself" {
+  expect Variants().are_one_name("jón", "jón")
+  expect not Variants().are_one_name("jón", "jon")
+}
