@@ -1,0 +1,74 @@
+// A line of a census, and the reasons that two such lines can't be about one person.
+import ./names { Name, NameForms }
+
+// These ranges are wide enough for any real record, and catch a slip such as a year typed as an
+// age.
+pub type Year = Int where 1000 <= it <= 9999
+pub type Age = Int where 0 <= it <= 150
+
+// By how many years the births that two sightings imply may differ.
+pub type Tolerance = Int where 0 <= it <= 150
+
+pub data Household { written: Text, key: Text }
+
+pub data Sighting {
+  line: Size,  // in the census file
+  year: Year,
+  household: Household,
+  name: Name,
+  age: Age?,
+  source: Text = "",  // the historian's own reference, such as a page number
+}
+
+// Without an age, all that's known is that the person had been born by the time of the census.
+pub fn Sighting.born_by(self) -> Int { @birth_year() else @year }
+
+pub fn Sighting.birth_year(self) -> Int? { @year - (try @age) }
+
+// What the historian has said that sightings are to be judged by.
+pub data Criteria { forms: NameForms, tolerance: Tolerance }
+
+pub type Conflict = ages | same_census | names
+
+// The rule on ages as a historian would put it: between two censuses, a person grows older by the
+// years that have passed, give or take the tolerance.
+pub spec fn ages_conflict(a: Sighting, b: Sighting, tolerance: Int) -> Bool {
+  years_passed = b.year - a.year
+  match (a.age, b.age) {
+    (some(first), some(second)) => (second - first - years_passed).abs() > tolerance
+    (none, some(second)) => second + tolerance < years_passed
+    (some(first), none) => first + tolerance < -years_passed
+    (none, none) => false
+  }
+}
+
+// Returns why these can't be the same person, or none if they can. Ages come before other reasons,
+// since only they can split an entry.
+pub fn Criteria.conflict(self, a: Sighting, b: Sighting) -> Conflict? {
+  claim (result == :ages) == ages_conflict(a, b, @tolerance)
+  claim (result is none) == @allow(a, b)
+
+  // Spellings that are listed as variants of one name never count as a conflict.
+  claim if @forms.differ_only_by_variants(a.name, b.name) { result != :names }
+
+  if @is_born_too_late(a, b) or @is_born_too_late(b, a) {
+    :ages
+  } else if a.year == b.year and a.line != b.line {
+    :same_census
+  } else if not @forms.agree(a.name, b.name) {
+    :names
+  } else {
+    none
+  }
+}
+
+// Whether both sightings can belong to one life.
+pub spec fn Criteria.allow(self, a: Sighting, b: Sighting) -> Bool {
+  not ages_conflict(a, b, @tolerance)
+    and (a.year != b.year or a.line == b.line)
+    and @forms.differ_only_by_variants(a.name, b.name)
+}
+
+fn Criteria.is_born_too_late(self, sighting: Sighting, other: Sighting) -> Bool {
+  sighting.birth_year() is some(born) and born - other.born_by() > @tolerance
+}
