@@ -1,0 +1,101 @@
+// Splits the sightings of one entry into groups, each of which can be one life.
+import ./sightings { Criteria, Sighting, ages_conflict }
+
+pub type Group = List<Sighting>
+
+// Returns the groups, or none if the entry shouldn't be split.
+pub fn split(seen: [Sighting], criteria: Criteria) -> List<Group>? {
+  // A split is proposed when two sightings conflict beyond the age tolerance, and only then.
+  claim (result is not none) == any a in seen {
+    any b in seen { ages_conflict(a, b, criteria.tolerance) }
+  }
+
+  // Every sighting lands in exactly one group, and nothing else does.
+  claim if result is some(groups) {
+    every sighting: Sighting {
+      times_in(groups, sighting) == seen.count(each => each == sighting)
+    }
+  }
+
+  claim if result is some(groups) {
+    every group in groups { is_one_life(group, criteria) }
+  }
+
+  claim if result is some(groups) { none_can_merge(groups, criteria) }
+
+  if not seen.any(a => seen.any(b => criteria.conflict(a, b) == :ages)) { return none }
+
+  // Going by birth gives the fewest groups that the ages allow, but may part two sightings from one
+  // household for no reason. So keep those together, unless that takes an extra person.
+  singles = one_each(seen.sorted_by(each => (each.born_by(), each.year)))
+  by_birth = merge(singles, criteria, :anywhere)
+  by_household = merge(merge(singles, criteria, :within_household), criteria, :anywhere)
+  if by_household.size <= by_birth.size { by_household } else { by_birth }
+}
+
+spec fn times_in(groups: [Group], sighting: Sighting) -> Int {
+  groups.sum(group => group.count(each => each == sighting))
+}
+
+spec fn is_one_life(group: [Sighting], criteria: Criteria) -> Bool {
+  group.size > 0 and all_allowed(group, group, criteria)
+}
+
+spec fn all_allowed(ours: [Sighting], theirs: [Sighting], criteria: Criteria) -> Bool {
+  every a in ours {
+    every b in theirs { criteria.allow(a, b) }
+  }
+}
+
+spec fn none_can_merge(groups: [Group], criteria: Criteria) -> Bool {
+  every later in 0..groups.size {
+    every earlier in 0..later { not all_allowed(groups[earlier], groups[later], criteria) }
+  }
+}
+
+pub fn can_merge(ours: [Sighting], theirs: [Sighting], criteria: Criteria) -> Bool {
+  claim result == all_allowed(ours, theirs, criteria)
+
+  ours.all(a => theirs.all(b => criteria.conflict(a, b) is none))
+}
+
+fn one_each(seen: [Sighting]) -> List<Group> {
+  claim every sighting: Sighting {
+    times_in(result, sighting) == seen.count(each => each == sighting)
+  }
+
+  claim every group in result { group.size == 1 }
+
+  var singles = List<Group>()
+  for sighting in seen { singles.push([sighting]) }
+  singles
+}
+
+type Reach = within_household | anywhere
+
+fn Reach.covers(self, ours: [Sighting], theirs: [Sighting]) -> Bool {
+  match self {
+    :within_household => ours[0].household.key == theirs[0].household.key
+    :anywhere => true
+  }
+}
+
+// Adds each part to the first group that can take all of it, or else makes it a new group.
+fn merge(parts: [Group], criteria: Criteria, reach: Reach) -> List<Group> {
+  proved require every part in parts { is_one_life(part, criteria) }
+  claim every sighting: Sighting { times_in(result, sighting) == times_in(parts, sighting) }
+  claim every group in result { is_one_life(group, criteria) }
+  claim if reach is :anywhere { none_can_merge(result, criteria) }
+
+  var groups = List<Group>()
+  for part in parts {
+    match groups.find_where(
+      group => reach.covers(group, part) and can_merge(group, part, criteria)
+    ) {
+      some(at) => groups[at].extend(part)
+      none => groups.push(part)
+    }
+  }
+
+  groups
+}

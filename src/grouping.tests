@@ -1,0 +1,64 @@
+import ./samples { criteria, seen }
+
+fn lines_of_groups(entry: [Sighting]) -> Text {
+  groups = split(entry, criteria()) else return "not split"
+  "{groups.map(group => group.map(each => each.line).sorted())}"
+}
+
+test "two men born thirty years apart are told apart" {
+  entry = [seen(2, 1835, 15), seen(3, 1835, 45), seen(4, 1845, 56), seen(5, 1850, 29)]
+  expect lines_of_groups(entry) == "[[3, 4], [2, 5]]"
+}
+
+test "only ages split an entry" {
+  expect lines_of_groups([]) == "not split"
+  expect lines_of_groups([seen(2, 1835, 30), seen(3, 1835, 31, "Magnús")]) == "not split"
+}
+
+test "ages that drift a little at each census still conflict in the end" {
+  entry = [seen(2, 1830, 30), seen(3, 1840, 38), seen(4, 1850, 46)]
+  expect lines_of_groups(entry) == "[[2, 3], [4]]"
+}
+
+test "once an entry is split, other conflicts keep sightings apart too" {
+  entry = [seen(2, 1830, 30), seen(3, 1840, 40, "Jón Magnússon"), seen(4, 1850, 5)]
+  expect lines_of_groups(entry) == "[[2], [3], [4]]"
+}
+
+test "a sighting that fits two people stays with its household" {
+  entry = [
+    seen(2, 1830, 30),
+    seen(3, 1840, each(38, none), at: "bakki"),
+    seen(4, 1850, 46, at: "bakki"),
+  ]
+  expect lines_of_groups(entry) == "[[2], [3, 4]]"
+}
+
+test "a household isn't kept together at the cost of an extra person" {
+  entry = [
+    seen(2, 1830, 30),
+    seen(3, 1840, 38, at: "bakki"),
+    seen(4, 1850, 47, at: "bakki"),
+    seen(5, 1860, 55),
+  ]
+  expect lines_of_groups(entry) == "[[2, 3], [4, 5]]"
+}
+
+type Birth = Int where 1800 <= it <= 1812
+type Draws = List<(Birth, Bool)> where it.size <= 12
+
+test "when only ages conflict, no fewer people would do" (draws: Draws) {
+  var entry = List<Sighting>()
+  for at, (born, has_moved) in draws {
+    year = 1820 + at
+    entry.push(seen(at, year, year - born, at: if has_moved { "bakki" } else { "hóll" }))
+  }
+
+  // Each of these births conflicts with all the others, so each needs a person of its own.
+  var apart = List<Int>()
+  for born in draws.map(draw => draw.0).sorted() {
+    if apart.all(other => born - other > 2) { apart.push(born) }
+  }
+
+  expect split(entry, criteria())?.size == if apart.size > 1 { some(apart.size) } else { none }
+}
