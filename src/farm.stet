@@ -1,0 +1,32 @@
+// The family register, and the census households that its people were seen in.
+import ./names { Name }
+import ./sightings { Sighting, Year }
+
+pub type Role = father | mother
+
+pub data Entry {
+  id: Text,
+  line: Size,  // in the register file
+  name: Name,
+  father: Text?,
+  mother: Text?,
+  sightings: List<Sighting> = [],
+}
+
+pub fn Entry.parent_id(self, role: Role) -> Text? {
+  match role {
+    :father => @father
+    :mother => @mother
+  }
+}
+
+// Someone in a household, who needn't be in the register.
+pub data Resident { sighting: Sighting, entry_id: Text? }
+
+pub data Farm { entries: Map<Text, Entry>, households: Map<(Year, Text), List<Resident>> = Map() }
+
+pub fn Farm.census_line_count(self) -> Int {
+  var count = 0
+  for _, residents in @households { count += residents.size }
+  count
+}

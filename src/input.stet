@@ -1,0 +1,107 @@
+// Reads the historian's three files. Each function fails with the first `sheet.Mistake` it finds.
+import unicode
+import ./farm { Entry, Farm, Resident, Role }
+import ./names { Name, NameForms }
+import ./sheet { Mistake, Row }
+import ./sightings { Age, Household, Sighting, Year }
+
+pub fn read_name_forms(text: Str) -> NameForms {
+  var forms = NameForms()
+  sheet.each_row(text, ["name", "genitive", "variants"], row => {
+    name = spellings_in(row.filled_cell("name"))
+
+    // Otherwise "Anna María" would make Anna and María one name.
+    if name.size != 1 { fail row.mistake("the name must be one word") }
+    forms.add(
+      name + spellings_in(row.cell("variants") else ""),
+      spellings_in(row.cell("genitive") else ""),
+    )
+  })
+
+  forms
+}
+
+fn spellings_in(cell: Str) -> List<Str> {
+  unicode
+    .split_where(cell, letter => letter is ',' | ';' | '/' | '|')
+    .flat_map(part => unicode.words(part))
+}
+
+// Returns the entries by their ids. Every parent that they name is among them.
+pub fn read_register(text: Str, forms: NameForms) -> Map<Text, Entry> {
+  var entries = Map<Text, Entry>()
+  sheet.each_row(text, ["id", "name", "father", "mother"], row => {
+    id = row.filled_cell("id")
+    if entries.get(id) is some(first) {
+      fail row.mistake("the id \"{id}\" is already used on line {first.line}")
+    }
+
+    entries[id] = Entry {
+      id,
+      line: row.line(),
+      name: read_name(row, forms),
+      father: row.cell("father"),
+      mother: row.cell("mother"),
+    }
+  })
+
+  for _, entry in entries {
+    for role in Role.all {
+      if entry.parent_id(role) is some(id) and not entries.has(id) {
+        fail Mistake { line: entry.line, message: unknown_id(role.name, id) }
+      }
+    }
+  }
+
+  entries
+}
+
+// Gives each census line to its household, and to its entry if it has one.
+pub fn read_census(text: Str, take entries: Map<Text, Entry>, forms: NameForms) -> Farm {
+  var farm = Farm { entries }
+  sheet.each_row(text, ["year", "household", "name", "age", "entry"], row => {
+    sighting = read_sighting(row, forms)
+    entry_id = row.cell("entry")
+    if entry_id is some(id) {
+      edit entry = farm.entries.get(id) else fail row.mistake(unknown_id("entry", id))
+      entry.sightings.push(sighting)
+    }
+
+    edit residents = farm.households.get_or_insert((sighting.year, sighting.household.key), [])
+    residents.push(Resident { sighting, entry_id })
+  })
+
+  farm
+}
+
+fn unknown_id(column: Str, id: Str) -> Text { "the {column} \"{id}\" isn't an id in the register" }
+
+fn read_sighting(row: Row, forms: NameForms) -> Sighting {
+  household = unicode.words(row.filled_cell("household")).join(" ")
+  Sighting {
+    line: row.line(),
+    year: read_year(row),
+    household: Household { written: household, key: unicode.name_key(household) },
+    name: read_name(row, forms),
+    age: read_age(row),
+    source: row.cell("source") else "",
+  }
+}
+
+fn read_name(row: Row, forms: NameForms) -> Name {
+  forms.read_name(row.cell("name") else "") else fail row.mistake("the name is blank")
+}
+
+fn read_year(row: Row) -> Year {
+  cell = row.filled_cell("year")
+  if cell.parse_digits(10) is some(number) and Year.of(number) is some(year) { return year }
+  fail row.mistake("the year \"{cell}\" isn't a number from 1000 to 9999")
+}
+
+fn read_age(row: Row) -> Age? {
+  cell = try row.cell("age")
+  if cell.parse_digits(10) is some(number) and Age.of(number) is some(age) { return age }
+  fail row.mistake(
+    "the age \"{cell}\" isn't a whole number from 0 to 150 (leave it blank if it's unknown)"
+  )
+}

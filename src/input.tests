@@ -1,0 +1,96 @@
+import ./samples { forms, name }
+
+const register_header = "id,name,father,mother\n"
+const census_header = "year,household,name,age,entry\n"
+
+fn census(text: Str) -> Farm {
+  read_census(text, read_register("{register_header}J,Jón Jónsson,,\n", forms()), forms())
+}
+
+fn sightings_of_jon(text: Str) -> List<Sighting> { census(text).entries["J"].sightings }
+
+test "variants and genitives may be separated in any of the usual ways" {
+  gap = each(" ", ", ", ";", "/", " | ")
+  listed =
+    read_name_forms("name,genitive,variants\nBjörn,\"Björns{gap}Bjarnar\",\"Biörn{gap}Bjørn\"\n")
+  expect listed.agree(name("Biörn Björnsson"), name("Bjørn Bjarnarson"))
+}
+
+test "a listed name is one word" {
+  expect read_name_forms("name,genitive,variants\nAnna María,,\n") fails Mistake {
+    line: 2,
+    message: "the name must be one word",
+  }
+}
+
+test "a parent may come later in the register, but has to be there" {
+  entries = read_register("{register_header}1,Jón,2,\n2,Magnús,,\n", forms())
+  expect entries["1"].father == "2" and entries["1"].mother is none
+  expect read_register("{register_header}1,Jón,,3\n2,Magnús,,\n", forms()) fails Mistake {
+    line: 2,
+    message: `the mother "3" isn't an id in the register`,
+  }
+}
+
+test "an id can't be used twice" {
+  expect read_register("{register_header}1,Jón,,\n1,Magnús,,\n", forms()) fails Mistake {
+    line: 3,
+    message: `the id "1" is already used on line 2`,
+  }
+}
+
+test "a spreadsheet's file is read, with its columns in any order" {
+  text =
+    "\u{feff}Entry;Age;Status; Name ;Household;Year;Source\r\nJ; 30 ;bóndi;Jón;Hóll;1835;p. 4\r\n"
+  expect sightings_of_jon(text.replace(";", each(";", "\t", ","))) == [
+    Sighting {
+      line: 2,
+      year: 1835,
+      household: Household { written: "Hóll", key: "hóll" },
+      name: name("Jón"),
+      age: 30,
+      source: "p. 4",
+    },
+  ]
+}
+
+test "lines are counted as an editor counts them" {
+  text = "{census_header}\n1835,Hóll,\"Jón\nJónsson\",30,J\n,,,,\n1845,Hóll,Jón,,J\n"
+  expect sightings_of_jon(text).map(each => each.line) == [3, 6]
+}
+
+test "a household has those of one census, whether or not they're in the register" {
+  farm = census("{census_header}1835,Hóll 1,Jón,30,J\n1835,HÓLL  1,Páll,9,\n1845,Hóll 1,Jón,40,J\n")
+  expect farm.households.values().map(residents => residents.size) == [2, 1]
+  expect farm.census_line_count() == 3
+}
+
+table BadRow    | text: Str              | message: Str {
+  short_year    | "35,Hóll,Jón,30,J"     | `the year "35" isn't a number from 1000 to 9999`
+  no_year       | ",Hóll,Jón,30,J"       | "the year is blank"
+  no_household  | "1835, ,Jón,30,J"      | "the household is blank"
+  no_name       | "1835,Hóll,,30,J"      | "the name is blank"
+  unknown_entry | "1835,Hóll,Jón,30,j"   | `the entry "j" isn't an id in the register`
+  open_quote    | "1835,\"Hóll,Jón,30,J" | "a quote isn't closed"
+}
+
+test "a bad census row is refused, with its line" {
+  bad = each(BadRow.all)
+  _ = census("{census_header}1830,Hóll,Jón,25,J\n{bad.text}\n") catch mistake {
+    expect mistake == Mistake { line: 3, message: bad.message }
+    return
+  }
+
+  panic("the row was accepted")
+}
+
+test "an age is a whole number in range" {
+  expect census(
+    "{census_header}1835,Hóll,Jón,{each("-1", "151", "3.5", "?", "99999999999999999999")},J\n"
+  ) fails Mistake { line: 2, .. }
+}
+
+test "a missing column or cell is refused" {
+  expect census(each("", "year,household,name,entry\n")) fails Mistake { line: 1, .. }
+  expect census("{census_header}1835,Hóll,Jón,30\n") fails Mistake { line: 2, .. }
+}
