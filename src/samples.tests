@@ -1,4 +1,6 @@
 // Values that the tests of several modules share.
+import ./farm { Farm }
+import ./input
 import ./names { Name, NameForms }
 import ./sightings { Age, Criteria, Household, Sighting, Tolerance, Year }
 
@@ -25,4 +27,10 @@ pub fn seen(
   at: Str = "hóll",
 ) -> Sighting {
   Sighting { line, year, household: Household { written: at, key: at }, name: name(called), age }
+}
+
+// The rows are "id,name,father,mother" and "year,household,name,age,entry", from line 2 on.
+pub fn farm_of(register: [Str], census: [Str]) -> Farm {
+  entries = input.read_register("id,name,father,mother\n{register.join("\n")}", forms())
+  input.read_census("year,household,name,age,entry\n{census.join("\n")}", entries, forms())
 }

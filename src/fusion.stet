@@ -1,0 +1,46 @@
+// Finds the entries that have probably fused several people, with the evidence for each.
+import ./farm { Entry }
+import ./grouping { Group }
+import ./sightings { Conflict, Criteria, Sighting, ages_conflict }
+
+// Two sightings that can't belong to one life, and why.
+pub data Clash { first: Sighting, second: Sighting, conflict: Conflict }
+
+pub data Fusion { entry: Entry, people: List<Group> }
+
+pub fn find(entry: Entry, criteria: Criteria) -> Fusion? {
+  claim (result is not none) == any a in entry.sightings {
+    any b in entry.sightings { ages_conflict(a, b, criteria.tolerance) }
+  }
+
+  Fusion { entry, people: try grouping.split(entry.sightings, criteria) }
+}
+
+// Returns a clash that keeps two of the people apart, and one of ages if there is one.
+pub fn Fusion.clash_between(self, one: Size, other: Size, criteria: Criteria) -> Clash {
+  var weaker: Clash? = none
+  for first in @people[one] {
+    for second in @people[other] {
+      conflict = criteria.conflict(first, second) else continue
+      if conflict is :ages { return Clash { first, second, conflict } }
+      if weaker is none { weaker = Clash { first, second, conflict } }
+    }
+  }
+
+  weaker else panic("any two groups of a split conflict")
+}
+
+// Returns the people that a sighting could be, apart from the one that it was given to.
+pub fn Fusion.other_fits(
+  self,
+  sighting: Sighting,
+  given_to: Size,
+  criteria: Criteria,
+) -> List<Size> {
+  var fits = List<Size>()
+  for person, group in @people {
+    if person != given_to and grouping.can_merge([sighting], group, criteria) { fits.push(person) }
+  }
+
+  fits
+}

@@ -1,0 +1,115 @@
+// Puts the findings into words.
+import printf
+import unicode
+import ./farm { Entry, Farm }
+import ./findings { Findings }
+import ./fusion { Clash, Fusion }
+import ./sightings { Criteria, Sighting }
+
+type Lines = List<Text>
+
+pub fn write(found: Findings, farm: Farm, criteria: Criteria) -> Text {
+  lines = summary(found, farm, criteria)
+    + section("LIKELY FUSED ENTRIES", found.fusions.map(fused => describe_fusion(fused, criteria)))
+
+  // Cells may hold anything, and mustn't be able to control the terminal.
+  lines.map(line => "{printf.replace_control_chars(line)}\n").join("")
+}
+
+fn summary(found: Findings, farm: Farm, criteria: Criteria) -> Lines {
+  entries = farm.entries.size.with_noun("entry", "entries")
+  census_lines = farm.census_line_count().with_noun("census line")
+  tolerance = criteria.tolerance.with_noun("year")
+  fusions = found.fusions.size.with_noun("likely fused entry", "likely fused entries")
+  [
+    "Checked {entries} against {census_lines}, with an age tolerance of {tolerance}.",
+    "Found {fusions}.",
+  ]
+}
+
+fn section(title: Str, paragraphs: [Lines]) -> Lines {
+  if paragraphs.is_empty() { return [] }
+  var lines: Lines = ["", title]
+  for paragraph in paragraphs {
+    lines.push("")
+    lines.extend(paragraph)
+  }
+
+  lines
+}
+
+fn under(heading: Str, details: [Text]) -> Lines {
+  var lines: Lines = [heading]
+  for detail in details { lines.push("  {detail}") }
+  lines
+}
+
+fn describe_fusion(fused: Fusion, criteria: Criteria) -> Lines {
+  var details = Lines()
+  for person in 0..fused.people.size { details += describe_person(fused, person, criteria) }
+  for other in 0..fused.people.size {
+    for one in 0..other {
+      reason = describe_clash(fused.clash_between(one, other, criteria))
+      details.push("Person {one + 1} isn't person {other + 1}. {reason}")
+    }
+  }
+
+  under("{cite_entry(fused.entry)} is probably {fused.people.size} people.", details)
+}
+
+fn describe_person(fused: Fusion, person: Size, criteria: Criteria) -> Lines {
+  life = fused.people[person].sorted_by(sighting => sighting.year)
+  var details = cite_sightings(life)
+  for sighting in life {
+    others = fused.other_fits(sighting, person, criteria).map(other => "{other + 1}")
+    if not others.is_empty() {
+      details.push("Census line {sighting.line} could also be person {others.join(" or ")}.")
+    }
+  }
+
+  under("Person {person + 1}, {describe_birth(life)}:", details)
+}
+
+fn describe_birth(life: [Sighting]) -> Text {
+  births = life.filter_map(sighting => sighting.birth_year())
+  (some(earliest), some(latest)) = (births.min(), births.max()) else return "of unknown age"
+  if earliest == latest { "born about {earliest}" } else { "born about {earliest}-{latest}" }
+}
+
+fn describe_clash(clash: Clash) -> Text {
+  reason: Text = match clash.conflict {
+    :ages => describe_ages(clash.first, clash.second)
+    :same_census => "are both in the census of {clash.first.year}"
+    :names => "have names that aren't listed as variants"
+  }
+
+  "Census lines {clash.first.line} and {clash.second.line} {reason}."
+}
+
+fn describe_ages(first: Sighting, second: Sighting) -> Text {
+  gap = (first.born_by() - second.born_by()).abs().with_noun("year")
+  "put the birth {when_born(first)} and {when_born(second)}, {gap} apart"
+}
+
+fn when_born(sighting: Sighting) -> Text {
+  if sighting.birth_year() is some(year) { "in {year}" } else { "by {sighting.year}" }
+}
+
+fn cite_entry(entry: Entry) -> Text {
+  "{entry.name.written} ({entry.id}, register line {entry.line})"
+}
+
+fn cite_sightings(cited: [Sighting]) -> Lines {
+  unicode.format_table(cited.map(cells_of), []).lines().map(line => "{line.trim_end()}")
+}
+
+fn cells_of(sighting: Sighting) -> List<Text> {
+  [
+    "census line {sighting.line}",
+    "{sighting.year}",
+    sighting.household.written,
+    sighting.name.written,
+    if sighting.age is some(age) { "age {age}" } else { "no age" },
+    sighting.source,
+  ]
+}

@@ -1,0 +1,32 @@
+import ./samples { criteria }
+
+fn report_on(register: [Str], census: [Str]) -> Text {
+  farm = samples.farm_of(register, census)
+  write(findings.of(farm, criteria()), farm, criteria())
+}
+
+fn report_on_jon(census: [Str]) -> Text { report_on(["J,Jón Jónsson,,"], census) }
+
+test "a sighting that fits two people is pointed out" {
+  printed = report_on_jon(["1830,Hóll,Jón,30,J", "1840,Hóll,Jón,38,J", "1850,Hóll,Jón,46,J"])
+  expect printed.count("could also be") == 1
+  expect printed.contains("Census line 3 could also be person 2.")
+  expect printed.contains("Census lines 2 and 4 put the birth in 1800 and in 1804, 4 years apart.")
+}
+
+test "a split is explained by ages, where it can be" {
+  printed = report_on_jon(["1830,Hóll,Jón,30,J", "1830,Bakki,Jón,28,J", "1840,Bakki,Jón,36,J"])
+  expect printed.contains("Person 1 isn't person 2. Census lines 2 and 4 put the birth")
+}
+
+test "a person may have no age" {
+  printed = report_on_jon(["1830,Hóll,Jón,,J", "1830,Bakki,Jón,,J", "1850,Hóll,Jón,5,J"])
+  expect printed.contains("Person 1, of unknown age:")
+  expect printed.contains("person 2. Census lines 2 and 3 are both in the census of 1830.")
+  expect printed.contains("person 3. Census lines 2 and 4 put the birth by 1830 and in 1845,")
+}
+
+test "cells can't control the terminal" {
+  printed = report_on(["J,Jón\u{1b}[2J,,"], ["1830,\u{1b}[2J,Jón,30,J", "1850,Hóll,Jón,5,J"])
+  expect printed.contains("2 people") and not printed.contains("\u{1b}")
+}
