@@ -1,5 +1,5 @@
 Checked 8 entries against 17 census lines, with an age tolerance of 2 years.
-Found 1 likely fused entry.
+Found 1 likely fused entry and 1 entry with other conflicts.
 
 LIKELY FUSED ENTRIES
 
@@ -11,3 +11,10 @@ Jón Jónsson (H1, register line 2) is probably 2 people.
     census line 10  1845  Hólskot  Jón Jónsson  age 27  p. 15
     census line 16  1850  Hólskot  Jon Jonsson  age 31  p. 12
   Person 1 isn't person 2. Census lines 5 and 10 put the birth in 1789 and in 1818, 29 years apart.
+
+OTHER CONFLICTS
+
+Sigríður Sigurðardóttir (H7, register line 8) has sightings that don't fit.
+  census line 9   1845  Hóll     Sigríður Sigurðardóttir  age 22  p. 14
+  census line 12  1845  Hólskot  Sigríður Sigurðsdóttir   age 23  p. 15
+  Census lines 9 and 12 are both in the census of 1845.

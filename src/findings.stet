@@ -1,13 +1,22 @@
 // Runs every check on a farm.
 import ./farm { Farm }
 import ./fusion { Fusion }
+import ./mismatch { Mismatch }
 import ./sightings { Criteria }
 
 // Each list is in the order of the register.
-pub data Findings { fusions: List<Fusion> }
+pub data Findings { fusions: List<Fusion> = [], mismatches: List<Mismatch> = [] }
 
 pub fn of(farm: Farm, criteria: Criteria) -> Findings {
-  Findings { fusions: farm.entries.filter_map((_, entry) => fusion.find(entry, criteria)) }
+  var found = Findings {}
+  for _, entry in farm.entries {
+    fused = fusion.find(entry, criteria)
+    mismatched = mismatch.find(entry, fused is not none, criteria)
+    if fused is some(finding) { found.fusions.push(finding) }
+    if mismatched is some(finding) { found.mismatches.push(finding) }
+  }
+
+  found
 }
 
-pub fn Findings.are_clean(self) -> Bool { @fusions.is_empty() }
+pub fn Findings.are_clean(self) -> Bool { @fusions.is_empty() and @mismatches.is_empty() }

@@ -110,13 +110,16 @@ test "the printed groups follow the spec" (rows: DrawnRows, tolerance: SmallTole
   with_example(() => {
     outcome = check_jon(rows.map(drawn => drawn.row()).join(""), "-t {tolerance}")
     groups = printed_groups(outcome.stdout)
+    lines = List.filled_by(rows.size, at => at + 2)
+    is_sound = can_be_one_life(lines, rows, tolerance) and rows.all(row => row.spelling.is_jonsson)
+    expect outcome.exit_code == if is_sound { 0 } else { 1 }
     expect outcome.stderr == ""
     if rows.all(a => rows.all(b => a.born - b.born <= tolerance)) {
       expect groups.is_empty()
       return
     }
 
-    expect groups.flat_map(group => group).sorted() == List.filled_by(rows.size, at => at + 2)
+    expect groups.flat_map(group => group).sorted() == lines
     for at, group in groups {
       expect can_be_one_life(group, rows, tolerance)
       expect not groups[..at].any(other => can_be_one_life(group + other, rows, tolerance))

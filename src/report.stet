@@ -4,6 +4,7 @@ import unicode
 import ./farm { Entry, Farm }
 import ./findings { Findings }
 import ./fusion { Clash, Fusion }
+import ./mismatch { Mismatch }
 import ./sightings { Criteria, Sighting }
 
 type Lines = List<Text>
@@ -11,6 +12,7 @@ type Lines = List<Text>
 pub fn write(found: Findings, farm: Farm, criteria: Criteria) -> Text {
   lines = summary(found, farm, criteria)
     + section("LIKELY FUSED ENTRIES", found.fusions.map(fused => describe_fusion(fused, criteria)))
+    + section("OTHER CONFLICTS", found.mismatches.map(describe_mismatch))
 
   // Cells may hold anything, and mustn't be able to control the terminal.
   lines.map(line => "{printf.replace_control_chars(line)}\n").join("")
@@ -21,9 +23,10 @@ fn summary(found: Findings, farm: Farm, criteria: Criteria) -> Lines {
   census_lines = farm.census_line_count().with_noun("census line")
   tolerance = criteria.tolerance.with_noun("year")
   fusions = found.fusions.size.with_noun("likely fused entry", "likely fused entries")
+  mismatches = found.mismatches.size.with_noun("entry", "entries")
   [
     "Checked {entries} against {census_lines}, with an age tolerance of {tolerance}.",
-    "Found {fusions}.",
+    "Found {fusions} and {mismatches} with other conflicts.",
   ]
 }
 
@@ -74,6 +77,15 @@ fn describe_birth(life: [Sighting]) -> Text {
   births = life.filter_map(sighting => sighting.birth_year())
   (some(earliest), some(latest)) = (births.min(), births.max()) else return "of unknown age"
   if earliest == latest { "born about {earliest}" } else { "born about {earliest}-{latest}" }
+}
+
+fn describe_mismatch(found: Mismatch) -> Lines {
+  details = cite_sightings(found.entry.sightings)
+    + found.clashes.map(describe_clash)
+    + found.misnamed.map(
+      each => "The name on census line {each.line} isn't listed as a variant of the register's."
+    )
+  under("{cite_entry(found.entry)} has sightings that don't fit.", details)
 }
 
 fn describe_clash(clash: Clash) -> Text {

@@ -30,3 +30,10 @@ test "cells can't control the terminal" {
   printed = report_on(["J,Jón\u{1b}[2J,,"], ["1830,\u{1b}[2J,Jón,30,J", "1850,Hóll,Jón,5,J"])
   expect printed.contains("2 people") and not printed.contains("\u{1b}")
 }
+
+test "different names are reported without a split" {
+  printed = report_on_jon(["1830,Hóll,Jón Jónsson,30,J", "1840,Hóll,Jón Magnússon,40,J"])
+  expect printed.contains("Found 0 likely fused entries")
+  expect printed.contains("Census lines 2 and 3 have names that aren't listed as variants.")
+  expect printed.contains("The name on census line 3 isn't listed as a variant of the register's.")
+}
