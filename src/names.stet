@@ -29,13 +29,22 @@ pub type NameForms { pub readonly spellings: Variants, pub readonly stems: Varia
 
 pub fn NameForms.new() -> NameForms { NameForms { spellings: Variants(), stems: Variants() } }
 
-// Adds one name. Each spelling serves as a stem too, so that listing Jon beside Jón is enough to
-// make Jonsson a variant of Jónsson.
+// Adds one name. Each spelling brings its regular genitives, so that listing Arni beside Árni is
+// enough to make Arnason a variant of Árnason.
 pub fn NameForms.add(edit self, spellings: [Str], genitives: [Str]) {
   spelling_keys = spellings.map(unicode.name_key)
-  genitive_keys = genitives.map(unicode.name_key)
+  listed_stems = genitives.map(genitive => stem_of(unicode.name_key(genitive)))
   @spellings.add(spelling_keys)
-  @stems.add((spelling_keys + genitive_keys).map(key => stem_of(key)))
+  @stems.add(listed_stems + spelling_keys.flat_map(key => regular_stems(key)))
+}
+
+// Returns the stems that a name with this ending usually has: Helgu for Helga, Helga for Helgi, and
+// Ólafs, Þórðar and Péturs for Ólafur, Þórður and Pétur.
+fn regular_stems(key: Str) -> List<Text> {
+  if key.strip_suffix("a") is some(root) { return ["{root}u"] }
+  if key.strip_suffix("i") is some(root) { return ["{root}a"] }
+  root = key.trim_suffix("ur")
+  [stem_of(root), "{root}ar", stem_of(key)]
 }
 
 // Clerks wrote both Jónsson and Jónson, so a stem is compared without any final s.

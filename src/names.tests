@@ -22,6 +22,22 @@ test "listed variants agree, in a first name and in a patronymic" {
   expect agree("Jón Magnússon", each("Jón Magnúsarson", "Jón Magnúson", "Jón Magnúss."))
 }
 
+test "a variant brings its regular genitive" {
+  var listed = NameForms()
+  listed.add(["Árni", "Arni"], ["Árna"])
+  listed.add(["Þórður", "Thordur"], ["Þórðar"])
+  listed.add(["Pétur", "Petur"], ["Péturs"])
+  expect listed.agree(name("Jón Árnason"), name("Jón Arnason"))
+  expect listed.agree(name("Jón Þórðarson"), name("Jón Thordarson"))
+  expect listed.agree(name("Jón Pétursson"), name("Jón Petursson"))
+}
+
+test "Helgi's son isn't Helga's" {
+  var listed = NameForms()
+  listed.add(["Helga"], ["Helgu"])
+  expect not listed.agree(name("Jón Helgason"), name("Jón Helguson"))
+}
+
 test "whole last names can be listed as variants" {
   var listed = forms()
   listed.add(["Björnsson", "Bjarnarson"], [])
