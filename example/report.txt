@@ -1,5 +1,5 @@
 Checked 8 entries against 17 census lines, with an age tolerance of 2 years.
-Found 1 likely fused entry and 1 entry with other conflicts.
+Found 1 likely fused entry, 1 entry with other conflicts and 1 doubtful parent.
 
 LIKELY FUSED ENTRIES
 
@@ -18,3 +18,10 @@ Sigríður Sigurðardóttir (H7, register line 8) has sightings that don't fit.
   census line 9   1845  Hóll     Sigríður Sigurðardóttir  age 22  p. 14
   census line 12  1845  Hólskot  Sigríður Sigurðsdóttir   age 23  p. 15
   Census lines 9 and 12 are both in the census of 1845.
+
+DOUBTFUL PARENTS
+
+Einar Magnússon (H6, register line 7) has a doubtful father, Sigurður Jónsson (H3, register line 4).
+  In the register, the last name isn't from a recorded parent's first name.
+  In the census, the last name isn't from a recorded parent's first name:
+    census line 14  1850  Hóll  Einar Magnússon  age 3  p. 11

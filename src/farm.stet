@@ -1,8 +1,11 @@
 // The family register, and the census households that its people were seen in.
-import ./names { Name }
+import ./names { Name, Sex }
 import ./sightings { Sighting, Year }
 
-pub type Role = father | mother
+pub table Role | sex: Sex {
+  father       | :male
+  mother       | :female
+}
 
 pub data Entry {
   id: Text,
@@ -24,6 +27,10 @@ pub fn Entry.parent_id(self, role: Role) -> Text? {
 pub data Resident { sighting: Sighting, entry_id: Text? }
 
 pub data Farm { entries: Map<Text, Entry>, households: Map<(Year, Text), List<Resident>> = Map() }
+
+pub fn Farm.parent(self, child: Entry, role: Role) -> read Entry? {
+  @entries.get(try child.parent_id(role)) else panic("the register was checked for unknown parents")
+}
 
 pub fn Farm.census_line_count(self) -> Int {
   var count = 0

@@ -2,10 +2,16 @@
 import ./farm { Farm }
 import ./fusion { Fusion }
 import ./mismatch { Mismatch }
+import ./parents { Doubt, Link }
 import ./sightings { Criteria }
 
 // Each list is in the order of the register.
-pub data Findings { fusions: List<Fusion> = [], mismatches: List<Mismatch> = [] }
+pub data Findings {
+  fusions: List<Fusion> = [],
+  mismatches: List<Mismatch> = [],
+  doubts: List<Doubt> = [],
+  unchecked: List<Link> = [],  // fathers whose genitive has to be listed
+}
 
 pub fn of(farm: Farm, criteria: Criteria) -> Findings {
   var found = Findings {}
@@ -16,7 +22,14 @@ pub fn of(farm: Farm, criteria: Criteria) -> Findings {
     if mismatched is some(finding) { found.mismatches.push(finding) }
   }
 
+  for link in parents.links(farm) {
+    if link.doubt(farm, criteria) is some(doubt) { found.doubts.push(doubt) }
+    if link.needs_genitive(farm, criteria.forms) { found.unchecked.push(link) }
+  }
+
   found
 }
 
-pub fn Findings.are_clean(self) -> Bool { @fusions.is_empty() and @mismatches.is_empty() }
+pub fn Findings.are_clean(self) -> Bool {
+  @fusions.is_empty() and @mismatches.is_empty() and @doubts.is_empty() and @unchecked.is_empty()
+}

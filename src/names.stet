@@ -25,7 +25,11 @@ table Ending   | text: Str | sex: Sex | needs_listed_stem: Bool {
 }
 
 // The historian's name forms: how each name is spelled, and how it begins a patronymic.
-pub type NameForms { pub readonly spellings: Variants, pub readonly stems: Variants }
+pub type NameForms {
+  pub readonly spellings: Variants,
+  pub readonly stems: Variants,
+  with_genitive: Set<Text> = Set(),
+}
 
 pub fn NameForms.new() -> NameForms { NameForms { spellings: Variants(), stems: Variants() } }
 
@@ -34,6 +38,7 @@ pub fn NameForms.new() -> NameForms { NameForms { spellings: Variants(), stems: 
 pub fn NameForms.add(edit self, spellings: [Str], genitives: [Str]) {
   spelling_keys = spellings.map(unicode.name_key)
   listed_stems = genitives.map(genitive => stem_of(unicode.name_key(genitive)))
+  if not genitives.is_empty() { @with_genitive.extend(spelling_keys) }
   @spellings.add(spelling_keys)
   @stems.add(listed_stems + spelling_keys.flat_map(key => regular_stems(key)))
 }
@@ -93,3 +98,10 @@ pub fn NameForms.agree(self, a: Name, b: Name) -> Bool {
 pub fn NameForms.share_first_name(self, a: Name, b: Name) -> Bool {
   @spellings.are_one_name(a.first, b.first)
 }
+
+// Whether a last name is made from this parent's first name.
+pub fn NameForms.derives(self, last: Patronymic, parent: Name) -> Bool {
+  regular_stems(parent.first).any(stem => @stems.are_one_name(stem, last.stem))
+}
+
+pub fn NameForms.has_genitive(self, name: Name) -> Bool { @with_genitive.has(name.first) }

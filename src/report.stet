@@ -5,6 +5,7 @@ import ./farm { Entry, Farm }
 import ./findings { Findings }
 import ./fusion { Clash, Fusion }
 import ./mismatch { Mismatch }
+import ./parents { Doubt, Link, Reason }
 import ./sightings { Criteria, Sighting }
 
 type Lines = List<Text>
@@ -13,6 +14,8 @@ pub fn write(found: Findings, farm: Farm, criteria: Criteria) -> Text {
   lines = summary(found, farm, criteria)
     + section("LIKELY FUSED ENTRIES", found.fusions.map(fused => describe_fusion(fused, criteria)))
     + section("OTHER CONFLICTS", found.mismatches.map(describe_mismatch))
+    + section("DOUBTFUL PARENTS", found.doubts.map(describe_doubt))
+    + section("PATRONYMICS THAT COULDN'T BE CHECKED", found.unchecked.map(describe_unchecked))
 
   // Cells may hold anything, and mustn't be able to control the terminal.
   lines.map(line => "{printf.replace_control_chars(line)}\n").join("")
@@ -24,9 +27,10 @@ fn summary(found: Findings, farm: Farm, criteria: Criteria) -> Lines {
   tolerance = criteria.tolerance.with_noun("year")
   fusions = found.fusions.size.with_noun("likely fused entry", "likely fused entries")
   mismatches = found.mismatches.size.with_noun("entry", "entries")
+  doubts = found.doubts.size.with_noun("doubtful parent")
   [
     "Checked {entries} against {census_lines}, with an age tolerance of {tolerance}.",
-    "Found {fusions} and {mismatches} with other conflicts.",
+    "Found {fusions}, {mismatches} with other conflicts and {doubts}.",
   ]
 }
 
@@ -105,6 +109,32 @@ fn describe_ages(first: Sighting, second: Sighting) -> Text {
 
 fn when_born(sighting: Sighting) -> Text {
   if sighting.birth_year() is some(year) { "in {year}" } else { "by {sighting.year}" }
+}
+
+fn describe_doubt(doubt: Doubt) -> Lines {
+  link = doubt.link
+  under(
+    "{cite_entry(link.child)} has a doubtful {link.role.name}, {cite_entry(link.parent)}.",
+    doubt.reasons.flat_map(reason => describe_reason(reason, link)),
+  )
+}
+
+fn describe_reason(reason: Reason, link: Link) -> Lines {
+  role = link.role.name
+  match reason {
+    :patronymic_in_register => [
+      "In the register, the last name isn't from a recorded parent's first name.",
+    ]
+    :patronymic_in_census(cited) => under(
+      "In the census, the last name isn't from a recorded parent's first name:",
+      cite_sightings(cited),
+    )
+    :wrong_sex => ["The {role}'s own last name is one of the other sex."]
+  }
+}
+
+fn describe_unchecked(link: Link) -> Lines {
+  ["{cite_entry(link.child)}: list the genitive of the father's name, {link.parent.name.written}."]
 }
 
 fn cite_entry(entry: Entry) -> Text {

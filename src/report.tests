@@ -37,3 +37,9 @@ test "different names are reported without a split" {
   expect printed.contains("Census lines 2 and 3 have names that aren't listed as variants.")
   expect printed.contains("The name on census line 3 isn't listed as a variant of the register's.")
 }
+
+test "a patronymic that can't be checked is listed" {
+  printed = report_on(["F,Örn,,", "C,Páll Arnarson,F,"], [])
+  expect printed.contains("0 doubtful parents")
+  expect printed.ends_with("(C, register line 3): list the genitive of the father's name, Örn.\n")
+}

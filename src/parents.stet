@@ -1,0 +1,73 @@
+// Checks each parent that the register gives an entry.
+import ./farm { Entry, Farm, Role }
+import ./names { Name, NameForms }
+import ./sightings { Criteria, Sighting }
+
+// What the register says: that `parent` is the father or the mother of `child`.
+pub data Link { child: Entry, role: Role, parent: Entry }
+
+pub type Reason = patronymic_in_register | patronymic_in_census(List<Sighting>) | wrong_sex
+
+pub data Doubt { link: Link, reasons: List<Reason> }
+
+pub fn links(farm: Farm) -> List<Link> {
+  var found = List<Link>()
+  for _, child in farm.entries {
+    for role in Role.all {
+      if farm.parent(child, role) is some(parent) { found.push(Link { child, role, parent }) }
+    }
+  }
+
+  found
+}
+
+pub fn Link.doubt(self, farm: Farm, criteria: Criteria) -> Doubt? {
+  var reasons = List<Reason>()
+  if @origin_of(@child.name, farm, criteria.forms) is :someone_else {
+    reasons.push(:patronymic_in_register)
+  }
+
+  strays =
+    @child.sightings.filter(seen => @origin_of(seen.name, farm, criteria.forms) is :someone_else)
+  if not strays.is_empty() { reasons.push(:patronymic_in_census(strays)) }
+  if @has_wrong_sex() { reasons.push(:wrong_sex) }
+
+  if reasons.is_empty() { none } else { Doubt { link: self, reasons } }
+}
+
+// Whether the historian has to list the parent's genitive before the patronymic can be checked.
+pub fn Link.needs_genitive(self, farm: Farm, forms: NameForms) -> Bool {
+  @origin_of(@child.name, farm, forms) is :unlisted
+    or @child.sightings.any(seen => @origin_of(seen.name, farm, forms) is :unlisted)
+}
+
+// A last name counts only against a father, since few children are named for their mother.
+fn Link.origin_of(self, name: Name, farm: Farm, forms: NameForms) -> Origin? {
+  match @role {
+    :father => origin(name, @parent.name, farm.parent(@child, :mother)?.name, forms)
+    :mother => none
+  }
+}
+
+// Whose first name a last name was made from. `unlisted` means that the name forms don't say.
+type Origin = a_parent | someone_else | unlisted
+
+// Returns none if the child's name has no patronymic.
+fn origin(child: Name, father: Name, mother: Name?, forms: NameForms) -> Origin? {
+  claim (result is none) == (child.patronymic is none)
+
+  // A last name that comes from either parent's first name is never held against them.
+  claim if child.patronymic is some(last) {
+    (result == :a_parent)
+      == (forms.derives(last, father) or (mother is some(her) and forms.derives(last, her)))
+  }
+
+  last = try child.patronymic
+  if forms.derives(last, father) { return :a_parent }
+  if mother is some(her) and forms.derives(last, her) { return :a_parent }
+  if forms.has_genitive(father) or forms.stems.has(last.stem) { :someone_else } else { :unlisted }
+}
+
+fn Link.has_wrong_sex(self) -> Bool {
+  @parent.name.patronymic is some(last) and last.sex != @role.sex
+}
