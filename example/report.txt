@@ -1,5 +1,5 @@
 Checked 8 entries against 17 census lines, with an age tolerance of 2 years.
-Found 1 likely fused entry, 1 entry with other conflicts and 1 doubtful parent.
+Found 1 likely fused entry, 1 entry with other conflicts and 2 doubtful parents.
 
 LIKELY FUSED ENTRIES
 
@@ -25,3 +25,8 @@ Einar Magnússon (H6, register line 7) has a doubtful father, Sigurður Jónsson
   In the register, the last name isn't from a recorded parent's first name.
   In the census, the last name isn't from a recorded parent's first name:
     census line 14  1850  Hóll  Einar Magnússon  age 3  p. 11
+
+Bjarni Guðrúnarson (H8, register line 9) has a doubtful mother, Guðrún Einarsdóttir (H2, register line 3).
+  The mother would have been 55 at the birth:
+    census line 15  1850  Hóll  Bjarni Guðrúnarson   age 1   p. 11
+    census line 3   1835  Hóll  Guðrún Einarsdóttir  age 41  p. 12

@@ -2,9 +2,10 @@
 import ./names { Name, Sex }
 import ./sightings { Sighting, Year }
 
-pub table Role | sex: Sex {
-  father       | :male
-  mother       | :female
+// The ages are those at which someone can have a child.
+pub table Role | sex: Sex | youngest: Int | oldest: Int {
+  father       | :male    | 15            | 80
+  mother       | :female  | 15            | 50
 }
 
 pub data Entry {

@@ -1,4 +1,5 @@
 // Runs every check on a farm.
+import ./ancestry { Loops }
 import ./farm { Farm }
 import ./fusion { Fusion }
 import ./mismatch { Mismatch }
@@ -22,8 +23,9 @@ pub fn of(farm: Farm, criteria: Criteria) -> Findings {
     if mismatched is some(finding) { found.mismatches.push(finding) }
   }
 
+  loops = Loops(farm)
   for link in parents.links(farm) {
-    if link.doubt(farm, criteria) is some(doubt) { found.doubts.push(doubt) }
+    if link.doubt(farm, loops, criteria) is some(doubt) { found.doubts.push(doubt) }
     if link.needs_genitive(farm, criteria.forms) { found.unchecked.push(link) }
   }
 

@@ -1,12 +1,21 @@
 // Checks each parent that the register gives an entry.
+import ./ancestry { Loops }
 import ./farm { Entry, Farm, Role }
 import ./names { Name, NameForms }
-import ./sightings { Criteria, Sighting }
+import ./sightings { Criteria, Sighting, Tolerance }
 
 // What the register says: that `parent` is the father or the mother of `child`.
 pub data Link { child: Entry, role: Role, parent: Entry }
 
-pub type Reason = patronymic_in_register | patronymic_in_census(List<Sighting>) | wrong_sex
+pub type Reason =
+  | patronymic_in_register
+  | patronymic_in_census(List<Sighting>)
+  | wrong_sex
+  | age(AgeGap)
+  | own_ancestor
+
+// A sighting of each, and the age that they give the parent at the child's birth.
+pub data AgeGap { child: Sighting, parent: Sighting, years: Int }
 
 pub data Doubt { link: Link, reasons: List<Reason> }
 
@@ -21,7 +30,7 @@ pub fn links(farm: Farm) -> List<Link> {
   found
 }
 
-pub fn Link.doubt(self, farm: Farm, criteria: Criteria) -> Doubt? {
+pub fn Link.doubt(self, farm: Farm, loops: Loops, criteria: Criteria) -> Doubt? {
   var reasons = List<Reason>()
   if @origin_of(@child.name, farm, criteria.forms) is :someone_else {
     reasons.push(:patronymic_in_register)
@@ -31,6 +40,11 @@ pub fn Link.doubt(self, farm: Farm, criteria: Criteria) -> Doubt? {
     @child.sightings.filter(seen => @origin_of(seen.name, farm, criteria.forms) is :someone_else)
   if not strays.is_empty() { reasons.push(:patronymic_in_census(strays)) }
   if @has_wrong_sex() { reasons.push(:wrong_sex) }
+  if unlikely_age(@child.sightings, @parent.sightings, @role, criteria.tolerance) is some(gap) {
+    reasons.push(:age(gap))
+  }
+
+  if loops.join(@child, @parent) { reasons.push(:own_ancestor) }
 
   if reasons.is_empty() { none } else { Doubt { link: self, reasons } }
 }
@@ -70,4 +84,31 @@ fn origin(child: Name, father: Name, mother: Name?, forms: NameForms) -> Origin?
 
 fn Link.has_wrong_sex(self) -> Bool {
   @parent.name.patronymic is some(last) and last.sex != @role.sex
+}
+
+// If every age on record makes the parent too young or too old, returns the nearest miss.
+fn unlikely_age(
+  children: [Sighting],
+  parents: [Sighting],
+  role: Role,
+  tolerance: Tolerance,
+) -> AgeGap? {
+  var nearest: AgeGap? = none
+  for child in children {
+    child_born = child.birth_year() else continue
+    for parent in parents {
+      parent_born = parent.birth_year() else continue
+      years = child_born - parent_born
+      miss = years_outside(role, years)
+      if miss <= tolerance { return none }
+      if nearest is some(gap) and years_outside(role, gap.years) <= miss { continue }
+      nearest = AgeGap { child, parent, years }
+    }
+  }
+
+  nearest
+}
+
+fn years_outside(role: Role, age: Int) -> Int {
+  (age - age.clamp(role.youngest, role.oldest)).abs()
 }

@@ -3,7 +3,7 @@ import ./samples { criteria, farm_of, forms }
 // Describes each doubt as the child's id, the role and the reasons with the lines that they cite.
 fn doubts(register: [Str], census: [Str] = []) -> Text {
   farm = farm_of(register, census)
-  found = links(farm).filter_map(link => link.doubt(farm, criteria()))
+  found = links(farm).filter_map(link => link.doubt(farm, Loops(farm), criteria()))
   found
     .map(doubt => {
       "{doubt.link.child.id}'s {doubt.link.role.name}: {doubt.reasons.map(label).join(", ")}"
@@ -16,6 +16,8 @@ fn label(reason: Reason) -> Text {
     :patronymic_in_register => "patronymic"
     :patronymic_in_census(cited) => "patronymic {cited.map(seen => seen.line)}"
     :wrong_sex => "sex"
+    :age(gap) => "aged {gap.years} {[gap.child.line, gap.parent.line]}"
+    :own_ancestor => "loop"
   }
 }
 
@@ -55,4 +57,33 @@ test "an unlisted father is still checked where the name forms aren't needed" {
   farm = farm_of(["F,Helgi,,", "C,Páll Helgason,F,"], [])
   expect not links(farm)[0].needs_genitive(farm, forms())
   expect doubts(["F,Örn,,", "C,Páll Jónsson,F,"]) == "C's father: patronymic"
+}
+
+// The child is born in 1850, when both parents are `age`.
+fn doubts_at(age: Int) -> Text {
+  census = ["1850,Hóll,Páll,0,C", "1850,Hóll,Jón,{age},F", "1850,Hóll,Guðrún,{age},M"]
+  doubts([jon, gudrun, "C,Páll,F,M"], census)
+}
+
+test "a parent's age is doubted only beyond the tolerance" {
+  expect doubts_at(each(13, 30, 52)) == ""
+  expect doubts_at(12) == "C's father: aged 12 [2, 3]; C's mother: aged 12 [2, 4]"
+  expect doubts_at(53) == "C's mother: aged 53 [2, 4]"
+  expect doubts_at(82) == "C's mother: aged 82 [2, 4]"
+  expect doubts_at(83).starts_with("C's father: aged 83")
+}
+
+test "one likely age is enough, and otherwise the nearest miss is cited" {
+  register = [jon, "C,Páll,F,"]
+  census: List<Str> = [
+    "1850,Hóll,Páll,0,C", "1850,Hóll,Jón,5,F", "1860,Hóll,Jón,20,F", "1870,Hóll,Jón,,F",
+  ]
+  expect doubts(register, census) == "C's father: aged 10 [2, 4]"
+  expect doubts(register, census + ["1880,Hóll,Jón,60,F"]) == ""
+}
+
+test "only the links on a loop of ancestors are doubted" {
+  register = ["J,Jón Sigurðsson,S,", "S,Sigurður Jónsson,J,", "C,Páll Jónsson,J,"]
+  expect doubts(register) == "J's father: loop; S's father: loop"
+  expect doubts(["J,Jón Jónsson,J,"]) == "J's father: loop"
 }

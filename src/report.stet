@@ -5,7 +5,7 @@ import ./farm { Entry, Farm }
 import ./findings { Findings }
 import ./fusion { Clash, Fusion }
 import ./mismatch { Mismatch }
-import ./parents { Doubt, Link, Reason }
+import ./parents { AgeGap, Doubt, Link, Reason }
 import ./sightings { Criteria, Sighting }
 
 type Lines = List<Text>
@@ -130,6 +130,16 @@ fn describe_reason(reason: Reason, link: Link) -> Lines {
       cite_sightings(cited),
     )
     :wrong_sex => ["The {role}'s own last name is one of the other sex."]
+    :age(gap) => under("The {role} {describe_gap(gap)}:", cite_sightings([gap.child, gap.parent]))
+    :own_ancestor => ["This makes the entry its own ancestor, as when two generations are fused."]
+  }
+}
+
+fn describe_gap(gap: AgeGap) -> Text {
+  if gap.years < 0 {
+    "would have been born {(-gap.years).with_noun("year")} after the child"
+  } else {
+    "would have been {gap.years} at the birth"
   }
 }
 

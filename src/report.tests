@@ -43,3 +43,13 @@ test "a patronymic that can't be checked is listed" {
   expect printed.contains("0 doubtful parents")
   expect printed.ends_with("(C, register line 3): list the genitive of the father's name, Örn.\n")
 }
+
+test "each reason to doubt a parent is explained" {
+  printed =
+    report_on(["J,Jón Jónsson,,P", "P,Páll,,J"], ["1850,Hóll,Jón,30,J", "1850,Hóll,Páll,25,P"])
+  expect printed.contains(
+    "The mother would have been born 5 years after the child:\n    census line 2"
+  )
+  expect printed.contains("The mother would have been 5 at the birth:\n    census line 3")
+  expect printed.count("own ancestor") == 2 and printed.count("of the other sex") == 1
+}
