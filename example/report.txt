@@ -25,6 +25,9 @@ Einar Magnússon (H6, register line 7) has a doubtful father, Sigurður Jónsson
   In the register, the last name isn't from a recorded parent's first name.
   In the census, the last name isn't from a recorded parent's first name:
     census line 14  1850  Hóll  Einar Magnússon  age 3  p. 11
+  The child is never seen with this father, but lives with a likelier one, who has no entry:
+    census line 14  1850  Hóll  Einar Magnússon   age 3   p. 11
+    census line 13  1850  Hóll  Magnús Bjarnason  age 33  p. 11
 
 Bjarni Guðrúnarson (H8, register line 9) has a doubtful mother, Guðrún Einarsdóttir (H2, register line 3).
   The mother would have been 55 at the birth:

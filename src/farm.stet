@@ -8,6 +8,12 @@ pub table Role | sex: Sex | youngest: Int | oldest: Int {
   mother       | :female  | 15            | 50
 }
 
+// A father isn't a -dóttir, and a mother isn't a -son.
+pub fn Role.suits(self, name: Name) -> Bool {
+  last = name.patronymic else return true
+  last.sex == @sex
+}
+
 pub data Entry {
   id: Text,
   line: Size,  // in the register file
@@ -31,6 +37,10 @@ pub data Farm { entries: Map<Text, Entry>, households: Map<(Year, Text), List<Re
 
 pub fn Farm.parent(self, child: Entry, role: Role) -> read Entry? {
   @entries.get(try child.parent_id(role)) else panic("the register was checked for unknown parents")
+}
+
+pub fn Farm.household_of(self, sighting: Sighting) -> [Resident] {
+  @households[(sighting.year, sighting.household.key)]
 }
 
 pub fn Farm.census_line_count(self) -> Int {

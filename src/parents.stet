@@ -1,6 +1,7 @@
 // Checks each parent that the register gives an entry.
 import ./ancestry { Loops }
 import ./farm { Entry, Farm, Role }
+import ./households { Candidate }
 import ./names { Name, NameForms }
 import ./sightings { Criteria, Sighting, Tolerance }
 
@@ -13,6 +14,7 @@ pub type Reason =
   | wrong_sex
   | age(AgeGap)
   | own_ancestor
+  | household(Candidate)
 
 // A sighting of each, and the age that they give the parent at the child's birth.
 pub data AgeGap { child: Sighting, parent: Sighting, years: Int }
@@ -32,21 +34,28 @@ pub fn links(farm: Farm) -> List<Link> {
 
 pub fn Link.doubt(self, farm: Farm, loops: Loops, criteria: Criteria) -> Doubt? {
   var reasons = List<Reason>()
-  if @origin_of(@child.name, farm, criteria.forms) is :someone_else {
+  if @is_contradicted_by(@child.name, farm, criteria.forms) {
     reasons.push(:patronymic_in_register)
   }
 
-  strays =
-    @child.sightings.filter(seen => @origin_of(seen.name, farm, criteria.forms) is :someone_else)
+  strays = @child.sightings.filter(seen => @is_contradicted_by(seen.name, farm, criteria.forms))
   if not strays.is_empty() { reasons.push(:patronymic_in_census(strays)) }
-  if @has_wrong_sex() { reasons.push(:wrong_sex) }
+  if not @role.suits(@parent.name) { reasons.push(:wrong_sex) }
   if unlikely_age(@child.sightings, @parent.sightings, @role, criteria.tolerance) is some(gap) {
     reasons.push(:age(gap))
   }
 
   if loops.join(@child, @parent) { reasons.push(:own_ancestor) }
+  if households.likelier_parent(self, farm, criteria) is some(candidate) {
+    reasons.push(:household(candidate))
+  }
 
   if reasons.is_empty() { none } else { Doubt { link: self, reasons } }
+}
+
+// Whether this name of the child's points to some other parent.
+pub fn Link.is_contradicted_by(self, name: Name, farm: Farm, forms: NameForms) -> Bool {
+  @origin_of(name, farm, forms) is :someone_else
 }
 
 // Whether the historian has to list the parent's genitive before the patronymic can be checked.
@@ -82,12 +91,8 @@ fn origin(child: Name, father: Name, mother: Name?, forms: NameForms) -> Origin?
   if forms.has_genitive(father) or forms.stems.has(last.stem) { :someone_else } else { :unlisted }
 }
 
-fn Link.has_wrong_sex(self) -> Bool {
-  @parent.name.patronymic is some(last) and last.sex != @role.sex
-}
-
 // If every age on record makes the parent too young or too old, returns the nearest miss.
-fn unlikely_age(
+pub fn unlikely_age(
   children: [Sighting],
   parents: [Sighting],
   role: Role,

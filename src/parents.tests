@@ -18,6 +18,7 @@ fn label(reason: Reason) -> Text {
     :wrong_sex => "sex"
     :age(gap) => "aged {gap.years} {[gap.child.line, gap.parent.line]}"
     :own_ancestor => "loop"
+    :household(found) => "household {[found.child.line, found.adult.sighting.line]}"
   }
 }
 
@@ -86,4 +87,36 @@ test "only the links on a loop of ancestors are doubted" {
   register = ["J,Jón Sigurðsson,S,", "S,Sigurður Jónsson,J,", "C,Páll Jónsson,J,"]
   expect doubts(register) == "J's father: loop; S's father: loop"
   expect doubts(["J,Jón Jónsson,J,"]) == "J's father: loop"
+}
+
+// Páll is recorded as the son of F, who lives at Bakki.
+fn doubts_at_holl(rows: List<Str>) -> Text {
+  doubts([jon, "C,Páll,F,"], rows + ["1850,Bakki,Jón,40,F"])
+}
+
+test "a child who lives with the parent's namesake may be the namesake's" {
+  expect doubts_at_holl(["1850,Hóll,Páll,14,C", "1850,Hóll,Joen,45,"])
+    == "C's father: household [2, 3]"
+  expect doubts([gudrun, "C,Páll,,M"], ["1850,Hóll,Páll,4,C", "1850,Hóll,Gudrun,30,"])
+    == "C's mother: household [2, 3]"
+}
+
+test "the household may hold the man that a stray patronymic comes from" {
+  expect doubts_at_holl(["1850,Hóll,Páll Sigurðsson,4,C", "1850,Hóll,Sivert,45,"])
+    == "C's father: patronymic [2], household [2, 3]"
+}
+
+test "a foster child, a farmhand and a namesake of the wrong age or year raise no doubt" {
+  expect doubts_at_holl(["1850,Hóll,Páll Jónsson,4,C", "1850,Hóll,Magnús,45,"]) == ""
+  expect doubts_at_holl(["1850,Hóll,Páll,15,C", "1850,Hóll,Jón,45,"]) == ""
+  expect doubts_at_holl(["1850,Hóll,Páll,4,C", "1850,Hóll,Jón,9,", "1845,Hóll,Jón,45,"]) == ""
+}
+
+test "a child who was once seen with the parent raises no doubt" {
+  expect doubts_at_holl(["1855,Hóll,Páll,9,C", "1855,Hóll,Jón,45,", "1850,Bakki,Páll,4,C"]) == ""
+}
+
+test "the woman that a child is named for isn't offered as the father" {
+  expect doubts_at_holl(["1850,Hóll,Páll Guðrúnarson,4,C", "1850,Hóll,Guðrún Jónsdóttir,30,"])
+    == "C's father: patronymic [2]"
 }

@@ -132,6 +132,18 @@ fn describe_reason(reason: Reason, link: Link) -> Lines {
     :wrong_sex => ["The {role}'s own last name is one of the other sex."]
     :age(gap) => under("The {role} {describe_gap(gap)}:", cite_sightings([gap.child, gap.parent]))
     :own_ancestor => ["This makes the entry its own ancestor, as when two generations are fused."]
+    :household(candidate) => {
+      who: Text = if candidate.adult.entry_id is some(id) {
+        "entry {id}"
+      } else {
+        "who has no entry"
+      }
+
+      under(
+        "The child is never seen with this {role}, but lives with a likelier one, {who}:",
+        cite_sightings([candidate.child, candidate.adult.sighting]),
+      )
+    }
   }
 }
 
