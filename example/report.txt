@@ -7,9 +7,11 @@ Jón Jónsson (H1, register line 2) is probably 2 people.
   Person 1, born about 1789-1790:
     census line 2  1835  Hóll  Jón Jónsson   age 45  p. 12
     census line 5  1840  Hóll  Joen Joensen  age 51  p. 9
+    Probably the parent of Sigurður Jónsson (H3, register line 4), who shared a household.
   Person 2, born about 1818-1819:
     census line 10  1845  Hólskot  Jón Jónsson  age 27  p. 15
     census line 16  1850  Hólskot  Jon Jonsson  age 31  p. 12
+    Probably the parent of Helga Jónsdóttir (H4, register line 5), who shared a household.
   Person 1 isn't person 2. Census lines 5 and 10 put the birth in 1789 and in 1818, 29 years apart.
 
 OTHER CONFLICTS

@@ -15,16 +15,19 @@ pub data Findings {
 }
 
 pub fn of(farm: Farm, criteria: Criteria) -> Findings {
+  links = parents.links(farm)
+  links_by_parent = links.group_by(link => link.parent.id)
+
   var found = Findings {}
-  for _, entry in farm.entries {
-    fused = fusion.find(entry, criteria)
+  for id, entry in farm.entries {
+    fused = fusion.find(entry, links_by_parent.get(id) else [], criteria)
     mismatched = mismatch.find(entry, fused is not none, criteria)
     if fused is some(finding) { found.fusions.push(finding) }
     if mismatched is some(finding) { found.mismatches.push(finding) }
   }
 
   loops = Loops(farm)
-  for link in parents.links(farm) {
+  for link in links {
     if link.doubt(farm, loops, criteria) is some(doubt) { found.doubts.push(doubt) }
     if link.needs_genitive(farm, criteria.forms) { found.unchecked.push(link) }
   }

@@ -1,19 +1,21 @@
 // Finds the entries that have probably fused several people, with the evidence for each.
 import ./farm { Entry }
 import ./grouping { Group }
+import ./households
+import ./parents { Link }
 import ./sightings { Conflict, Criteria, Sighting, ages_conflict }
 
 // Two sightings that can't belong to one life, and why.
 pub data Clash { first: Sighting, second: Sighting, conflict: Conflict }
 
-pub data Fusion { entry: Entry, people: List<Group> }
+pub data Fusion { entry: Entry, people: List<Group>, children: List<Link> }
 
-pub fn find(entry: Entry, criteria: Criteria) -> Fusion? {
+pub fn find(entry: Entry, children: [Link], criteria: Criteria) -> Fusion? {
   claim (result is not none) == any a in entry.sightings {
     any b in entry.sightings { ages_conflict(a, b, criteria.tolerance) }
   }
 
-  Fusion { entry, people: try grouping.split(entry.sightings, criteria) }
+  Fusion { entry, people: try grouping.split(entry.sightings, criteria), children }
 }
 
 // Returns a clash that keeps two of the people apart, and one of ages if there is one.
@@ -43,4 +45,11 @@ pub fn Fusion.other_fits(
   }
 
   fits
+}
+
+// Returns those of the entry's children that are probably this person's.
+pub fn Fusion.children_of(self, person: Size, criteria: Criteria) -> List<Entry> {
+  @children
+    .filter(link => households.raised(@people[person], link, criteria))
+    .map(link => link.child)
 }

@@ -49,3 +49,11 @@ fn has_fitting_name(
   last = child.name.patronymic else return false
   forms.derives(last, adult.sighting.name) and link.is_contradicted_by(child.name, farm, forms)
 }
+
+// Whether one of the people in a fused entry is likely to be the parent that the link means.
+pub fn raised(life: [Sighting], link: Link, criteria: Criteria) -> Bool {
+  link.child.sightings.any(child => life.any(adult => {
+    lived_together([child], [adult])
+      and parents.unlikely_age([child], [adult], link.role, criteria.tolerance) is none
+  }))
+}

@@ -74,6 +74,10 @@ fn describe_person(fused: Fusion, person: Size, criteria: Criteria) -> Lines {
     }
   }
 
+  for child in fused.children_of(person, criteria) {
+    details.push("Probably the parent of {cite_entry(child)}, who shared a household.")
+  }
+
   under("Person {person + 1}, {describe_birth(life)}:", details)
 }
 

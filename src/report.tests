@@ -53,3 +53,15 @@ test "each reason to doubt a parent is explained" {
   expect printed.contains("The mother would have been 5 at the birth:\n    census line 3")
   expect printed.count("own ancestor") == 2 and printed.count("of the other sex") == 1
 }
+
+test "a fused entry's child goes to the grandfather, though he lived with the grandson too" {
+  printed = report_on(
+    ["J,Jón,,", "S,Sigurður Jónsson,J,"],
+    [
+      "1816,Hóll,Jón,40,J", "1816,Hóll,Sigurður,10,S", "1845,Hóll,Sigurður,39,S",
+      "1845,Hóll,Jón,5,J",
+    ],
+  )
+  expect printed.count("Probably the parent of Sigurður") == 1
+  expect printed.contains("who shared a household.\n  Person 2, born about 1840:")
+}
