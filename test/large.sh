@@ -1,0 +1,47 @@
+#!/bin/sh
+# Runs the built program on far more than one farm's records.
+set -eu
+
+check() {
+  code=0
+  "$PROGRAM" names register census > out || code=$?
+  [ "$code" = 1 ] || { echo "expected exit code 1, but got $code"; exit 1; }
+  grep -qF -- "$1" out || { echo "expected '$1', but got: $(head -n 8 out)"; exit 1; }
+}
+
+# Checks that the groups cite this many census lines, and none of them twice.
+expect_grouped_once() {
+  awk '/^    census line/ { print $3 }' out > cited
+  [ "$(wc -l < cited)" -eq "$1" ] && [ "$(sort -u cited | wc -l)" -eq "$1" ] ||
+    { echo "expected $1 different census lines in the groups"; exit 1; }
+}
+
+printf 'name,genitive,variants\nJón,Jóns,Joen\n' > names
+
+# About all of Iceland in six censuses: 30,000 fathers and their sons. One son in 50 is two people.
+awk 'BEGIN {
+  print "id,name,father,mother" > "register"
+  print "year,household,name,age,entry" > "census"
+  for (n = 0; n < 30000; n++) {
+    print "F" n ",Jón Jónsson,," > "register"
+    print "S" n ",Jón Jónsson,F" n "," > "register"
+    for (year = 1835; year <= 1860; year += 5) {
+      born = (n % 50 == 0 && year > 1845) ? 1846 : 1830
+      print year ",Farm " n ",Joen Joensen," year - 1800 ",F" n > "census"
+      print year ",Farm " n ",Jón Jónsson," year - born ",S" n > "census"
+    }
+  }
+}'
+check 'Found 600 likely fused entries, 0 entries with other conflicts and 0 doubtful parents.'
+expect_grouped_once 3600
+
+# One entry that has fused 300 men, each of whom is in ten censuses.
+printf 'id,name,father,mother\nJ,Jón Jónsson,,\n' > register
+awk 'BEGIN {
+  print "year,household,name,age,entry"
+  for (n = 0; n < 300; n++)
+    for (year = 1835; year <= 1880; year += 5)
+      print year ",Farm " n ",Jón Jónsson," year - (1790 + n % 40) ",J"
+}' > census
+check 'is probably 300 people.'
+expect_grouped_once 3000
