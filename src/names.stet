@@ -37,10 +37,15 @@ pub fn NameForms.new() -> NameForms { NameForms { spellings: Variants(), stems: 
 // enough to make Arnason a variant of Árnason.
 pub fn NameForms.add(edit self, spellings: [Str], genitives: [Str]) {
   spelling_keys = spellings.map(unicode.name_key)
-  listed_stems = genitives.map(genitive => stem_of(unicode.name_key(genitive)))
+  genitive_keys = genitives.map(unicode.name_key)
   if not genitives.is_empty() { @with_genitive.extend(spelling_keys) }
   @spellings.add(spelling_keys)
-  @stems.add(listed_stems + spelling_keys.flat_map(key => regular_stems(key)))
+
+  listed = genitive_keys.map(key => stem_of(key))
+  regular = spelling_keys.flat_map(key => regular_stems(key))
+  in_last_names =
+    (spelling_keys + genitive_keys).filter_map(key => cut_ending(key).map(((stem, _)) => stem))
+  @stems.add(listed + regular + in_last_names)
 }
 
 // Returns the stems that a name with this ending usually has: Helgu for Helga, Helga for Helgi, and
@@ -66,10 +71,15 @@ pub fn NameForms.read_name(self, written: Str) -> Name? {
 }
 
 fn NameForms.read_patronymic(self, word: Str) -> Patronymic? {
+  (stem, ending) = try cut_ending(word)
+  if ending.needs_listed_stem and not @stems.has(stem) { return none }
+  Patronymic { word, stem, sex: ending.sex }
+}
+
+fn cut_ending(word: Str) -> (Text, Ending)? {
   ending = try Ending.all.first_where(each => word.ends_with(each.text))
   stem = stem_of(word.trim_suffix(ending.text))
-  if stem.is_empty() or (ending.needs_listed_stem and not @stems.has(stem)) { return none }
-  Patronymic { word, stem, sex: ending.sex }
+  if stem.is_empty() { none } else { (stem, ending) }
 }
 
 // Whether each part that both names have is spelled alike, or listed as variants of one name.

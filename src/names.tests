@@ -54,3 +54,12 @@ test "other names don't agree, however alike they look" {
   expect not agree("Jón Jónsson", each("Jónas Jónsson", "Jón Sigurðsson", "Jón Jónasson"))
   expect not agree("Árni", "Arni")
 }
+
+test "a whole last name that's listed comes from the parent's name" {
+  var as_variant = NameForms(), as_genitive = NameForms()
+  as_variant.add(["Björnsson", "Bjarnarson"], [])
+  as_genitive.add(["Björn"], ["Bjarnarson"])
+
+  last = name("Helga Bjarnardóttir").patronymic else panic("that's a patronymic")
+  expect as_variant.derives(last, name("Björn")) and as_genitive.derives(last, name("Björn"))
+}
