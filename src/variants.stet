@@ -3,12 +3,13 @@
 // A spelling may be in several lists, as Gunna is short for both Guðrún and Gunnhildur. It then
 // matches the spellings of each, but doesn't make those two one name.
 
-pub type Variants { lists: List<List<Text>> = [], lists_by_spelling: Map<Text, List<Size>> = Map() }
+// For each spelling, the positions of the lists that it's in.
+type Index = Map<Text, List<Size>>
+
+pub type Variants { lists: List<List<Text>> = [], lists_by_spelling: Index = Map() }
   // The index finds every list that a spelling is in, and no other.
   claim every at, list in @lists {
-    every spelling in list {
-      @lists_by_spelling.get(spelling) is some(found) and found.has(at)
-    }
+    every spelling in list { finds(@lists_by_spelling, spelling, at) }
   }
   claim every spelling, found in @lists_by_spelling {
     every at in found { at < @lists.size and @lists[at].has(spelling) }
@@ -31,11 +32,29 @@ pub fn Variants.add(edit self, spellings: [Text]) {
       == ((old self).are_listed_together(a, b) or (spellings.has(a) and spellings.has(b)))
   }
 
-  for spelling in spellings {
-    @lists_by_spelling.get_or_insert(spelling, []).push(@lists.size)
+  add_to_index(edit @lists_by_spelling, spellings, @lists.size)
+  @lists.push(copy spellings)
+}
+
+fn add_to_index(edit index: Index, spellings: [Text], list_number: Size) {
+  claim every spelling: Text, at: Size {
+    finds(index, spelling, at)
+      == (finds(old index, spelling, at) or (at == list_number and spellings.has(spelling)))
   }
 
-  @lists.push(copy spellings)
+  for done, added in spellings {
+    invariant every spelling: Text, at: Size {
+      finds(index, spelling, at)
+        == (finds(old index, spelling, at)
+          or (at == list_number and spellings[..done].has(spelling)))
+    }
+
+    index.get_or_insert(added, []).push(list_number)
+  }
+}
+
+spec fn finds(index: Index, spelling: Str, at: Int) -> Bool {
+  index.get(spelling) is some(found) and found.has(at)
 }
 
 pub fn Variants.has(self, spelling: Str) -> Bool { @lists_by_spelling.has(spelling) }
