@@ -24,6 +24,19 @@ fn check_jon(census_rows: Str, options: Str = "") -> CommandResult {
   run_command("{files} {options}")
 }
 
+// Runs the tool on these rows, each file's from line 2 on.
+fn check(names: [Str], register: [Str], census: [Str]) -> CommandResult {
+  var outcome = CommandResult {}
+  with_example(() => {
+    write_file("names", "name,genitive,variants\n{names.join("\n")}")
+    write_file("register", "id,name,father,mother\n{register.join("\n")}")
+    write_file("census", "year,household,name,age,entry\n{census.join("\n")}")
+    outcome = run_command(files)
+  })
+
+  outcome
+}
+
 fn refusal(message: Str) -> CommandResult {
   CommandResult { exit_code: 2, stderr: "namesakes: {message}\n" }
 }
@@ -62,6 +75,71 @@ test "a reader that goes away ends the tool with 141" with scenarios {
     process.close_output()
     expect process.wait_for_exit(1m) == 141
   })
+}
+
+test "spellings on two rows of one name don't conflict" with scenarios {
+  outcome = check(names: ["Jón,Jóns,Jon", "Jón,,Joen"], register: ["A,Jón Jónsson,,"], census: [
+    "1835,Hóll,Jon Jonsson,30,A",
+    "1840,Hóll,Joen Joensen,35,A",
+  ])
+
+  printed = """
+    Checked 1 entry against 2 census lines, with an age tolerance of 2 years.
+    Found 0 likely fused entries, 0 entries with other conflicts and 0 doubtful parents.
+    """
+  expect outcome == CommandResult { exit_code: 0, stdout: "{printed}\n" }
+}
+
+test "a name's rows are one name, in any case and in any place" with scenarios {
+  outcome = check(
+    names: ["Björn,Bjarnar,", "Jón,Jóns,Jon", "BJÖRN,,Biørn", "jón,,Joen"],
+    register: ["A,Jón Bjarnarson,,"],
+    census: [
+      "1835,Hóll,Jon Bjarnarson,45,A",
+      "1840,Hóll,Joen Biørnsen,50,A",
+      "1845,Bakki,Jón Bjarnarson,25,A",
+    ],
+  )
+
+  printed = """
+    Checked 1 entry against 3 census lines, with an age tolerance of 2 years.
+    Found 1 likely fused entry, 0 entries with other conflicts and 0 doubtful parents.
+
+    LIKELY FUSED ENTRIES
+
+    Jón Bjarnarson (A, register line 2) is probably 2 people.
+      Person 1, born about 1790:
+        census line 2  1835  Hóll  Jon Bjarnarson  age 45
+        census line 3  1840  Hóll  Joen Biørnsen   age 50
+      Person 2, born about 1820:
+        census line 4  1845  Bakki  Jón Bjarnarson  age 25
+      Person 1 isn't person 2. Census lines 2 and 4 put the birth in 1790 and in 1820, 30 years apart.
+    """
+  expect outcome == CommandResult { exit_code: 1, stdout: "{printed}\n" }
+}
+
+test "names that share a variant stay different names" with scenarios {
+  outcome = check(
+    names: ["Guðrún,Guðrúnar,Gudrun", "Gunnhildur,,Gunna", "Guðrún,,Gunna"],
+    register: ["A,Guðrún Jónsdóttir,,", "B,Guðrún Jónsdóttir,,"],
+    census: [
+      "1835,Hóll,Gudrun Jónsdóttir,30,A",
+      "1840,Hóll,Gunna Jónsdóttir,35,A",
+      "1840,Bakki,Gunnhildur Jónsdóttir,20,B",
+    ],
+  )
+
+  printed = """
+    Checked 2 entries against 3 census lines, with an age tolerance of 2 years.
+    Found 0 likely fused entries, 1 entry with other conflicts and 0 doubtful parents.
+
+    OTHER CONFLICTS
+
+    Guðrún Jónsdóttir (B, register line 3) has sightings that don't fit.
+      census line 4  1840  Bakki  Gunnhildur Jónsdóttir  age 20
+      The name on census line 4 isn't listed as a variant of the register's.
+    """
+  expect outcome == CommandResult { exit_code: 1, stdout: "{printed}\n" }
 }
 
 // The model below is written from the spec, and sees only the files and the printed report.
