@@ -1,24 +1,24 @@
 // Reads the historian's three files. Each function fails with the first `sheet.Mistake` it finds.
 import unicode
 import ./farm { Entry, Farm, Resident, Role }
+import ./listings { Listing }
 import ./names { Name, NameForms }
 import ./sheet { Mistake, Row }
 import ./sightings { Age, Household, Sighting, Year }
 
 pub fn read_name_forms(text: Str) -> NameForms {
-  var forms = NameForms()
+  var rows = List<Listing>()
   sheet.each_row(text, ["name", "genitive", "variants"], row => {
     name = spellings_in(row.filled_cell("name"))
 
     // Otherwise "Anna María" would make Anna and María one name.
     if name.size != 1 { fail row.mistake("the name must be one word") }
-    forms.add(
-      name + spellings_in(row.cell("variants") else ""),
-      spellings_in(row.cell("genitive") else ""),
-    )
+    variants = spellings_in(row.cell("variants") else "")
+    genitives = spellings_in(row.cell("genitive") else "")
+    rows.push(Listing(name[0], variants, genitives))
   })
 
-  forms
+  NameForms(rows)
 }
 
 fn spellings_in(cell: Str) -> List<Str> {

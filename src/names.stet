@@ -1,5 +1,6 @@
 // Icelandic names: how one is taken apart, and when two spellings are the same name.
 import unicode
+import ./listings { Listing }
 import ./variants { Variants }
 
 pub type Sex = male | female
@@ -31,20 +32,25 @@ pub type NameForms {
   with_genitive: Set<Text> = Set(),
 }
 
-pub fn NameForms.new() -> NameForms { NameForms { spellings: Variants(), stems: Variants() } }
+pub fn NameForms.new(rows: [Listing]) -> NameForms {
+  var forms = NameForms { spellings: Variants(), stems: Variants() }
+  for listing in rows {
+    forms.add(listing.spellings.keys(), listing.genitives.keys())
+  }
+
+  forms
+}
 
 // Adds one name. Each spelling brings its regular genitives, so that listing Arni beside Árni is
 // enough to make Arnason a variant of Árnason.
-pub fn NameForms.add(edit self, spellings: [Str], genitives: [Str]) {
-  spelling_keys = spellings.map(unicode.name_key)
-  genitive_keys = genitives.map(unicode.name_key)
-  if not genitives.is_empty() { @with_genitive.extend(spelling_keys) }
-  @spellings.add(spelling_keys)
+fn NameForms.add(edit self, spellings: [Text], genitives: [Text]) {
+  if not genitives.is_empty() { @with_genitive.extend(spellings) }
+  @spellings.add(spellings)
 
-  listed = genitive_keys.map(key => stem_of(key))
-  regular = spelling_keys.flat_map(key => regular_stems(key))
+  listed = genitives.map(key => stem_of(key))
+  regular = spellings.flat_map(key => regular_stems(key))
   in_last_names =
-    (spelling_keys + genitive_keys).filter_map(key => cut_ending(key).map(((stem, _)) => stem))
+    (spellings + genitives).filter_map(key => cut_ending(key).map(((stem, _)) => stem))
   @stems.add(listed + regular + in_last_names)
 }
 

@@ -23,24 +23,24 @@ test "listed variants agree, in a first name and in a patronymic" {
 }
 
 test "a variant brings its regular genitive" {
-  var listed = NameForms()
-  listed.add(["Árni", "Arni"], ["Árna"])
-  listed.add(["Þórður", "Thordur"], ["Þórðar"])
-  listed.add(["Pétur", "Petur"], ["Péturs"])
+  listed = NameForms([
+    Listing("Árni", ["Arni"], ["Árna"]),
+    Listing("Þórður", ["Thordur"], ["Þórðar"]),
+    Listing("Pétur", ["Petur"], ["Péturs"]),
+  ])
+
   expect listed.agree(name("Jón Árnason"), name("Jón Arnason"))
   expect listed.agree(name("Jón Þórðarson"), name("Jón Thordarson"))
   expect listed.agree(name("Jón Pétursson"), name("Jón Petursson"))
 }
 
 test "Helgi's son isn't Helga's" {
-  var listed = NameForms()
-  listed.add(["Helga"], ["Helgu"])
+  listed = NameForms([Listing("Helga", [], ["Helgu"])])
   expect not listed.agree(name("Jón Helgason"), name("Jón Helguson"))
 }
 
 test "whole last names can be listed as variants" {
-  var listed = forms()
-  listed.add(["Björnsson", "Bjarnarson"], [])
+  listed = NameForms([Listing("Björnsson", ["Bjarnarson"], [])])
   expect listed.agree(name("Jón Björnsson"), name("Jón Bjarnarson"))
 }
 
@@ -56,9 +56,8 @@ test "other names don't agree, however alike they look" {
 }
 
 test "a whole last name that's listed comes from the parent's name" {
-  var as_variant = NameForms(), as_genitive = NameForms()
-  as_variant.add(["Björnsson", "Bjarnarson"], [])
-  as_genitive.add(["Björn"], ["Bjarnarson"])
+  as_variant = NameForms([Listing("Björnsson", ["Bjarnarson"], [])])
+  as_genitive = NameForms([Listing("Björn", [], ["Bjarnarson"])])
 
   last = name("Helga Bjarnardóttir").patronymic else panic("that's a patronymic")
   expect as_variant.derives(last, name("Björn")) and as_genitive.derives(last, name("Björn"))

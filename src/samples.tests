@@ -1,16 +1,17 @@
 // Values that the tests of several modules share.
 import ./farm { Farm }
 import ./input
+import ./listings { Listing }
 import ./names { Name, NameForms }
 import ./sightings { Age, Criteria, Household, Sighting, Tolerance, Year }
 
 pub fn forms() -> NameForms {
-  var listed = NameForms()
-  listed.add(["Jón", "Jon", "Joen"], ["Jóns"])
-  listed.add(["Sigurður", "Sivert"], ["Sigurðar", "Sigurðs"])
-  listed.add(["Magnús"], ["Magnúsar"])
-  listed.add(["Guðrún", "Gudrun"], ["Guðrúnar"])
-  listed
+  NameForms([
+    Listing("Jón", ["Jon", "Joen"], ["Jóns"]),
+    Listing("Sigurður", ["Sivert"], ["Sigurðar", "Sigurðs"]),
+    Listing("Magnús", [], ["Magnúsar"]),
+    Listing("Guðrún", ["Gudrun"], ["Guðrúnar"]),
+  ])
 }
 
 pub fn name(written: Str) -> Name {
