@@ -25,7 +25,7 @@ fn check_jon(census_rows: Str, options: Str = "") -> CommandResult {
 }
 
 // Runs the tool on these rows, each file's from line 2 on.
-fn check(names: [Str], register: [Str], census: [Str]) -> CommandResult {
+fn check(names: [Text], register: [Text], census: [Text]) -> CommandResult {
   var outcome = CommandResult {}
   with_example(() => {
     write_file("names", "name,genitive,variants\n{names.join("\n")}")
@@ -203,4 +203,46 @@ test "the printed groups follow the spec" (rows: DrawnRows, tolerance: SmallTole
       expect not groups[..at].any(other => can_be_one_life(group + other, rows, tolerance))
     }
   })
+}
+
+// A few words, so that drawn rows often share a name or a variant, or list one another's name.
+table Word | text: Str | capitals: Str | genitive: Str {
+  bjorn    | "Björn"   | "BJÖRN"       | "Bjarnar"
+  biorn    | "Biørn"   | "BIØRN"       | "Biarnar"
+  orn      | "Örn"     | "ÖRN"         | "Arnar"
+  hordur   | "Hörður"  | "HÖRÐUR"      | "Harðar"
+}
+
+type NameRow { name: Word, in_capitals: Bool, genitive_of: Word?, variant: Word? }
+type NameRows = List<NameRow> where it.size <= 8
+
+fn names_line(name: Str, rows: [NameRow]) -> Text {
+  genitives = rows.filter_map(row => row.genitive_of).map(word => word.genitive)
+  variants = rows.filter_map(row => row.variant).map(word => word.text)
+  "{name},{genitives.join(" ")},{variants.join(" ")}"
+}
+
+test "the report is what it would be with one row for each name" (rows: NameRows) with scenarios {
+  spread = rows.map(row => {
+    names_line(if row.in_capitals { row.name.capitals } else { row.name.text }, [row])
+  })
+
+  joined = rows.group_by(row => row.name).map((name, its_rows) => names_line(name.text, its_rows))
+
+  // Each word meets every other: as a first name, as a last name and as a father's name.
+  var register = List<Text>(), census = List<Text>()
+  for a in Word.all {
+    register.push("{a.name},{a.text},,")
+    for b in Word.all {
+      id = "{a.name}-{b.name}"
+      register.push("{id},{a.text},,")
+      register.push("{id}-child,Jón {a.text}sen,{a.name},")
+      census.push("1850,{id},{b.text},40,{id}")
+      census.push("1850,{id},Jón {b.genitive}son,10,{id}-child")
+    }
+  }
+
+  outcome = check(spread, register, census)
+  expect outcome.stderr == ""
+  expect outcome == check(joined, register, census)
 }

@@ -1,6 +1,6 @@
 // Icelandic names: how one is taken apart, and when two spellings are the same name.
 import unicode
-import ./listings { Listing }
+import ./listings { Listing, spell_one_name }
 import ./variants { Variants }
 
 pub type Sex = male | female
@@ -33,6 +33,11 @@ pub type NameForms {
 }
 
 pub fn NameForms.new(rows: [Listing]) -> NameForms {
+  // Spellings of one name are variants however they're spread over its rows, and no others are.
+  claim every a: Text, b: Text {
+    result.spellings.are_listed_together(a, b) == spell_one_name(rows, a, b)
+  }
+
   var forms = NameForms { spellings: Variants(), stems: Variants() }
   for listing in rows {
     forms.add(listing.spellings.keys(), listing.genitives.keys())
