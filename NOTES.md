@@ -7,7 +7,7 @@
 ## Rules that must always hold
 1. An entry is split when two of its sightings' ages conflict beyond my tolerance, and never otherwise.
 2. Every sighting of a split entry lands in exactly one group.
-3. Spellings that I listed as variants of one name never count as a conflict.
+3. Spellings that I listed as variants of one name never count as a conflict, however I spread them over that name's rows.
 4. No group holds two sightings that can't belong to one life.
 5. I'm never shown two groups that could just as well be one person.
 6. A last name that comes from either recorded parent's first name is never held against a parent.
@@ -17,7 +17,7 @@
 - A sighting with no age conflicts in age only with someone born more than the tolerance after that census.
 - Sightings from one household stay in one group where they can, unless that would take an extra person.
 - Names and households are compared without regard to case. Accents count, so Arni has to be listed to match Árni. Ids must match exactly.
-- A spelling that's listed under two names matches both, and doesn't make them one name.
+- A spelling that's listed under two names matches both, and doesn't make them one name, even if it's the `name` of one of them.
 - A name is compared by its first word and its patronymic. Middle names and family names aren't compared, and a name with no patronymic agrees with any patronymic.
 - A patronymic ends in -son, -dóttir, -dottir, -dotter, -datter, "s." or "d.". It may end in -sen after a listed name. Any other -sen is a family name.
 - Regular genitives needn't be listed: -s, -ar, -a for a name in -i, and -u for one in -a. Jónson is the same as Jónsson. Whole last names may be listed as variants too.

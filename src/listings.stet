@@ -1,4 +1,4 @@
-// The rows of the names file.
+// The rows of the names file, of which one name may have several.
 import unicode
 
 // What's listed for one name, folded by `unicode.name_key`.
@@ -20,4 +20,36 @@ pub spec fn spell_one_name(rows: [Listing], a: Str, b: Str) -> Bool {
 
 spec fn has_spelling(rows: [Listing], name: Str, spelling: Str) -> Bool {
   any row in rows { row.name == name and row.spellings.has(spelling) }
+}
+
+// Joins the rows that have the same name, wherever they stand.
+pub fn one_per_name(rows: [Listing]) -> List<Listing> {
+  claim every a: Text, b: Text { share_a_row(result, a, b) == spell_one_name(rows, a, b) }
+
+  by_name(rows).values()
+}
+
+pub spec fn share_a_row(rows: [Listing], a: Str, b: Str) -> Bool {
+  any row in rows { row.spellings.has(a) and row.spellings.has(b) }
+}
+
+fn by_name(rows: [Listing]) -> Map<Text, Listing> {
+  claim every name: Text, spelling: Text {
+    (result.get(name) is some(joined) and joined.spellings.has(spelling))
+      == has_spelling(rows, name, spelling)
+  }
+
+  var names = Map<Text, Listing>()
+  for done, row in rows {
+    invariant every name: Text, spelling: Text {
+      (names.get(name) is some(found) and found.spellings.has(spelling))
+        == has_spelling(rows[..done], name, spelling)
+    }
+
+    edit joined = names.get_or_insert(row.name, Listing { name: row.name })
+    joined.spellings.add_all(row.spellings)
+    joined.genitives.add_all(row.genitives)
+  }
+
+  names
 }

@@ -1,6 +1,6 @@
 // Icelandic names: how one is taken apart, and when two spellings are the same name.
 import unicode
-import ./listings { Listing, spell_one_name }
+import ./listings { Listing, share_a_row, spell_one_name }
 import ./variants { Variants }
 
 pub type Sex = male | female
@@ -39,7 +39,12 @@ pub fn NameForms.new(rows: [Listing]) -> NameForms {
   }
 
   var forms = NameForms { spellings: Variants(), stems: Variants() }
-  for listing in rows {
+  joined = listings.one_per_name(rows)
+  for done, listing in joined {
+    invariant every a: Text, b: Text {
+      forms.spellings.are_listed_together(a, b) == share_a_row(joined[..done], a, b)
+    }
+
     forms.add(listing.spellings.keys(), listing.genitives.keys())
   }
 
@@ -49,6 +54,11 @@ pub fn NameForms.new(rows: [Listing]) -> NameForms {
 // Adds one name. Each spelling brings its regular genitives, so that listing Arni beside Árni is
 // enough to make Arnason a variant of Árnason.
 fn NameForms.add(edit self, spellings: [Text], genitives: [Text]) {
+  claim every a: Text, b: Text {
+    @spellings.are_listed_together(a, b)
+      == ((old @spellings).are_listed_together(a, b) or (spellings.has(a) and spellings.has(b)))
+  }
+
   if not genitives.is_empty() { @with_genitive.extend(spellings) }
   @spellings.add(spellings)
 
