@@ -142,6 +142,89 @@ test "names that share a variant stay different names" with scenarios {
   expect outcome == CommandResult { exit_code: 1, stdout: "{printed}\n" }
 }
 
+test "a listed spelling in -nn may lose a letter in a patronymic" with scenarios {
+  outcome = check(
+    names: ["Þorsteinn,Þorsteins,Thorsteinn"],
+    register: ["F,Þorsteinn Jónsson,,", "C,Jón Þorsteinsson,F,"],
+    census: [
+      "1845,Hóll,Thorsteinn Jónsson,40,F",
+      "1845,Hóll,Jón Thorsteinsson,10,C",
+      "1850,Hóll,Jón Þorsteinsson,15,C",
+    ],
+  )
+
+  printed = """
+    Checked 2 entries against 3 census lines, with an age tolerance of 2 years.
+    Found 0 likely fused entries, 0 entries with other conflicts and 0 doubtful parents.
+    """
+  expect outcome == CommandResult { exit_code: 0, stdout: "{printed}\n" }
+}
+
+test "listed spellings in -ll and -e bring their patronymics" with scenarios {
+  outcome = check(
+    names: ["Bjarni,Bjarna,Biarne", "Páll,Páls,Pall"],
+    register: ["F,Bjarni Pálsson,,", "C,Helga Bjarnadóttir,F,"],
+    census: [
+      "1835,Hóll,Biarne Palsson,40,F",
+      "1835,Hóll,Helga Biarnadottir,5,C",
+      "1840,Hóll,Helga Biarnesdatter,10,C",
+    ],
+  )
+
+  printed = """
+    Checked 2 entries against 3 census lines, with an age tolerance of 2 years.
+    Found 0 likely fused entries, 0 entries with other conflicts and 0 doubtful parents.
+    """
+  expect outcome == CommandResult { exit_code: 0, stdout: "{printed}\n" }
+}
+
+test "a father who isn't listed has the regular genitives, and no others" with scenarios {
+  outcome = check(
+    names: [],
+    register: [
+      "E,Egill Jónsson,,",
+      "J,Jóhann Egilsson,E,",
+      "B,Björn Jóhannsson,J,",
+      "C,Helga Bjarnardóttir,B,",
+    ],
+    census: [],
+  )
+
+  printed = """
+    Checked 4 entries against 0 census lines, with an age tolerance of 2 years.
+    Found 0 likely fused entries, 0 entries with other conflicts and 0 doubtful parents.
+
+    PATRONYMICS THAT COULDN'T BE CHECKED
+
+    Helga Bjarnardóttir (C, register line 5): list the genitive of the father's name, Björn Jóhannsson.
+    """
+  expect outcome == CommandResult { exit_code: 1, stdout: "{printed}\n" }
+}
+
+test "a listed spelling's patronymic points to a likelier father" with scenarios {
+  outcome = check(
+    names: ["Þorsteinn,Þorsteins,Thorsteinn", "Páll,Páls,"],
+    register: ["F,Páll Jónsson,,", "C,Jón Þorsteinsson,F,"],
+    census: ["1845,Hóll,Thorsteinn Jónsson,40,", "1845,Hóll,Jón Thorsteinsson,10,C"],
+  )
+
+  printed = """
+    Checked 2 entries against 2 census lines, with an age tolerance of 2 years.
+    Found 0 likely fused entries, 0 entries with other conflicts and 1 doubtful parent.
+
+    DOUBTFUL PARENTS
+
+    Jón Þorsteinsson (C, register line 3) has a doubtful father, Páll Jónsson (F, register line 2).
+      In the register, the last name isn't from a recorded parent's first name.
+      In the census, the last name isn't from a recorded parent's first name:
+        census line 3  1845  Hóll  Jón Thorsteinsson  age 10
+      The child is never seen with this father, but lives with a likelier one, who has no entry:
+        census line 3  1845  Hóll  Jón Thorsteinsson   age 10
+        census line 2  1845  Hóll  Thorsteinn Jónsson  age 40
+    """
+  expect outcome == CommandResult { exit_code: 1, stdout: "{printed}\n" }
+}
+
 // The model below is written from the spec, and sees only the files and the printed report.
 table Spelling | text: Str        | is_jonsson: Bool {
   icelandic    | "Jón Jónsson"    | true
