@@ -329,3 +329,53 @@ test "the report is what it would be with one row for each name" (rows: NameRows
   expect outcome.stderr == ""
   expect outcome == check(joined, register, census)
 }
+
+// The genitives that needn't be listed: how a spelling ends, and how its genitive may end instead.
+table Declension | ending: Str | genitives: Str {
+  consonant      | "n"         | "ns nar"
+  double_n       | "nn"        | "ns nns nnar"
+  double_l       | "ll"        | "ls lls llar"
+  other_double   | "dd"        | "dds ddar"
+  in_s           | "os"        | "os osar"
+  in_ur          | "llur"      | "lls llar llurs"
+  in_e           | "e"         | "a es ear"
+  in_i           | "i"         | "a"
+  in_a           | "a"         | "u"
+}
+
+// Where a spelling of the parent's name stands in the names file.
+type Place = as_name | same_row | earlier_row | later_row | unlisted
+
+// Returns the names file's rows, and the first name that the register gives the parent.
+fn Place.list(self, spelling: Str) -> (List<Text>, Text) {
+  match self {
+    :as_name => (["{spelling},Arnar,Ørn"], "Ørn")
+    :same_row => (["Örn,Arnar,{spelling}"], "Örn")
+    :earlier_row => (["Örn,,{spelling}", "Örn,Arnar,Ørn"], "Ørn")
+    :later_row => (["Örn,Arnar,Ørn", "Örn,,{spelling}"], spelling)
+    :unlisted => ([], spelling)
+  }
+}
+
+test "a parent has the regular genitives of each spelling, and no others" with scenarios {
+  declension = each(Declension.all)
+  place = each(Place.all)
+  parent_ids = each("P,", "J,P")
+  suffix = each("son", "datter")
+  (listed, parent) = place.list("Tho{declension.ending}")
+
+  // The parent has a child for each genitive in the whole table, which is also that child's id.
+  // The census calls them all by the listed genitive, if there is one.
+  ids = Set.of(Declension.all.flat_map(row => row.genitives.words().map(word => "{word}"))).keys()
+  children = ids.map(id => "{id},Jón Tho{id}{suffix},{parent_ids}")
+  census = if place is :unlisted {
+    []
+  } else {
+    ids.map(id => "1850,Hóll,Jón Arnar{suffix},20,{id}")
+  }
+
+  printed = check(listed, children + ["P,{parent},,", "J,Jón,,"], census).stdout
+
+  reported = ids.filter(id => printed.contains("({id}, register line"))
+  expect reported == ids.filter(id => not declension.genitives.words().has(id))
+}
