@@ -10,7 +10,7 @@
 3. Spellings that I listed as variants of one name never count as a conflict, however I spread them over that name's rows.
 4. No group holds two sightings that can't belong to one life.
 5. I'm never shown two groups that could just as well be one person.
-6. A last name that comes from either recorded parent's first name is never held against a parent.
+6. A last name that comes from either recorded parent's first name is never held against a parent. That includes one made by a regular genitive from any listed spelling of that name.
 7. Every census line that's cited is the line of that number in my file, and no row is skipped silently.
 
 ## Other rules
@@ -20,7 +20,7 @@
 - A spelling that's listed under two names matches both, and doesn't make them one name, even if it's the `name` of one of them.
 - A name is compared by its first word and its patronymic. Middle names and family names aren't compared, and a name with no patronymic agrees with any patronymic.
 - A patronymic ends in -son, -dóttir, -dottir, -dotter, -datter, "s." or "d.". It may end in -sen after a listed name. Any other -sen is a family name.
-- Regular genitives needn't be listed: -s, -ar, -a for a name in -i, and -u for one in -a. Jónson is the same as Jónsson. Whole last names may be listed as variants too.
+- Jónson is the same as Jónsson. Whole last names may be listed as variants too.
 - A last name counts only against a father. It's left unchecked if the names file has neither his genitive nor the name that it comes from.
 - A father is 15 to 80 at a birth, and a mother 15 to 50, give or take the tolerance. A parent's age is doubted only if no pair of sightings fits.
 - Living apart from a parent isn't doubtful by itself. It is when a child under 15, who is never seen with that parent, lives with someone of a fitting age and sex who has the parent's first name or explains a last name that neither parent does.

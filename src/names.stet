@@ -70,12 +70,15 @@ fn NameForms.add(edit self, spellings: [Text], genitives: [Text]) {
 }
 
 // Returns the stems that a name with this ending usually has: Helgu for Helga, Helga for Helgi, and
-// Ólafs, Þórðar and Péturs for Ólafur, Þórður and Pétur.
+// Ólafs, Þórðar and Péturs for Ólafur, Þórður and Pétur. Egill also has Egils, and Biarne Biarna.
 fn regular_stems(key: Str) -> List<Text> {
   if key.strip_suffix("a") is some(root) { return ["{root}u"] }
   if key.strip_suffix("i") is some(root) { return ["{root}a"] }
   root = key.trim_suffix("ur")
-  [stem_of(root), "{root}ar", stem_of(key)]
+  var stems: List<Text> = [stem_of(root), "{root}ar", stem_of(key)]
+  if key.ends_with("nn") or key.ends_with("ll") { stems.push(key[..key.size - 1]) }
+  if key.strip_suffix("e") is some(start) { stems.push("{start}a") }
+  stems
 }
 
 // Clerks wrote both Jónsson and Jónson, so a stem is compared without any final s.

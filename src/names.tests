@@ -34,6 +34,13 @@ test "a variant brings its regular genitive" {
   expect listed.agree(name("Jón Pétursson"), name("Jón Petursson"))
 }
 
+test "-sen ends a patronymic after any regular genitive of a listed spelling" {
+  listed = NameForms([Listing("Þorsteinn", ["Thorsteinn"], []), Listing("Páll", ["Pall"], [])])
+  written = each("Jón Thorsteinsen", "Jón Palsen")
+  expect listed.read_name(written)?.patronymic is not none
+  expect name(written).patronymic is none
+}
+
 test "Helgi's son isn't Helga's" {
   listed = NameForms([Listing("Helga", [], ["Helgu"])])
   expect not listed.agree(name("Jón Helgason"), name("Jón Helguson"))
