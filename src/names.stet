@@ -38,11 +38,22 @@ pub fn NameForms.new(rows: [Listing]) -> NameForms {
     result.spellings.are_listed_together(a, b) == spell_one_name(rows, a, b)
   }
 
+  // A regular genitive of any spelling of a parent's name is found to come from that parent.
+  claim every parent: Name, spelling: Text, last: Patronymic {
+    if spell_one_name(rows, parent.first, spelling) and regular_stems(spelling).has(last.stem) {
+      result.derives(last, parent)
+    }
+  }
+
   var forms = NameForms { spellings: Variants(), stems: Variants() }
   joined = listings.one_per_name(rows)
   for done, listing in joined {
     invariant every a: Text, b: Text {
       forms.spellings.are_listed_together(a, b) == share_a_row(joined[..done], a, b)
+    }
+
+    invariant every a: Text, b: Text {
+      if forms.spellings.are_listed_together(a, b) { forms.share_regular_stems(a, b) }
     }
 
     forms.add(listing.spellings.keys(), listing.genitives.keys())
@@ -59,19 +70,37 @@ fn NameForms.add(edit self, spellings: [Text], genitives: [Text]) {
       == ((old @spellings).are_listed_together(a, b) or (spellings.has(a) and spellings.has(b)))
   }
 
+  claim every a: Text, b: Text {
+    if (old self).share_regular_stems(a, b) or (spellings.has(a) and spellings.has(b)) {
+      @share_regular_stems(a, b)
+    }
+  }
+
   if not genitives.is_empty() { @with_genitive.extend(spellings) }
   @spellings.add(spellings)
 
   listed = genitives.map(key => stem_of(key))
   regular = spellings.flat_map(key => regular_stems(key))
+  prove every key in spellings {
+    every stem in regular_stems(key) { regular.has(stem) }
+  }
+
   in_last_names =
     (spellings + genitives).filter_map(key => cut_ending(key).map(((stem, _)) => stem))
   @stems.add(listed + regular + in_last_names)
 }
 
+spec fn NameForms.share_regular_stems(self, a: Str, b: Str) -> Bool {
+  every ours in regular_stems(a) {
+    every theirs in regular_stems(b) { @stems.are_listed_together(ours, theirs) }
+  }
+}
+
 // Returns the stems that a name with this ending usually has: Helgu for Helga, Helga for Helgi, and
 // Ólafs, Þórðar and Péturs for Ólafur, Þórður and Pétur. Egill also has Egils, and Biarne Biarna.
 fn regular_stems(key: Str) -> List<Text> {
+  claim result.size > 0
+
   if key.strip_suffix("a") is some(root) { return ["{root}u"] }
   if key.strip_suffix("i") is some(root) { return ["{root}a"] }
   root = key.trim_suffix("ur")
@@ -135,6 +164,12 @@ pub fn NameForms.share_first_name(self, a: Name, b: Name) -> Bool {
 
 // Whether a last name is made from this parent's first name.
 pub fn NameForms.derives(self, last: Patronymic, parent: Name) -> Bool {
+  claim every spelling: Text {
+    if @share_regular_stems(parent.first, spelling) and regular_stems(spelling).has(last.stem) {
+      result
+    }
+  }
+
   regular_stems(parent.first).any(stem => @stems.are_one_name(stem, last.stem))
 }
 
