@@ -45,3 +45,19 @@ awk 'BEGIN {
 }' > census
 check 'is probably 300 people.'
 expect_grouped_once 3000
+
+# 20,000 names, each spread over five rows that are far apart. Only the first man is misnamed.
+awk 'BEGIN {
+  print "name,genitive,variants" > "names"
+  print "id,name,father,mother" > "register"
+  print "year,household,name,age,entry\n1860,Farm 0,Jón,60,F0" > "census"
+  for (row = 0; row < 5; row++)
+    for (n = 0; n < 20000; n++) {
+      print "Name" n ",Listed" n ",Name" n "-" row "nn" > "names"
+      print 1840 + row ",Farm " n ",Name" n "-" row "nn," 40 + row ",F" n > "census"
+      print 1840 + row ",Farm " n ",Jón Name" n "-" row "nsson," 10 + row ",S" n > "census"
+    }
+  for (n = 0; n < 20000; n++)
+    print "F" n ",Name" n ",,\nS" n ",Jón Listed" n "son,F" n "," > "register"
+}'
+check 'Found 0 likely fused entries, 1 entry with other conflicts and 0 doubtful parents.'
