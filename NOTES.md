@@ -1,8 +1,7 @@
 # Notes
 
 ## Open questions
-- **Can anything but ages split an entry?** The spec says that a split is proposed "only when two sightings conflict beyond the stated age tolerance", but it also speaks of spellings as a possible conflict. We take the first sentence strictly. Different names, or two lines in one census, are reported as conflicts and never cause a split. Once ages have split an entry, they do keep sightings out of the same group.
-- **Is the tolerance for each age, or for a pair?** We take it to be for a pair: with a tolerance of 2, births in 1800 and 1802 agree, and births in 1800 and 1803 conflict.
+- **Should two names that share a genitive vouch for each other's last names?** We take it that they do. If a regular genitive of a parent's name is also a genitive of another listed name, any last name from that other name fits the parent too. So with Helge listed under Helga, which gives her the genitive Helga, a father Helgi isn't doubted over a son Helguson. The same goes for a father Steinar and a son Steinsson, with Stein listed under Steinn.
 
 ## Rules that must always hold
 1. An entry is split when two of its sightings' ages conflict beyond my tolerance, and never otherwise.
@@ -14,6 +13,7 @@
 7. Every census line that's cited is the line of that number in my file, and no row is skipped silently.
 
 ## Other rules
+- The tolerance is for a pair of sightings: with 2, births in 1800 and 1802 agree, and births in 1800 and 1803 conflict.
 - A sighting with no age conflicts in age only with someone born more than the tolerance after that census.
 - Sightings from one household stay in one group where they can, unless that would take an extra person.
 - Names and households are compared without regard to case. Accents count, so Arni has to be listed to match Árni. Ids must match exactly.
