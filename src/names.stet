@@ -1,6 +1,8 @@
 // Icelandic names: how one is taken apart, and when two spellings are the same name.
+part proofs/names
+
 import unicode
-import ./listings { Listing, share_a_row, spell_one_name }
+import ./listings { Listing, has_genitive, has_spelling, share_a_row, spell_one_name }
 import ./variants { Variants }
 
 pub type Sex = male | female
@@ -38,11 +40,49 @@ pub fn NameForms.new(rows: [Listing]) -> NameForms {
     result.spellings.are_listed_together(a, b) == spell_one_name(rows, a, b)
   }
 
+  // The same goes for the genitives that begin its patronymics.
+  claim every a: Text, b: Text {
+    result.stems.are_listed_together(a, b) == are_stems_of_one_name(rows, a, b)
+  }
+
   // A regular genitive of any spelling of a parent's name is found to come from that parent.
   claim every parent: Name, spelling: Text, last: Patronymic {
     if spell_one_name(rows, parent.first, spelling) and regular_stems(spelling).has(last.stem) {
       result.derives(last, parent)
     }
+  } by {
+    if rows.first_where(
+      row => row.spellings.has(parent.first) and has_spelling(rows, row.name, spelling)
+    ) is some(row) {
+      genitives_are_stems(rows, row.name)
+      stems_lead_to_parent(result, rows, row.name, parent, last)
+    }
+  }
+
+  // So is a genitive that's listed for the name, on any of its rows.
+  claim every parent: Name, name: Text, genitive: Text, last: Patronymic {
+    if has_spelling(rows, name, parent.first)
+        and has_genitive(rows, name, genitive)
+        and last.stem == stem_of(genitive) {
+      result.derives(last, parent)
+    }
+  } by {
+    genitives_are_stems(rows, name)
+    stems_lead_to_parent(result, rows, name, parent, last)
+  }
+
+  // A last name from a listed genitive agrees with every other last name from that name.
+  claim every a: Name, b: Name, name: Text, genitive: Text {
+    if result.share_first_name(a, b)
+        and has_genitive(rows, name, genitive)
+        and a.patronymic is some(ours)
+        and ours.stem == stem_of(genitive)
+        and b.patronymic is some(theirs)
+        and is_stem_of_name(rows, name, theirs.stem) {
+      result.agree(a, b) and result.agree(b, a)
+    }
+  } by {
+    genitives_are_stems(rows, name)
   }
 
   var forms = NameForms { spellings: Variants(), stems: Variants() }
@@ -53,47 +93,84 @@ pub fn NameForms.new(rows: [Listing]) -> NameForms {
     }
 
     invariant every a: Text, b: Text {
-      if forms.spellings.are_listed_together(a, b) { forms.share_regular_stems(a, b) }
+      forms.stems.are_listed_together(a, b) == are_stems_of_one_row(joined[..done], a, b)
     }
 
-    forms.add(listing.spellings.keys(), listing.genitives.keys())
+    forms.add(listing)
   }
 
+  proof joining_keeps_stems(joined, rows)
   forms
 }
 
-// Adds one name. Each spelling brings its regular genitives, so that listing Arni beside Árni is
-// enough to make Arnason a variant of Árnason.
-fn NameForms.add(edit self, spellings: [Text], genitives: [Text]) {
+// Whether what's listed on this row lets a patronymic begin with the stem.
+spec fn gives_stem(row: Listing, stem: Str) -> Bool {
+  opaque
+  (any spelling in row.spellings {
+    regular_stems(spelling).has(stem) or has_stem(spelling, stem)
+  }) or any genitive in row.genitives { stem_of(genitive) == stem or has_stem(genitive, stem) }
+}
+
+// A whole last name may be listed in place of a spelling or a genitive.
+spec fn has_stem(last_name: Str, stem: Str) -> Bool {
+  cut_ending(last_name) is some((found, _)) and found == stem
+}
+
+pub spec fn is_stem_of_name(rows: [Listing], name: Str, stem: Str) -> Bool {
+  any row in rows { row.name == name and gives_stem(row, stem) }
+}
+
+pub spec fn are_stems_of_one_name(rows: [Listing], a: Str, b: Str) -> Bool {
+  any row in rows { gives_stem(row, a) and is_stem_of_name(rows, row.name, b) }
+}
+
+spec fn are_stems_of_one_row(rows: [Listing], a: Str, b: Str) -> Bool {
+  any row in rows { gives_stem(row, a) and gives_stem(row, b) }
+}
+
+fn NameForms.add(edit self, name: Listing) {
   claim every a: Text, b: Text {
     @spellings.are_listed_together(a, b)
-      == ((old @spellings).are_listed_together(a, b) or (spellings.has(a) and spellings.has(b)))
+      == ((old @spellings).are_listed_together(a, b)
+        or (name.spellings.has(a) and name.spellings.has(b)))
   }
 
   claim every a: Text, b: Text {
-    if (old self).share_regular_stems(a, b) or (spellings.has(a) and spellings.has(b)) {
-      @share_regular_stems(a, b)
-    }
+    @stems.are_listed_together(a, b)
+      == ((old @stems).are_listed_together(a, b) or (gives_stem(name, a) and gives_stem(name, b)))
   }
 
-  if not genitives.is_empty() { @with_genitive.extend(spellings) }
-  @spellings.add(spellings)
+  if not name.genitives.is_empty() { @with_genitive.add_all(name.spellings) }
+  @spellings.add(name.spellings.keys())
+  @stems.add(stems_of_name(name))
+}
 
+// Each spelling brings its regular genitives, so that listing Arni beside Árni is enough to make
+// Arnason a variant of Árnason.
+fn stems_of_name(name: Listing) -> List<Text> {
+  claim every stem: Text { result.has(stem) == gives_stem(name, stem) }
+
+  spellings = name.spellings.keys()
+  genitives = name.genitives.keys()
   listed = genitives.map(key => stem_of(key))
   regular = spellings.flat_map(key => regular_stems(key))
-  prove every key in spellings {
-    every stem in regular_stems(key) { regular.has(stem) }
+  prove every stem: Text {
+    listed.has(stem) == any key in name.genitives { stem_of(key) == stem }
+  }
+
+  prove every stem: Text {
+    regular.has(stem) == any key in name.spellings { regular_stems(key).has(stem) }
   }
 
   in_last_names =
     (spellings + genitives).filter_map(key => cut_ending(key).map(((stem, _)) => stem))
-  @stems.add(listed + regular + in_last_names)
-}
-
-spec fn NameForms.share_regular_stems(self, a: Str, b: Str) -> Bool {
-  every ours in regular_stems(a) {
-    every theirs in regular_stems(b) { @stems.are_listed_together(ours, theirs) }
+  prove every stem: Text {
+    in_last_names.has(stem)
+      == ((any key in name.spellings { has_stem(key, stem) })
+        or any key in name.genitives { has_stem(key, stem) })
   }
+
+  listed + regular + in_last_names
 }
 
 // Returns the stems that a name with this ending usually has: Helgu for Helga, Helga for Helgi, and
@@ -164,10 +241,8 @@ pub fn NameForms.share_first_name(self, a: Name, b: Name) -> Bool {
 
 // Whether a last name is made from this parent's first name.
 pub fn NameForms.derives(self, last: Patronymic, parent: Name) -> Bool {
-  claim every spelling: Text {
-    if @share_regular_stems(parent.first, spelling) and regular_stems(spelling).has(last.stem) {
-      result
-    }
+  claim result == any own in regular_stems(parent.first) {
+    own == last.stem or @stems.are_listed_together(own, last.stem)
   }
 
   regular_stems(parent.first).any(stem => @stems.are_one_name(stem, last.stem))
