@@ -71,6 +71,30 @@ pub fn NameForms.new(rows: [Listing]) -> NameForms {
     stems_lead_to_parent(result, rows, name, parent, last)
   }
 
+  // Nothing else is, unless the parent's name shares a regular genitive with another listed name.
+  claim every parent: Name, last: Patronymic {
+    result.derives(last, parent) == any own in regular_stems(parent.first) {
+      own == last.stem or are_stems_of_one_name(rows, own, last.stem)
+    }
+  }
+
+  claim every parent: Name, name: Text, last: Patronymic {
+    if has_spelling(rows, name, parent.first)
+        and shares_no_stem(rows, name, parent.first)
+        and not is_stem_of_name(rows, name, last.stem) {
+      not result.derives(last, parent)
+    }
+  } by {
+    genitives_are_stems(rows, name)
+  }
+
+  // A genitive that's listed for a name counts for all of its spellings, and for no others.
+  claim every person: Name {
+    result.has_genitive(person) == any row in rows {
+      not row.genitives.is_empty() and has_spelling(rows, row.name, person.first)
+    }
+  }
+
   // A last name from a listed genitive agrees with every other last name from that name.
   claim every a: Name, b: Name, name: Text, genitive: Text {
     if result.share_first_name(a, b)
@@ -96,10 +120,15 @@ pub fn NameForms.new(rows: [Listing]) -> NameForms {
       forms.stems.are_listed_together(a, b) == are_stems_of_one_row(joined[..done], a, b)
     }
 
+    invariant every spelling: Text {
+      forms.with_genitive.has(spelling) == any row in joined[..done] { declines(row, spelling) }
+    }
+
     forms.add(listing)
   }
 
   proof joining_keeps_stems(joined, rows)
+  proof joining_keeps_genitives(joined, rows)
   forms
 }
 
@@ -124,6 +153,17 @@ pub spec fn are_stems_of_one_name(rows: [Listing], a: Str, b: Str) -> Bool {
   any row in rows { gives_stem(row, a) and is_stem_of_name(rows, row.name, b) }
 }
 
+// Whether no regular genitive of this spelling is also a genitive of some other name.
+spec fn shares_no_stem(rows: [Listing], name: Str, spelling: Str) -> Bool {
+  every row in rows {
+    every own in regular_stems(spelling) { row.name == name or not gives_stem(row, own) }
+  }
+}
+
+spec fn declines(row: Listing, spelling: Str) -> Bool {
+  not row.genitives.is_empty() and row.spellings.has(spelling)
+}
+
 spec fn are_stems_of_one_row(rows: [Listing], a: Str, b: Str) -> Bool {
   any row in rows { gives_stem(row, a) and gives_stem(row, b) }
 }
@@ -138,6 +178,10 @@ fn NameForms.add(edit self, name: Listing) {
   claim every a: Text, b: Text {
     @stems.are_listed_together(a, b)
       == ((old @stems).are_listed_together(a, b) or (gives_stem(name, a) and gives_stem(name, b)))
+  }
+
+  claim every spelling: Text {
+    @with_genitive.has(spelling) == ((old @with_genitive).has(spelling) or declines(name, spelling))
   }
 
   if not name.genitives.is_empty() { @with_genitive.add_all(name.spellings) }
@@ -188,7 +232,12 @@ fn regular_stems(key: Str) -> List<Text> {
 }
 
 // Clerks wrote both Jónsson and Jónson, so a stem is compared without any final s.
-fn stem_of(key: Str) -> Text { unicode.split_suffix_where(key, letter => letter == 's').0 }
+fn stem_of(key: Str) -> Text {
+  claim key.starts_with(result) and not result.ends_with("s")
+  claim every at in result.size..key.size { key[at] == 's' }
+
+  key.trim_end_chars("s")
+}
 
 // Returns none if the name is blank. Middle names, family names and words like "yngri" (the
 // younger) are kept only in `written`.
@@ -207,6 +256,13 @@ fn NameForms.read_patronymic(self, word: Str) -> Patronymic? {
 }
 
 fn cut_ending(word: Str) -> (Text, Ending)? {
+  // A last name's stem is that of the genitive that it begins with, whatever its ending.
+  claim every genitive: Text, ending: Ending {
+    if word == genitive + ending.text and not stem_of(genitive).is_empty() {
+      result is some((stem, found)) and stem == stem_of(genitive) and found == ending
+    }
+  }
+
   ending = try Ending.all.first_where(each => word.ends_with(each.text))
   stem = stem_of(word.trim_suffix(ending.text))
   if stem.is_empty() { none } else { (stem, ending) }

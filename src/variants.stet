@@ -57,7 +57,11 @@ spec fn finds(index: Index, spelling: Str, at: Int) -> Bool {
   index.get(spelling) is some(found) and found.has(at)
 }
 
-pub fn Variants.has(self, spelling: Str) -> Bool { @lists_by_spelling.has(spelling) }
+pub fn Variants.has(self, spelling: Str) -> Bool {
+  claim result == @are_listed_together(spelling, spelling)
+
+  @lists_by_spelling.get(spelling) is some(found) and not found.is_empty()
+}
 
 pub fn Variants.are_one_name(self, a: Str, b: Str) -> Bool {
   claim result == (a == b or @are_listed_together(a, b))

@@ -67,3 +67,17 @@ proof fn stems_lead_to_parent(
   prove is_stem_of_name(rows, name, own)
   prove forms.stems.are_listed_together(own, last.stem)
 }
+
+proof fn joining_keeps_genitives(joined: [Listing], rows: [Listing]) {
+  require listings.are_joined(joined, rows)
+  claim every spelling: Text {
+    (any listing in joined { declines(listing, spelling) }) == any row in rows {
+      not row.genitives.is_empty() and has_spelling(rows, row.name, spelling)
+    }
+  }
+
+  prove every listing in joined {
+    (not listing.genitives.is_empty())
+      == any row in rows { row.name == listing.name and not row.genitives.is_empty() }
+  }
+}
