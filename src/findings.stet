@@ -2,6 +2,7 @@
 import ./ancestry { Loops }
 import ./farm { Farm }
 import ./fusion { Fusion }
+import ./grounds
 import ./mismatch { Mismatch }
 import ./parents { Doubt, Link }
 import ./sightings { Criteria }
@@ -15,6 +16,27 @@ pub data Findings {
 }
 
 pub fn of(farm: Farm, criteria: Criteria) -> Findings {
+  // Each doubt is about a recorded parent, and gives exactly the reasons that hold.
+  claim every doubt in result.doubts { is_founded(doubt, farm, criteria) }
+
+  // A parent who isn't doubted has given no reason to be.
+  claim every link: Link {
+    if grounds.is_recorded(link, farm) { is_judged(link, result.doubts, farm, criteria) }
+  }
+
+  // A last name that comes from either recorded parent is never held against a parent.
+  claim every doubt in result.doubts {
+    every reason in doubt.reasons {
+      not grounds.blames_own_name(reason, doubt.link.child, farm, criteria.forms)
+    }
+  }
+
+  // A last name that can't be checked is never passed over in silence.
+  claim every link: Link {
+    result.unchecked.has(link)
+      == (grounds.is_recorded(link, farm) and grounds.is_unchecked(link, farm, criteria.forms))
+  }
+
   links = parents.links(farm)
   links_by_parent = links.group_by(link => link.parent.id)
 
@@ -27,12 +49,29 @@ pub fn of(farm: Farm, criteria: Criteria) -> Findings {
   }
 
   loops = Loops(farm)
-  for link in links {
+  for done, link in links {
+    invariant every doubt in found.doubts { is_founded(doubt, farm, criteria) }
+    invariant every earlier in links[..done] { is_judged(earlier, found.doubts, farm, criteria) }
+    invariant every other: Link {
+      found.unchecked.has(other)
+        == (links[..done].has(other) and grounds.is_unchecked(other, farm, criteria.forms))
+    }
+
     if link.doubt(farm, loops, criteria) is some(doubt) { found.doubts.push(doubt) }
     if link.needs_genitive(farm, criteria.forms) { found.unchecked.push(link) }
   }
 
   found
+}
+
+spec fn is_founded(doubt: Doubt, farm: Farm, criteria: Criteria) -> Bool {
+  grounds.is_recorded(doubt.link, farm)
+    and doubt.reasons.size > 0
+    and grounds.are_the_reasons(doubt.reasons, doubt.link, farm, criteria)
+}
+
+spec fn is_judged(link: Link, doubts: [Doubt], farm: Farm, criteria: Criteria) -> Bool {
+  grounds.are_the_reasons([], link, farm, criteria) or any doubt in doubts { doubt.link == link }
 }
 
 pub fn Findings.are_clean(self) -> Bool {

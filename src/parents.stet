@@ -1,6 +1,7 @@
 // Checks each parent that the register gives an entry.
 import ./ancestry { Loops }
 import ./farm { Entry, Farm, Role }
+import ./grounds
 import ./households { Candidate }
 import ./names { Name, NameForms }
 import ./sightings { Criteria, Sighting, Tolerance }
@@ -22,17 +23,39 @@ pub data AgeGap { child: Sighting, parent: Sighting, years: Int }
 pub data Doubt { link: Link, reasons: List<Reason> }
 
 pub fn links(farm: Farm) -> List<Link> {
+  claim every link: Link { result.has(link) == grounds.is_recorded(link, farm) }
+
   var found = List<Link>()
   for _, child in farm.entries {
-    for role in Role.all {
-      if farm.parent(child, role) is some(parent) { found.push(Link { child, role, parent }) }
+    invariant every link: Link {
+      found.has(link)
+        == (grounds.has_recorded_parent(link, farm)
+          and any id, entry in farm.entries { not _rest.has(id) and entry == link.child })
     }
+
+    found += links_from(child, farm)
   }
 
   found
 }
 
+fn links_from(child: Entry, farm: Farm) -> List<Link> {
+  claim every link: Link {
+    result.has(link) == (link.child == child and grounds.has_recorded_parent(link, farm))
+  }
+
+  Role.all.filter_map(role => Link { child, role, parent: try farm.parent(child, role) })
+}
+
 pub fn Link.doubt(self, farm: Farm, loops: Loops, criteria: Criteria) -> Doubt? {
+  proved require grounds.has_recorded_parent(self, farm)
+  claim match result {
+    some(doubt) => doubt.link == self
+      and doubt.reasons.size > 0
+      and grounds.are_the_reasons(doubt.reasons, self, farm, criteria)
+    none => grounds.are_the_reasons([], self, farm, criteria)
+  }
+
   var reasons = List<Reason>()
   if @is_contradicted_by(@child.name, farm, criteria.forms) {
     reasons.push(:patronymic_in_register)
@@ -55,11 +78,19 @@ pub fn Link.doubt(self, farm: Farm, loops: Loops, criteria: Criteria) -> Doubt? 
 
 // Whether this name of the child's points to some other parent.
 pub fn Link.is_contradicted_by(self, name: Name, farm: Farm, forms: NameForms) -> Bool {
+  claim if grounds.has_recorded_parent(self, farm) {
+    result == grounds.points_elsewhere(name, self, farm, forms)
+  }
+
   @origin_of(name, farm, forms) is :someone_else
 }
 
 // Whether the historian has to list the parent's genitive before the patronymic can be checked.
 pub fn Link.needs_genitive(self, farm: Farm, forms: NameForms) -> Bool {
+  claim if grounds.has_recorded_parent(self, farm) {
+    result == grounds.is_unchecked(self, farm, forms)
+  }
+
   @origin_of(@child.name, farm, forms) is :unlisted
     or @child.sightings.any(seen => @origin_of(seen.name, farm, forms) is :unlisted)
 }

@@ -1,0 +1,94 @@
+// The grounds on which a parent is doubted, stated for claims. None of this is built, and it's kept
+// apart from the code that it checks so that one slip can't change both.
+import ./farm { Entry, Farm }
+import ./names { Name, NameForms }
+import ./parents { Link, Reason }
+import ./sightings { Criteria, Sighting }
+
+// Whether the register says what the link says.
+pub spec fn is_recorded(link: Link, farm: Farm) -> Bool {
+  (any _, entry in farm.entries { entry == link.child }) and has_recorded_parent(link, farm)
+}
+
+pub spec fn has_recorded_parent(link: Link, farm: Farm) -> Bool {
+  match link.role {
+    :father =>
+      link.child.father is some(id) and farm.entries.get(id) is some(him) and him == link.parent
+    :mother =>
+      link.child.mother is some(id) and farm.entries.get(id) is some(her) and her == link.parent
+  }
+}
+
+// Whether these are the reasons to doubt the link, with none made up and none left out.
+pub spec fn are_the_reasons(reasons: [Reason], link: Link, farm: Farm, criteria: Criteria) -> Bool {
+  opaque
+  (every reason in reasons { holds(reason, link, farm, criteria) })
+    and leave_out_nothing(reasons, link, farm, criteria)
+}
+
+pub spec fn holds(reason: Reason, link: Link, farm: Farm, criteria: Criteria) -> Bool {
+  match reason {
+    :patronymic_in_register => points_elsewhere(link.child.name, link, farm, criteria.forms)
+    :patronymic_in_census(cited) => cited.size > 0 and every seen: Sighting {
+      cited.has(seen)
+        == (link.child.sightings.has(seen)
+          and points_elsewhere(seen.name, link, farm, criteria.forms))
+    }
+    :wrong_sex | :age(_) | :own_ancestor | :household(_) => true
+  }
+}
+
+spec fn leave_out_nothing(reasons: [Reason], link: Link, farm: Farm, criteria: Criteria) -> Bool {
+  (if points_elsewhere(link.child.name, link, farm, criteria.forms) {
+    any reason in reasons { reason is :patronymic_in_register }
+  })
+    and (if any seen in link.child.sightings {
+      points_elsewhere(seen.name, link, farm, criteria.forms)
+    } {
+      any reason in reasons { reason is :patronymic_in_census(_) }
+    })
+}
+
+// Whether the last name comes from the first name of the child's recorded father or mother.
+pub spec fn is_named_for_parent(name: Name, child: Entry, farm: Farm, forms: NameForms) -> Bool {
+  is_named_for(name, child.father, farm, forms) or is_named_for(name, child.mother, farm, forms)
+}
+
+spec fn is_named_for(name: Name, parent_id: Text?, farm: Farm, forms: NameForms) -> Bool {
+  name.patronymic is some(last)
+    and parent_id is some(id)
+    and farm.entries.get(id) is some(parent)
+    and forms.derives(last, parent.name)
+}
+
+// A last name counts only against a father, and only if the names file has his genitive or the name
+// that it comes from.
+pub spec fn points_elsewhere(name: Name, link: Link, farm: Farm, forms: NameForms) -> Bool {
+  link.role is :father
+    and name.patronymic is some(last)
+    and not is_named_for_parent(name, link.child, farm, forms)
+    and (forms.has_genitive(link.parent.name) or forms.stems.has(last.stem))
+}
+
+pub spec fn cannot_be_checked(name: Name, link: Link, farm: Farm, forms: NameForms) -> Bool {
+  link.role is :father
+    and name.patronymic is not none
+    and not is_named_for_parent(name, link.child, farm, forms)
+    and not points_elsewhere(name, link, farm, forms)
+}
+
+pub spec fn is_unchecked(link: Link, farm: Farm, forms: NameForms) -> Bool {
+  cannot_be_checked(link.child.name, link, farm, forms)
+    or any seen in link.child.sightings { cannot_be_checked(seen.name, link, farm, forms) }
+}
+
+// Whether the reason blames the parent for a last name that comes from one of the child's parents.
+pub spec fn blames_own_name(reason: Reason, child: Entry, farm: Farm, forms: NameForms) -> Bool {
+  match reason {
+    :patronymic_in_register => is_named_for_parent(child.name, child, farm, forms)
+    :patronymic_in_census(cited) => any seen in cited {
+      is_named_for_parent(seen.name, child, farm, forms)
+    }
+    :wrong_sex | :age(_) | :own_ancestor | :household(_) => false
+  }
+}
