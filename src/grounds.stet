@@ -1,8 +1,8 @@
 // The grounds on which a parent is doubted, stated for claims. None of this is built, and it's kept
 // apart from the code that it checks so that one slip can't change both.
-import ./farm { Entry, Farm }
+import ./farm { Entry, Farm, Role }
 import ./names { Name, NameForms }
-import ./parents { Link, Reason }
+import ./parents { AgeGap, Link, Reason }
 import ./sightings { Criteria, Sighting }
 
 // Whether the register says what the link says.
@@ -34,7 +34,10 @@ pub spec fn holds(reason: Reason, link: Link, farm: Farm, criteria: Criteria) ->
         == (link.child.sightings.has(seen)
           and points_elsewhere(seen.name, link, farm, criteria.forms))
     }
-    :wrong_sex | :age(_) | :own_ancestor | :household(_) => true
+    :wrong_sex => is_other_sex(link.parent.name, link.role)
+    :age(gap) => is_nearest_miss(gap, link.child.sightings, link.parent.sightings, link.role)
+      and ages_rule_out(link.child.sightings, link.parent.sightings, link.role, criteria.tolerance)
+    :own_ancestor | :household(_) => true
   }
 }
 
@@ -46,6 +49,14 @@ spec fn leave_out_nothing(reasons: [Reason], link: Link, farm: Farm, criteria: C
       points_elsewhere(seen.name, link, farm, criteria.forms)
     } {
       any reason in reasons { reason is :patronymic_in_census(_) }
+    })
+    and (if is_other_sex(link.parent.name, link.role) {
+      any reason in reasons { reason is :wrong_sex }
+    })
+    and (if ages_rule_out(
+      link.child.sightings, link.parent.sightings, link.role, criteria.tolerance,
+    ) {
+      any reason in reasons { reason is :age(_) }
     })
 }
 
@@ -90,5 +101,64 @@ pub spec fn blames_own_name(reason: Reason, child: Entry, farm: Farm, forms: Nam
       is_named_for_parent(seen.name, child, farm, forms)
     }
     :wrong_sex | :age(_) | :own_ancestor | :household(_) => false
+  }
+}
+
+pub spec fn is_other_sex(name: Name, role: Role) -> Bool {
+  name.patronymic is some(last) and match role {
+    :father => last.sex is :female
+    :mother => last.sex is :male
+  }
+}
+
+// The parent's age at the child's birth, going by these two sightings.
+pub spec fn age_at_birth(child: Sighting, parent: Sighting) -> Int? {
+  (some(childs_age), some(parents_age)) = (child.age, parent.age) else return none
+  parents_age + (child.year - parent.year) - childs_age
+}
+
+// By how many years someone is too young or too old to have a child. The limits are written out
+// here, so that a slip in `Role` can't change them too.
+pub spec fn years_off(age: Int, role: Role) -> Int {
+  oldest = match role {
+    :father => 80
+    :mother => 50
+  }
+
+  max(0, max(15 - age, age - oldest))
+}
+
+// Whether both have an age on record, and no pair of their ages fits.
+pub spec fn ages_rule_out(
+  children: [Sighting],
+  parents: [Sighting],
+  role: Role,
+  tolerance: Int,
+) -> Bool {
+  has_age(children) and has_age(parents) and all_miss_by(tolerance + 1, children, parents, role)
+}
+
+pub spec fn has_age(life: [Sighting]) -> Bool {
+  any seen in life { seen.age is not none }
+}
+
+// Whether the gap cites a sighting of each, with the age that they give, and no pair comes nearer.
+pub spec fn is_nearest_miss(
+  gap: AgeGap,
+  children: [Sighting],
+  parents: [Sighting],
+  role: Role,
+) -> Bool {
+  children.has(gap.child)
+    and parents.has(gap.parent)
+    and age_at_birth(gap.child, gap.parent) == gap.years
+    and all_miss_by(years_off(gap.years, role), children, parents, role)
+}
+
+pub spec fn all_miss_by(years: Int, children: [Sighting], parents: [Sighting], role: Role) -> Bool {
+  every child in children {
+    every parent in parents {
+      if age_at_birth(child, parent) is some(age) { years_off(age, role) >= years }
+    }
   }
 }

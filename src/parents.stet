@@ -129,10 +129,20 @@ pub fn unlikely_age(
   role: Role,
   tolerance: Tolerance,
 ) -> AgeGap? {
+  claim (result is not none) == grounds.ages_rule_out(children, parents, role, tolerance)
+  claim if result is some(gap) { grounds.is_nearest_miss(gap, children, parents, role) }
+
   var nearest: AgeGap? = none
-  for child in children {
+  for children_done, child in children {
+    invariant if nearest is some(gap) { is_miss(gap, children, parents, role, tolerance) }
+    invariant none_is_nearer(nearest, children[..children_done], parents, role)
+
     child_born = child.birth_year() else continue
-    for parent in parents {
+    for parents_done, parent in parents {
+      invariant if nearest is some(gap) { is_miss(gap, children, parents, role, tolerance) }
+      invariant none_is_nearer(nearest, children[..children_done], parents, role)
+      invariant none_is_nearer(nearest, [child], parents[..parents_done], role)
+
       parent_born = parent.birth_year() else continue
       years = child_born - parent_born
       miss = years_outside(role, years)
@@ -145,6 +155,33 @@ pub fn unlikely_age(
   nearest
 }
 
+spec fn none_is_nearer(
+  nearest: AgeGap?,
+  children: [Sighting],
+  parents: [Sighting],
+  role: Role,
+) -> Bool {
+  match nearest {
+    some(gap) => grounds.all_miss_by(grounds.years_off(gap.years, role), children, parents, role)
+    none => not (grounds.has_age(children) and grounds.has_age(parents))
+  }
+}
+
+spec fn is_miss(
+  gap: AgeGap,
+  children: [Sighting],
+  parents: [Sighting],
+  role: Role,
+  tolerance: Int,
+) -> Bool {
+  children.has(gap.child)
+    and parents.has(gap.parent)
+    and grounds.age_at_birth(gap.child, gap.parent) == gap.years
+    and grounds.years_off(gap.years, role) > tolerance
+}
+
 fn years_outside(role: Role, age: Int) -> Int {
+  claim result == grounds.years_off(age, role)
+
   (age - age.clamp(role.youngest, role.oldest)).abs()
 }
