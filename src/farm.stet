@@ -43,6 +43,12 @@ pub fn Farm.household_of(self, sighting: Sighting) -> [Resident] {
   @households[(sighting.year, sighting.household.key)]
 }
 
+// Returns the sightings of the resident's entry, if there is one.
+pub fn Farm.sightings_of(self, resident: Resident) -> [Sighting] {
+  id = resident.entry_id else return []
+  @entries[id].sightings
+}
+
 pub fn Farm.census_line_count(self) -> Int {
   var count = 0
   for _, residents in @households { count += residents.size }

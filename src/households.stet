@@ -1,7 +1,7 @@
 // What the census households say about whose child someone is.
 import ./farm { Farm, Resident }
 import ./parents { Link }
-import ./sightings { Criteria, Sighting }
+import ./sightings { Criteria, Sighting, Tolerance }
 
 // From about this age, people left home to work on other farms.
 const working_age = 15
@@ -20,7 +20,7 @@ pub fn likelier_parent(link: Link, farm: Farm, criteria: Criteria) -> Candidate?
   for child in link.child.sightings {
     if not (child.age is some(age) and age < working_age) { continue }
     for adult in farm.household_of(child) {
-      if could_be_parent(adult, child, link, criteria)
+      if could_be_parent(adult, child, link, farm, criteria)
           and has_fitting_name(adult, child, link, farm, criteria) {
         return Candidate { child, adult }
       }
@@ -30,10 +30,16 @@ pub fn likelier_parent(link: Link, farm: Farm, criteria: Criteria) -> Candidate?
   none
 }
 
-fn could_be_parent(adult: Resident, child: Sighting, link: Link, criteria: Criteria) -> Bool {
+fn could_be_parent(
+  adult: Resident,
+  child: Sighting,
+  link: Link,
+  farm: Farm,
+  criteria: Criteria,
+) -> Bool {
   adult.entry_id != link.child.id
     and link.role.suits(adult.sighting.name)
-    and parents.unlikely_age([child], [adult.sighting], link.role, criteria.tolerance) is none
+    and is_of_age(adult.sighting, farm.sightings_of(adult), child, link, criteria.tolerance)
 }
 
 // Whether the adult is the recorded parent's namesake, or explains a last name that no parent does.
@@ -53,7 +59,32 @@ fn has_fitting_name(
 // Whether one of the people in a fused entry is likely to be the parent that the link means.
 pub fn raised(life: [Sighting], link: Link, criteria: Criteria) -> Bool {
   link.child.sightings.any(child => life.any(adult => {
-    lived_together([child], [adult])
-      and parents.unlikely_age([child], [adult], link.role, criteria.tolerance) is none
+    lived_together([child], [adult]) and is_of_age(adult, life, child, link, criteria.tolerance)
   }))
+}
+
+// Whether the adult, whose sightings are `life`, is of an age to be the parent of the link's child.
+// Someone with no age on record may be.
+fn is_of_age(
+  adult: Sighting,
+  life: [Sighting],
+  child: Sighting,
+  link: Link,
+  tolerance: Tolerance,
+) -> Bool {
+  births = birth_years(adult, life)
+  childs_births = birth_years(child, link.child.sightings)
+  births.is_empty() or births.any(born => {
+    if childs_births.is_empty() { return child.year - born + tolerance >= link.role.youngest }
+    childs_births.any(childs => parents.years_outside(link.role, childs - born) <= tolerance)
+  })
+}
+
+// A blank age is taken from the same person's other sightings.
+fn birth_years(seen: Sighting, life: [Sighting]) -> List<Int> {
+  if seen.birth_year() is some(born) {
+    [born]
+  } else {
+    life.filter_map(other => other.birth_year())
+  }
 }

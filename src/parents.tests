@@ -120,3 +120,11 @@ test "the woman that a child is named for isn't offered as the father" {
   expect doubts_at_holl(["1850,Hóll,Páll Guðrúnarson,4,C", "1850,Hóll,Guðrún Jónsdóttir,30,"])
     == "C's father: patronymic [2]"
 }
+
+test "a namesake's blank age fits, unless the namesake's other sightings rule it out" {
+  register = [jon, "C,Páll,F,", "B,Jón,,"]
+  census: List<Str> = ["1850,Hóll,Páll,4,C", "1850,Hóll,Jón,,B"]
+  expect doubts(register, census) == "C's father: household [2, 3]"
+  expect doubts(register, census + ["1855,Hóll,Jón,45,B"]) == "C's father: household [2, 3]"
+  expect doubts(register, census + ["1855,Hóll,Jón,6,B"]) == ""
+}

@@ -65,3 +65,29 @@ test "a fused entry's child goes to the grandfather, though he lived with the gr
   expect printed.count("Probably the parent of Sigurður") == 1
   expect printed.contains("who shared a household.\n  Person 2, born about 1840:")
 }
+
+// Jón is two people, born in 1776 and in 1840. Returns the births of those who are shown as the
+// parent of Páll.
+fn shown_as_parent(census: List<Str>) -> List<Text> {
+  both: List<Str> = ["1816,Á,Jón,40,J", "1870,Bakki,Jón,30,J"]
+  report_on(["J,Jón,,", "P,Páll,J,"], both + census)
+    .split_text("born about ")
+    .filter(person => person.contains("Probably the parent"))
+    .map(person => "{person.cut(':').0}")
+}
+
+test "a boy isn't shown as the parent of someone whose age is blank" {
+  expect shown_as_parent(["1852,Hóll,Jón,12,J", "1852,Hóll,Páll,,P"]) == []
+  expect shown_as_parent(["1853,Hóll,Jón,13,J", "1853,Hóll,Páll,,P"]) == ["1840"]
+}
+
+test "a child's blank age is taken from the child's other sightings" {
+  together: List<Str> = ["1865,Hóll,Jón,25,J", "1865,Hóll,Páll,,P"]
+  expect shown_as_parent(together + ["1820,Hóll,Páll,10,P"]) == []
+  expect shown_as_parent(together + ["1880,Hóll,Páll,20,P"]) == ["1840"]
+}
+
+test "a person's blank age is taken from that person's other sightings" {
+  expect shown_as_parent(["1860,Bakki,Jón,,J", "1860,Bakki,Páll,50,P"]) == []
+  expect shown_as_parent(["1860,Bakki,Jón,,J", "1860,Bakki,Páll,1,P"]) == ["1840"]
+}
