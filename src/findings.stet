@@ -27,7 +27,7 @@ pub fn of(farm: Farm, criteria: Criteria) -> Findings {
   // A last name that comes from either recorded parent is never held against a parent.
   claim every doubt in result.doubts {
     every reason in doubt.reasons {
-      not grounds.blames_own_name(reason, doubt.link.child, farm, criteria.forms)
+      not grounds.blames_own_name(reason, doubt.link, farm, criteria.forms)
     }
   }
 

@@ -1,5 +1,6 @@
 // Finds the entries that have probably fused several people, with the evidence for each.
 import ./farm { Entry }
+import ./grounds
 import ./grouping { Group }
 import ./households
 import ./parents { Link }
@@ -49,6 +50,13 @@ pub fn Fusion.other_fits(
 
 // Returns those of the entry's children that are probably this person's.
 pub fn Fusion.children_of(self, person: Size, criteria: Criteria) -> List<Entry> {
+  require person < @people.size
+  claim every child: Entry {
+    result.has(child) == any link in @children {
+      link.child == child and grounds.raised(@people[person], link, criteria.tolerance)
+    }
+  }
+
   @children
     .filter(link => households.raised(@people[person], link, criteria))
     .map(link => link.child)

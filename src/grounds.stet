@@ -1,6 +1,6 @@
-// The grounds on which a parent is doubted, stated for claims. None of this is built, and it's kept
-// apart from the code that it checks so that one slip can't change both.
-import ./farm { Entry, Farm, Role }
+// The grounds on which a parent is doubted or proposed, stated for claims. None of this is built,
+// and it's kept apart from the code that it checks so that one slip can't change both.
+import ./farm { Entry, Farm, Resident, Role }
 import ./names { Name, NameForms }
 import ./parents { AgeGap, Link, Reason }
 import ./sightings { Criteria, Sighting }
@@ -37,7 +37,9 @@ pub spec fn holds(reason: Reason, link: Link, farm: Farm, criteria: Criteria) ->
     :wrong_sex => is_other_sex(link.parent.name, link.role)
     :age(gap) => is_nearest_miss(gap, link.child.sightings, link.parent.sightings, link.role)
       and ages_rule_out(link.child.sightings, link.parent.sightings, link.role, criteria.tolerance)
-    :own_ancestor | :household(_) => true
+    :own_ancestor => true  // This one is only tested.
+    :household(found) =>
+      never_met(link) and is_likelier(found.adult, found.child, link, farm, criteria)
   }
 }
 
@@ -57,6 +59,9 @@ spec fn leave_out_nothing(reasons: [Reason], link: Link, farm: Farm, criteria: C
       link.child.sightings, link.parent.sightings, link.role, criteria.tolerance,
     ) {
       any reason in reasons { reason is :age(_) }
+    })
+    and (if never_met(link) and has_likelier_parent(link, farm, criteria) {
+      any reason in reasons { reason is :household(_) }
     })
 }
 
@@ -94,13 +99,16 @@ pub spec fn is_unchecked(link: Link, farm: Farm, forms: NameForms) -> Bool {
 }
 
 // Whether the reason blames the parent for a last name that comes from one of the child's parents.
-pub spec fn blames_own_name(reason: Reason, child: Entry, farm: Farm, forms: NameForms) -> Bool {
+pub spec fn blames_own_name(reason: Reason, link: Link, farm: Farm, forms: NameForms) -> Bool {
+  child = link.child
   match reason {
     :patronymic_in_register => is_named_for_parent(child.name, child, farm, forms)
     :patronymic_in_census(cited) => any seen in cited {
       is_named_for_parent(seen.name, child, farm, forms)
     }
-    :wrong_sex | :age(_) | :own_ancestor | :household(_) => false
+    :household(found) => is_named_for_parent(found.child.name, child, farm, forms)
+      and not are_namesakes(found.adult.sighting.name, link.parent.name, forms)
+    :wrong_sex | :age(_) | :own_ancestor => false
   }
 }
 
@@ -159,6 +167,89 @@ pub spec fn all_miss_by(years: Int, children: [Sighting], parents: [Sighting], r
   every child in children {
     every parent in parents {
       if age_at_birth(child, parent) is some(age) { years_off(age, role) >= years }
+    }
+  }
+}
+
+spec fn are_housemates(a: Sighting, b: Sighting) -> Bool {
+  a.year == b.year and a.household.key == b.household.key
+}
+
+pub spec fn never_met(link: Link) -> Bool {
+  every child in link.child.sightings {
+    every parent in link.parent.sightings { not are_housemates(child, parent) }
+  }
+}
+
+pub spec fn has_likelier_parent(link: Link, farm: Farm, criteria: Criteria) -> Bool {
+  any child in link.child.sightings {
+    any adult in residents_with(child, farm) { is_likelier(adult, child, link, farm, criteria) }
+  }
+}
+
+pub spec fn residents_with(seen: Sighting, farm: Farm) -> [Resident] {
+  farm.households.get((seen.year, seen.household.key)) else []
+}
+
+// Whether a child under 15 lives with this adult, who is of a fitting age and sex, and who has the
+// parent's first name or explains a last name that neither parent does.
+pub spec fn is_likelier(
+  adult: Resident,
+  child: Sighting,
+  link: Link,
+  farm: Farm,
+  criteria: Criteria,
+) -> Bool {
+  link.child.sightings.has(child)
+    and child.age is some(age)
+    and age < 15
+    and residents_with(child, farm).has(adult)
+    and adult.entry_id != link.child.id
+    and not is_other_sex(adult.sighting.name, link.role)
+    and is_of_age(adult.sighting, life_of(adult, farm), child, link, criteria.tolerance)
+    and (are_namesakes(adult.sighting.name, link.parent.name, criteria.forms)
+      or (child.name.patronymic is some(last)
+        and criteria.forms.derives(last, adult.sighting.name)
+        and points_elsewhere(child.name, link, farm, criteria.forms)))
+}
+
+spec fn are_namesakes(a: Name, b: Name, forms: NameForms) -> Bool {
+  a.first == b.first or forms.spellings.are_listed_together(a.first, b.first)
+}
+
+spec fn life_of(resident: Resident, farm: Farm) -> [Sighting] {
+  if resident.entry_id is some(id) and farm.entries.get(id) is some(entry) {
+    entry.sightings
+  } else {
+    []
+  }
+}
+
+// Whether some birth that's on record for the adult suits one that's on record for the child.
+pub spec fn is_of_age(
+  adult: Sighting,
+  life: [Sighting],
+  child: Sighting,
+  link: Link,
+  tolerance: Int,
+) -> Bool {
+  opaque
+  adults = if adult.age is none { life } else { [adult] }
+  children = if child.age is none { link.child.sightings } else { [child] }
+  if has_age(children) {
+    not ages_rule_out(children, adults, link.role, tolerance)
+  } else {
+    not has_age(adults) or any seen in adults {
+      seen.age is some(age) and age + (child.year - seen.year) + tolerance >= 15
+    }
+  }
+}
+
+// Whether the person shared a household with the link's child, and is of an age to be the parent.
+pub spec fn raised(life: [Sighting], link: Link, tolerance: Int) -> Bool {
+  any child in link.child.sightings {
+    any adult in life {
+      are_housemates(child, adult) and is_of_age(adult, life, child, link, tolerance)
     }
   }
 }

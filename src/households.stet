@@ -1,5 +1,6 @@
 // What the census households say about whose child someone is.
 import ./farm { Farm, Resident }
+import ./grounds
 import ./parents { Link }
 import ./sightings { Criteria, Sighting, Tolerance }
 
@@ -16,6 +17,13 @@ pub fn lived_together(ours: [Sighting], theirs: [Sighting]) -> Bool {
 // Looks for a likelier parent of a child who was never seen with the recorded one. Fostering was
 // common, so living apart isn't doubtful by itself.
 pub fn likelier_parent(link: Link, farm: Farm, criteria: Criteria) -> Candidate? {
+  proved require grounds.has_recorded_parent(link, farm)
+  claim (result is not none)
+    == (grounds.never_met(link) and grounds.has_likelier_parent(link, farm, criteria))
+  claim if result is some(found) {
+    grounds.is_likelier(found.adult, found.child, link, farm, criteria)
+  }
+
   if lived_together(link.child.sightings, link.parent.sightings) { return none }
   for child in link.child.sightings {
     if not (child.age is some(age) and age < working_age) { continue }
@@ -58,6 +66,8 @@ fn has_fitting_name(
 
 // Whether one of the people in a fused entry is likely to be the parent that the link means.
 pub fn raised(life: [Sighting], link: Link, criteria: Criteria) -> Bool {
+  claim result == grounds.raised(life, link, criteria.tolerance)
+
   link.child.sightings.any(child => life.any(adult => {
     lived_together([child], [adult]) and is_of_age(adult, life, child, link, criteria.tolerance)
   }))
@@ -72,19 +82,17 @@ fn is_of_age(
   link: Link,
   tolerance: Tolerance,
 ) -> Bool {
-  births = birth_years(adult, life)
-  childs_births = birth_years(child, link.child.sightings)
-  births.is_empty() or births.any(born => {
-    if childs_births.is_empty() { return child.year - born + tolerance >= link.role.youngest }
-    childs_births.any(childs => parents.years_outside(link.role, childs - born) <= tolerance)
-  })
-}
+  claim result == grounds.is_of_age(adult, life, child, link, tolerance)
 
-// A blank age is taken from the same person's other sightings.
-fn birth_years(seen: Sighting, life: [Sighting]) -> List<Int> {
-  if seen.birth_year() is some(born) {
-    [born]
-  } else {
-    life.filter_map(other => other.birth_year())
+  // A blank age is taken from the same person's other sightings.
+  adults: [Sighting] = if adult.age is none { life } else { [adult] }
+  children: [Sighting] = if child.age is none { link.child.sightings } else { [child] }
+  if children.any(seen => seen.age is not none) {
+    return parents.unlikely_age(children, adults, link.role, tolerance) is none
   }
+
+  // All that's known is that the child had been born by this census.
+  latest = child.year - link.role.youngest + tolerance
+  adults.all(seen => seen.age is none)
+    or adults.any(seen => seen.birth_year() is some(born) and born <= latest)
 }

@@ -180,7 +180,7 @@ spec fn is_miss(
     and grounds.years_off(gap.years, role) > tolerance
 }
 
-pub fn years_outside(role: Role, age: Int) -> Int {
+fn years_outside(role: Role, age: Int) -> Int {
   claim result == grounds.years_off(age, role)
 
   (age - age.clamp(role.youngest, role.oldest)).abs()
