@@ -1,8 +1,9 @@
 // Runs every check on a farm.
 import ./ancestry { Loops }
-import ./farm { Farm }
+import ./farm { Entry, Farm }
 import ./fusion { Fusion }
 import ./grounds
+import ./grouping
 import ./mismatch { Mismatch }
 import ./parents { Doubt, Link }
 import ./sightings { Criteria }
@@ -16,6 +17,19 @@ pub data Findings {
 }
 
 pub fn of(farm: Farm, criteria: Criteria) -> Findings {
+  // An entry is reported as fused just if two of its ages conflict, and then with sound groups and
+  // all of its children.
+  claim every fused in result.fusions { is_sound(fused, farm, criteria) }
+
+  // Its other conflicts are reported too, and none is made up.
+  claim every each in result.mismatches {
+    each.is_founded(criteria) and is_registered(each.entry, farm)
+  }
+
+  claim every _, entry in farm.entries {
+    is_reported(entry, result.fusions, result.mismatches, criteria)
+  }
+
   // Each doubt is about a recorded parent, and gives exactly the reasons that hold.
   claim every doubt in result.doubts { is_founded(doubt, farm, criteria) }
 
@@ -41,8 +55,22 @@ pub fn of(farm: Farm, criteria: Criteria) -> Findings {
   links_by_parent = links.group_by(link => link.parent.id)
 
   var found = Findings {}
-  for id, entry in farm.entries {
-    fused = fusion.find(entry, links_by_parent.get(id) else [], criteria)
+  for _, entry in farm.entries {
+    invariant every each in found.fusions { is_sound(each, farm, criteria) }
+    invariant every each in found.mismatches {
+      each.is_founded(criteria) and is_registered(each.entry, farm)
+    }
+
+    invariant every id, other in farm.entries {
+      _rest.has(id) or is_reported(other, found.fusions, found.mismatches, criteria)
+    }
+
+    children = links_by_parent.get(entry.id) else []
+    prove every link: Link {
+      children.has(link) == (links.has(link) and link.parent.id == entry.id)
+    }
+
+    fused = fusion.find(entry, children, criteria)
     mismatched = mismatch.find(entry, fused is not none, criteria)
     if fused is some(finding) { found.fusions.push(finding) }
     if mismatched is some(finding) { found.mismatches.push(finding) }
@@ -62,6 +90,35 @@ pub fn of(farm: Farm, criteria: Criteria) -> Findings {
   }
 
   found
+}
+
+spec fn is_registered(entry: Entry, farm: Farm) -> Bool {
+  any _, each in farm.entries { each == entry }
+}
+
+spec fn is_sound(fused: Fusion, farm: Farm, criteria: Criteria) -> Bool {
+  is_registered(fused.entry, farm)
+    and fusion.has_age_conflict(fused.entry, criteria.tolerance)
+    and grouping.is_split_of(fused.people, fused.entry.sightings, criteria)
+    and every link: Link {
+      fused.children.has(link)
+        == (grounds.is_recorded(link, farm) and link.parent.id == fused.entry.id)
+    }
+}
+
+spec fn is_reported(
+  entry: Entry,
+  fusions: [Fusion],
+  mismatches: [Mismatch],
+  criteria: Criteria,
+) -> Bool {
+  is_split = fusion.has_age_conflict(entry, criteria.tolerance)
+  (if is_split {
+    any fused in fusions { fused.entry == entry }
+  })
+    and if mismatch.is_called_for(entry, is_split, criteria) {
+      any each in mismatches { each.entry == entry }
+    }
 }
 
 spec fn is_founded(doubt: Doubt, farm: Farm, criteria: Criteria) -> Bool {

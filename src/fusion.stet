@@ -9,21 +9,53 @@ import ./sightings { Conflict, Criteria, Sighting, ages_conflict }
 // Two sightings that can't belong to one life, and why.
 pub data Clash { first: Sighting, second: Sighting, conflict: Conflict }
 
+// Whether it cites a sighting from each list, and they do conflict for the reason that it gives.
+pub spec fn Clash.is_between(
+  self,
+  ours: [Sighting],
+  theirs: [Sighting],
+  criteria: Criteria,
+) -> Bool {
+  ours.has(@first) and theirs.has(@second) and match @conflict {
+    :ages => ages_conflict(@first, @second, criteria.tolerance)
+    :same_census => @first.year == @second.year and @first.line != @second.line
+    :names => not criteria.forms.differ_only_by_variants(@first.name, @second.name)
+  }
+}
+
 pub data Fusion { entry: Entry, people: List<Group>, children: List<Link> }
 
 pub fn find(entry: Entry, children: [Link], criteria: Criteria) -> Fusion? {
-  claim (result is not none) == any a in entry.sightings {
-    any b in entry.sightings { ages_conflict(a, b, criteria.tolerance) }
+  claim (result is not none) == has_age_conflict(entry, criteria.tolerance)
+  claim if result is some(fused) {
+    fused.entry == entry
+      and fused.children == children
+      and grouping.is_split_of(fused.people, entry.sightings, criteria)
   }
 
   Fusion { entry, people: try grouping.split(entry.sightings, criteria), children }
 }
 
+pub spec fn has_age_conflict(entry: Entry, tolerance: Int) -> Bool {
+  any a in entry.sightings {
+    any b in entry.sightings { ages_conflict(a, b, tolerance) }
+  }
+}
+
 // Returns a clash that keeps two of the people apart, and one of ages if there is one.
 pub fn Fusion.clash_between(self, one: Size, other: Size, criteria: Criteria) -> Clash {
+  require one < @people.size, other < @people.size
+  claim result.is_between(@people[one], @people[other], criteria)
+
   var weaker: Clash? = none
   for first in @people[one] {
+    invariant if weaker is some(clash) { clash.is_between(@people[one], @people[other], criteria) }
+
     for second in @people[other] {
+      invariant if weaker is some(clash) {
+        clash.is_between(@people[one], @people[other], criteria)
+      }
+
       conflict = criteria.conflict(first, second) else continue
       if conflict is :ages { return Clash { first, second, conflict } }
       if weaker is none { weaker = Clash { first, second, conflict } }

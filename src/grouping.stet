@@ -33,6 +33,16 @@ pub fn split(seen: [Sighting], criteria: Criteria) -> List<Group>? {
   if by_household.size <= by_birth.size { by_household } else { by_birth }
 }
 
+// All that `split` promises of its groups, for the claims of those who pass them on.
+pub spec fn is_split_of(groups: [Group], seen: [Sighting], criteria: Criteria) -> Bool {
+  opaque
+  (every sighting: Sighting {
+    times_in(groups, sighting) == seen.count(each => each == sighting)
+  })
+    and (every group in groups { is_one_life(group, criteria) })
+    and none_can_merge(groups, criteria)
+}
+
 spec fn times_in(groups: [Group], sighting: Sighting) -> Int {
   groups.sum(group => group.count(each => each == sighting))
 }
@@ -41,7 +51,7 @@ spec fn is_one_life(group: [Sighting], criteria: Criteria) -> Bool {
   group.size > 0 and all_allowed(group, group, criteria)
 }
 
-spec fn all_allowed(ours: [Sighting], theirs: [Sighting], criteria: Criteria) -> Bool {
+pub spec fn all_allowed(ours: [Sighting], theirs: [Sighting], criteria: Criteria) -> Bool {
   every a in ours {
     every b in theirs { criteria.allow(a, b) }
   }
