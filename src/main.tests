@@ -1,5 +1,7 @@
 // These tests run the real main on a simulated machine.
 import server/scenarios { CommandResult, run_command, start_command, write_file }
+import ./drawn { Sample }
+import ./model
 
 const example_names: [u8] = embed "../example/names.csv"
 const example_register: [u8] = embed "../example/register.csv"
@@ -269,7 +271,7 @@ fn can_be_one_life(lines: [Int], rows: [Drawn], tolerance: Int) -> Bool {
 test "the printed groups follow the spec" (rows: DrawnRows, tolerance: SmallTolerance)
     with scenarios {
   with_example(() => {
-    outcome = check_jon(rows.map(drawn => drawn.row()).join(""), "-t {tolerance}")
+    outcome = check_jon(rows.map(each => each.row()).join(""), "-t {tolerance}")
     groups = printed_groups(outcome.stdout)
     lines = List.filled_by(rows.size, at => at + 2)
     is_sound = can_be_one_life(lines, rows, tolerance) and rows.all(row => row.spelling.is_jonsson)
@@ -285,6 +287,37 @@ test "the printed groups follow the spec" (rows: DrawnRows, tolerance: SmallTole
       expect can_be_one_life(group, rows, tolerance)
       expect not groups[..at].any(other => can_be_one_life(group + other, rows, tolerance))
     }
+  })
+}
+
+fn check_sample(farm: Sample) -> CommandResult {
+  write_file("names", drawn.names_file)
+  write_file("register", farm.register_file())
+  write_file("census", farm.census_file())
+  outcome = run_command("{files} -t {farm.tolerance}")
+  expect outcome.stderr == ""
+  model.check_report(outcome.stdout, farm)
+  outcome
+}
+
+test "a drawn farm's report is the model's" (seed: u64) with scenarios {
+  with_example(() => { _ = check_sample(Sample(seed)) })
+}
+
+test "the drawn farms have every kind of finding" with scenarios {
+  with_example(() => {
+    var printed = ""
+    for seed in 0..300 { printed.add(check_sample(Sample(u64(seed))).stdout) }
+    kinds = [
+      "probably 3 people",
+      "could also be",
+      "of unknown age",
+      "put the birth by",
+      "are both in",
+      "have names that aren't",
+      "variant of the register's",
+    ]
+    expect kinds.filter(kind => not printed.contains(kind)) == []
   })
 }
 
