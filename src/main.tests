@@ -296,7 +296,8 @@ fn check_sample(farm: Sample) -> CommandResult {
   write_file("census", farm.census_file())
   outcome = run_command("{files} -t {farm.tolerance}")
   expect outcome.stderr == ""
-  model.check_report(outcome.stdout, farm)
+  has_findings = model.check_report(outcome.stdout, farm)
+  expect outcome.exit_code == if has_findings { 1 } else { 0 }
   outcome
 }
 
@@ -307,7 +308,7 @@ test "a drawn farm's report is the model's" (seed: u64) with scenarios {
 test "the drawn farms have every kind of finding" with scenarios {
   with_example(() => {
     var printed = ""
-    for seed in 0..300 { printed.add(check_sample(Sample(u64(seed))).stdout) }
+    for seed in 0..1000 { printed.add(check_sample(Sample(u64(seed))).stdout) }
     kinds = [
       "probably 3 people",
       "could also be",
@@ -316,6 +317,17 @@ test "the drawn farms have every kind of finding" with scenarios {
       "are both in",
       "have names that aren't",
       "variant of the register's",
+      "Probably the parent",
+      "In the register",
+      "In the census",
+      "of the other sex",
+      "at the birth",
+      "after the child",
+      "its own ancestor",
+      "father, but lives with a likelier one, entry",
+      "mother, but lives with a likelier one",
+      "who has no entry",
+      "list the genitive",
     ]
     expect kinds.filter(kind => not printed.contains(kind)) == []
   })

@@ -5,7 +5,8 @@ import ./drawn { FullName, Person, Sample, Seen }
 
 type Lines = List<Text>
 
-pub fn check_report(printed: Str, farm: Sample) {
+// Returns whether there was anything to report.
+pub fn check_report(printed: Str, farm: Sample) -> Bool {
   fused = farm.people.filter(person => is_fused(person, farm))
   fusions = section("LIKELY FUSED ENTRIES", printed)
   expect fusions.size == fused.size
@@ -16,6 +17,17 @@ pub fn check_report(printed: Str, farm: Sample) {
   mismatches = section("OTHER CONFLICTS", printed)
   expect mismatches.size == unfit.size
   for at, person in unfit { check_mismatch(mismatches[at], person, farm) }
+
+  doubts = ties(farm).map(tie => describe_doubt(tie, farm)).filter(lines => lines.size > 1)
+  expect section("DOUBTFUL PARENTS", printed) == doubts
+
+  unchecked = ties(farm).filter(tie => is_unchecked(tie, farm)).map(describe_unchecked)
+  expect section("PATRONYMICS THAT COULDN'T BE CHECKED", printed) == unchecked
+
+  numbers = printed.lines()[..2].join(" ").words().filter_map(word => word.to_int())
+  expect numbers
+    == [farm.people.size, farm.census.size, farm.tolerance, fused.size, unfit.size, doubts.size]
+  fused.size + unfit.size + doubts.size + unchecked.size > 0
 }
 
 // Returns the paragraphs under a title, without their indents or the padding between columns.
@@ -102,6 +114,11 @@ fn check_fusion(printed: [Text], person: Person, farm: Sample) {
   for at, group in groups {
     expect group.size > 0 and clashes(group, group, farm) == []
     expected += describe_person(at, groups, farm)
+    for tie in ties(farm) {
+      if tie.parent == person and raised(group, tie, farm) {
+        expected.push("Probably the parent of {cite_entry(tie.child)}, who shared a household.")
+      }
+    }
   }
 
   // Every two people are kept apart by a clash, which is one of ages if there is one.
@@ -117,7 +134,7 @@ fn check_fusion(printed: [Text], person: Person, farm: Sample) {
     }
   }
 
-  expect printed.filter(line => not line.starts_with("Probably the parent")) == expected
+  expect printed == expected
 }
 
 fn describe_person(at: Size, groups: [List<Seen>], farm: Sample) -> Lines {
@@ -174,4 +191,168 @@ fn check_mismatch(printed: [Text], person: Person, farm: Sample) {
   }
 
   expect printed == expected
+}
+
+// A child, and one of the parents that the register gives it.
+data Tie { child: Person, parent: Person, is_father: Bool }
+
+fn Tie.role(self) -> Str {
+  if @is_father { "father" } else { "mother" }
+}
+
+fn ties(farm: Sample) -> List<Tie> {
+  var found = List<Tie>()
+  for child in farm.people {
+    if child.father is some(id) {
+      found.push(Tie { child, parent: farm.people[id], is_father: true })
+    }
+
+    if child.mother is some(id) {
+      found.push(Tie { child, parent: farm.people[id], is_father: false })
+    }
+  }
+
+  found
+}
+
+// Returns a heading, and then the lines of each reason.
+fn describe_doubt(tie: Tie, farm: Sample) -> Lines {
+  role = tie.role()
+  var lines: Lines = ["{cite_entry(tie.child)} has a doubtful {role}, {cite_entry(tie.parent)}."]
+  if is_stray(tie.child.name, tie, farm) {
+    lines.push("In the register, the last name isn't from a recorded parent's first name.")
+  }
+
+  strays = sightings(tie.child, farm).filter(seen => is_stray(seen.name, tie, farm))
+  if strays.size > 0 {
+    lines.push("In the census, the last name isn't from a recorded parent's first name:")
+    lines += strays.map(cite)
+  }
+
+  if is_other_sex(tie.parent.name, tie) {
+    lines.push("The {role}'s own last name is one of the other sex.")
+  }
+
+  lines += describe_age(tie, farm)
+  if descends_from(tie.parent, tie.child, farm.people.size, farm) {
+    lines.push("This makes the entry its own ancestor, as when two generations are fused.")
+  }
+
+  lines + describe_household(tie, farm)
+}
+
+// Nothing tells the program that Arnarson comes from Örn.
+fn comes_from(name: FullName, parent: FullName) -> Bool {
+  name.last.root == parent.first.root and parent.first.root != :orn
+}
+
+fn is_unexplained(name: FullName, tie: Tie, farm: Sample) -> Bool {
+  tie.is_father
+    and name.last.root is not none
+    and not ties(farm).any(each => each.child == tie.child and comes_from(name, each.parent.name))
+}
+
+fn is_unlisted(name: FullName, tie: Tie) -> Bool {
+  name.last.root == :orn and tie.parent.name.first.root == :orn
+}
+
+fn is_stray(name: FullName, tie: Tie, farm: Sample) -> Bool {
+  is_unexplained(name, tie, farm) and not is_unlisted(name, tie)
+}
+
+fn is_unchecked(tie: Tie, farm: Sample) -> Bool {
+  names = sightings(tie.child, farm).map(seen => seen.name) + [tie.child.name]
+  names.any(name => is_unexplained(name, tie, farm) and is_unlisted(name, tie))
+}
+
+fn describe_unchecked(tie: Tie) -> Lines {
+  ["{cite_entry(tie.child)}: list the genitive of the father's name, {tie.parent.name.written()}."]
+}
+
+fn is_other_sex(name: FullName, tie: Tie) -> Bool {
+  name.last.root is not none and name.last.is_daughter == tie.is_father
+}
+
+fn years_off(age: Int, tie: Tie) -> Int {
+  max(15 - age, age - if tie.is_father { 80 } else { 50 })
+}
+
+fn describe_age(tie: Tie, farm: Sample) -> Lines {
+  pairs = sightings(tie.child, farm).flat_map(child => {
+    sightings(tie.parent, farm)
+      .filter_map(parent => (child, parent, (try birth(child)) - (try birth(parent))))
+  })
+
+  (child, parent, age) = pairs.min_by(pair => years_off(pair.2, tie)) else return []
+  if years_off(age, tie) <= farm.tolerance { return [] }
+  when: Text = if age < 0 {
+    "born {(-age).with_noun("year")} after the child"
+  } else {
+    "{age} at the birth"
+  }
+
+  ["The {tie.role()} would have been {when}:", cite(child), cite(parent)]
+}
+
+fn descends_from(person: Person, ancestor: Person, generations: Int, farm: Sample) -> Bool {
+  person == ancestor
+    or (generations > 0 and ties(farm).any(tie => {
+      tie.child == person and descends_from(tie.parent, ancestor, generations - 1, farm)
+    }))
+}
+
+fn are_housemates(a: Seen, b: Seen) -> Bool { a.year == b.year and a.home.place == b.home.place }
+
+fn describe_household(tie: Tie, farm: Sample) -> Lines {
+  life = sightings(tie.child, farm)
+  if life.any(child => sightings(tie.parent, farm).any(parent => are_housemates(child, parent))) {
+    return []
+  }
+
+  for child in life.filter(seen => seen.age is some(age) and age < 15) {
+    adult = farm.census.first_where(seen => is_likelier(seen, child, tie, farm)) else continue
+    who: Text = if adult.entry is some(id) { "entry E{id}" } else { "who has no entry" }
+    return [
+      "The child is never seen with this {tie.role()}, but lives with a likelier one, {who}:",
+      cite(child),
+      cite(adult),
+    ]
+  }
+
+  []
+}
+
+fn is_likelier(adult: Seen, child: Seen, tie: Tie, farm: Sample) -> Bool {
+  life = farm.census.filter(seen => adult.entry is not none and seen.entry == adult.entry)
+  are_housemates(adult, child)
+    and adult.entry != child.entry
+    and not is_other_sex(adult.name, tie)
+    and is_of_age(adult, life, child, tie, farm)
+    and (adult.name.first.root == tie.parent.name.first.root
+      or (comes_from(child.name, adult.name) and is_stray(child.name, tie, farm)))
+}
+
+fn raised(life: [Seen], tie: Tie, farm: Sample) -> Bool {
+  sightings(tie.child, farm).any(child => {
+    life.any(adult => are_housemates(adult, child) and is_of_age(adult, life, child, tie, farm))
+  })
+}
+
+fn is_of_age(adult: Seen, life: [Seen], child: Seen, tie: Tie, farm: Sample) -> Bool {
+  births = known_births(adult, life)
+  var childs_births = known_births(child, sightings(tie.child, farm))
+
+  // A child with no age on record may have been born in any earlier year.
+  if childs_births.is_empty() {
+    childs_births = List.filled_by(200, back => child.year - back)
+  }
+
+  births.is_empty()
+    or births.any(
+      born => childs_births.any(childs => years_off(childs - born, tie) <= farm.tolerance)
+    )
+}
+
+fn known_births(seen: Seen, life: [Seen]) -> List<Int> {
+  if birth(seen) is some(year) { [year] } else { life.filter_map(birth) }
 }
