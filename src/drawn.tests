@@ -1,18 +1,14 @@
 // Small farms that are drawn at random, and the files that a historian would write for them. Most
 // rows are nearly right, so that the drawn farms fall on both sides of each rule.
 import random { Rng }
+import ./layouts { lay_out }
 
 // Örn isn't in the names file, and his genitive is irregular.
 pub type Root = jon | sigurdur | bjorn | gudrun | orn
 
-pub const names_file = """
-  name,genitive,variants
-  Jón,Jóns,Joen
-  Björn,Bjarnar,
-  Sigurður,Sigurðar,Sivert
-  Guðrún,Guðrúnar,
-  björn,,Biørn
-  """
+const name_rows: List<Text> = [
+  "Jón,Jóns,Joen", "Björn,Bjarnar,", "Sigurður,Sigurðar,Sivert", "Guðrún,Guðrúnar,", "björn,,Biørn",
+]
 
 pub table First | text: Str  | root: Root {
   jon           | "Jón"      | :jon
@@ -49,11 +45,18 @@ pub data FullName { first: First, last: Last }
 pub fn FullName.written(self) -> Text { "{@first.text}{@last.text}" }
 
 // Entries are referred to by their positions in the register.
-pub data Person { id: Size, line: Int, name: FullName, born: Int, father: Size?, mother: Size? }
+pub data Person { id: Size, line: Int = 0, name: FullName, born: Int, father: Size?, mother: Size? }
 
-pub data Seen { line: Int, year: Int, home: Home, name: FullName, age: Int?, entry: Size? }
+pub data Seen { line: Int = 0, year: Int, home: Home, name: FullName, age: Int?, entry: Size? }
 
-pub data Sample { people: List<Person>, census: List<Seen>, tolerance: Int }
+pub data Sample {
+  people: List<Person>,
+  census: List<Seen>,
+  tolerance: Int,
+  names_file: Text,
+  register_file: Text,
+  census_file: Text,
+}
 
 pub fn Sample.new(seed: u64) -> Sample {
   var rng = random.new(seed)
@@ -62,7 +65,6 @@ pub fn Sample.new(seed: u64) -> Sample {
   for id in 0..count {
     people.push(Person {
       id,
-      line: id + 2,
       name: draw_name(edit rng),
       born: draw_birth(edit rng),
       father: if rng.below(3) == 0 { none } else { rng.below(count) },
@@ -70,8 +72,21 @@ pub fn Sample.new(seed: u64) -> Sample {
     })
   }
 
-  for at in 0..rng.below(15) { census.push(draw_seen(edit rng, people, at + 2)) }
-  Sample { people, census, tolerance: rng.below(4) }
+  for _ in 0..rng.below(15) { census.push(draw_seen(edit rng, people)) }
+
+  register = lay_out(edit rng, "id,name,father,mother", people.map(register_row))
+  for at, line in register.lines { people[at].line = line }
+  censuses = lay_out(edit rng, "year,household,name,age,entry", census.map(census_row))
+  for at, line in censuses.lines { census[at].line = line }
+
+  Sample {
+    people,
+    census,
+    tolerance: rng.below(4),
+    names_file: lay_out(edit rng, "name,genitive,variants", name_rows).text,
+    register_file: register.text,
+    census_file: censuses.text,
+  }
 }
 
 fn pick<T: Plain>(edit rng: Rng, choices: [T]) -> T { choices[rng.below(choices.size)] }
@@ -85,7 +100,7 @@ fn draw_birth(edit rng: Rng) -> Int {
   pick(edit rng, [1750, 1780, 1817, 1830, 1830]) + rng.below(4)
 }
 
-fn draw_seen(edit rng: Rng, people: [Person], line: Int) -> Seen {
+fn draw_seen(edit rng: Rng, people: [Person]) -> Seen {
   person = pick(edit rng, people)
   other = draw_name(edit rng)
   name = FullName {
@@ -104,7 +119,6 @@ fn draw_seen(edit rng: Rng, people: [Person], line: Int) -> Seen {
   year = pick(edit rng, [1825, 1835, 1840, 1845, 1846])
   born = if rng.below(5) == 0 { draw_birth(edit rng) } else { person.born + rng.below(3) }
   Seen {
-    line,
     year,
     home: pick(edit rng, Home.all),
     name,
@@ -113,20 +127,13 @@ fn draw_seen(edit rng: Rng, people: [Person], line: Int) -> Seen {
   }
 }
 
-pub fn Sample.register_file(self) -> Text {
-  rows = @people.map(
-    each => "E{each.id},{each.name.written()},{id_cell(each.father)},{id_cell(each.mother)}\n"
-  )
-  "id,name,father,mother\n{rows.join("")}"
+fn register_row(person: Person) -> Text {
+  "E{person.id},{person.name.written()},{id_cell(person.father)},{id_cell(person.mother)}"
 }
 
-pub fn Sample.census_file(self) -> Text {
-  rows = @census.map(each => {
-    age: Text = if each.age is some(years) { "{years}" } else { "" }
-    "{each.year},{each.home.text},{each.name.written()},{age},{id_cell(each.entry)}\n"
-  })
-
-  "year,household,name,age,entry\n{rows.join("")}"
+fn census_row(seen: Seen) -> Text {
+  age: Text = if seen.age is some(years) { "{years}" } else { "" }
+  "{seen.year},{seen.home.text},{seen.name.written()},{age},{id_cell(seen.entry)}"
 }
 
 fn id_cell(id: Size?) -> Text {

@@ -1,6 +1,8 @@
 // These tests run the real main on a simulated machine.
+import random
 import server/scenarios { CommandResult, run_command, start_command, write_file }
 import ./drawn { Sample }
+import ./layouts
 import ./model
 
 const example_names: [u8] = embed "../example/names.csv"
@@ -291,9 +293,9 @@ test "the printed groups follow the spec" (rows: DrawnRows, tolerance: SmallTole
 }
 
 fn check_sample(farm: Sample) -> CommandResult {
-  write_file("names", drawn.names_file)
-  write_file("register", farm.register_file())
-  write_file("census", farm.census_file())
+  write_file("names", farm.names_file)
+  write_file("register", farm.register_file)
+  write_file("census", farm.census_file)
   outcome = run_command("{files} -t {farm.tolerance}")
   expect outcome.stderr == ""
   has_findings = model.check_report(outcome.stdout, farm)
@@ -330,6 +332,51 @@ test "the drawn farms have every kind of finding" with scenarios {
       "list the genitive",
     ]
     expect kinds.filter(kind => not printed.contains(kind)) == []
+  })
+}
+
+// A bad row. The # in its message stands for the line of the file's first row.
+table Slip       | file: Str  | row: Str                   | message: Str {
+  two_words      | "names"    | "Anna María,,"             | "the name must be one word"
+  no_name        | "names"    | ",Jóns,"                   | "the name is blank"
+  only_variant   | "names"    | ",,Joen"                   | "the name is blank"
+  no_id          | "register" | ",Jón,,"                   | "the id is blank"
+  only_id        | "register" | "X,,,"                     | "the name is blank"
+  same_id        | "register" | "0,Jón Jónsson,,"          | `the id "0" is already used on line #`
+  unknown_father | "register" | "X,Jón Jónsson,Y,"         | `the father "Y" isn't an id in the register`
+  unknown_mother | "register" | "X,Jón Jónsson,0,Y"        | `the mother "Y" isn't an id in the register`
+  short_year     | "census"   | "35,Hóll,Jón Jónsson,,"    | `the year "35" isn't a number from 1000 to 9999`
+  only_entry     | "census"   | ",,,,0"                    | "the household is blank"
+  unknown_entry  | "census"   | "1835,Hóll,Jón Jónsson,,Y" | `the entry "Y" isn't an id in the register`
+}
+
+// The # in a row stands for its position.
+table Input | header: Str                     | row: Str {
+  names     | "name,genitive,variants"        | "Jón#,Jóns,Joen"
+  register  | "id,name,father,mother"         | "#,Jón Jónsson,,"
+  census    | "year,household,name,age,entry" | "183#,Hóll,Jón Jónsson,3#,0"
+}
+
+test "a mistake in any file is cited by its line, however the file is laid out" (seed: u64)
+    with scenarios {
+  var rng = random.new(seed)
+  with_example(() => {
+    for slip in Slip.all {
+      var expected = ""
+      for file in Input.all {
+        var rows = List.filled_by(4, at => file.row.replace("#", "{at}"))
+        bad = 1 + rng.below(rows.size)
+        if file.name == slip.file { rows.insert(bad, slip.row) }
+        written = layouts.lay_out(edit rng, file.header, rows)
+        write_file("./{file.name}", written.text)
+        if file.name == slip.file {
+          expected =
+            "{file.name}:{written.lines[bad]}: {slip.message.replace("#", "{written.lines[0]}")}"
+        }
+      }
+
+      expect run_command(files) == refusal(expected)
+    }
   })
 }
 
