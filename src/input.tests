@@ -59,6 +59,31 @@ test "lines are counted as an editor counts them" {
   expect sightings_of_jon(text).map(each => each.line) == [3, 6]
 }
 
+test "a row with nothing in it is passed over, whatever its length and wherever it is" {
+  blank = each(" ", ",", " , ", ",,,,,,,", "\u{a0}")
+  text = "{blank}\n{census_header}{blank}\n1835,Hóll,Jón,30,J\n{blank}"
+  expect sightings_of_jon(text.replace(",", each(",", ";", "\t"))).map(each => each.line) == [4]
+}
+
+test "commas in an ignored column don't hide the separator" {
+  text = "year;household;name;age;entry;a, b, c, d, e, f, g\n1835;Hóll;Jón;30;J;a, b\n"
+  expect sightings_of_jon(text).size == 1
+}
+
+test "a row of the wrong length, or a column that's named twice, is refused" {
+  expect census("{census_header}\n1835,Hóll,Jón,30{each("", ",J,", ",J,x")}\n") fails Mistake {
+    line: 3,
+    message: "a row has a different number of cells than the header",
+  }
+
+  expect census("\n{each("age", " AGE")},{census_header}") fails Mistake {
+    line: 2,
+    message: "two columns have the same name",
+  }
+
+  expect sightings_of_jon(",,{census_header},,1835,Hóll,Jón,30,J\n").size == 1
+}
+
 test "a household has those of one census, whether or not they're in the register" {
   farm = census("{census_header}1835,Hóll 1,Jón,30,J\n1835,HÓLL  1,Páll,9,\n1845,Hóll 1,Jón,40,J\n")
   expect farm.households.values().map(residents => residents.size) == [2, 1]

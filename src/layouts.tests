@@ -8,21 +8,18 @@ pub data File { text: Text, lines: List<Int> }
 pub fn lay_out(edit rng: Rng, header: Str, rows: [Text]) -> File {
   separator = pick(edit rng, [",", ";", "\t"])
   line_end = pick(edit rng, ["\n", "\r\n"])
-  columns = header.split(',').list() + ["notes"]
+  columns = header.split(',').map(name => "{name}")
+    + [pick(edit rng, ["notes", "rank, trade, parish, page, hand, date, remarks"])]
   var order = List.filled_by(columns.size, at => at)
   rng.shuffle(edit order)
 
-  blank_rows: List<Text> = [
-    "",
-    separator.repeat(columns.size - 1),
-    " {separator}".repeat(columns.size - 1),
-  ]
-  var text: Text = pick(edit rng, ["", "\u{feff}"]) + line_end.repeat(rng.below(3))
-  text.add(order.map(at => columns[at]).join(separator))
+  var text = pick(edit rng, ["", "\u{feff}"])
+  for _ in 0..rng.below(3) { text.add(blank_row(edit rng, separator) + line_end) }
+  text.add(order.map(at => quoted(columns[at], separator, is_forced: false)).join(separator))
 
   var lines = List<Int>()
   for row in rows {
-    for _ in 0..rng.below(3) { text.add(line_end + blank_rows[rng.below(blank_rows.size)]) }
+    for _ in 0..rng.below(3) { text.add(line_end + blank_row(edit rng, separator)) }
     text.add(line_end)
     lines.push(text.count("\n") + 1)
 
@@ -32,14 +29,20 @@ pub fn lay_out(edit rng: Rng, header: Str, rows: [Text]) -> File {
       if column == "name" and rng.below(3) == 0 { cells[at] = cells[at].replace(" ", line_end) }
     }
 
-    text.add(order.map(at => quoted(cells[at], is_forced: rng.below(4) == 0)).join(separator))
+    text.add(
+      order.map(at => quoted(cells[at], separator, is_forced: rng.below(4) == 0)).join(separator)
+    )
   }
 
   File { text: text + line_end.repeat(rng.below(3)), lines }
 }
 
-fn quoted(cell: Str, is_forced: Bool) -> Text {
-  is_needed = cell.bytes.any(byte => byte is ',' | ';' | '"' | '\n')
+fn blank_row(edit rng: Rng, separator: Str) -> Text {
+  List.filled(1 + rng.below(7), pick(edit rng, ["", " "])).join(separator)
+}
+
+fn quoted(cell: Str, separator: Str, is_forced: Bool) -> Text {
+  is_needed = cell.contains(separator) or cell.has('"') or cell.has('\n')
   if is_needed or is_forced { "\"{cell.replace("\"", "\"\"")}\"" } else { cell }
 }
 

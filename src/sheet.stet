@@ -4,7 +4,7 @@ import unicode
 
 pub data Mistake { line: Size, message: Text }
 
-pub type Row { reader: read csv.Reader }
+pub type Row { reader: read csv.Reader, header: [Text] }
 
 pub fn Row.line(self) -> Size { @reader.line }
 
@@ -12,7 +12,7 @@ pub fn Row.mistake(self, message: Str) -> Mistake { Mistake { line: @line(), mes
 
 // Returns none if the cell is blank, or is in an optional column that the file doesn't have.
 pub fn Row.cell(self, column: Str) -> Str? {
-  text = unicode.trim(try @reader.get(column))
+  text = unicode.trim(@reader.row[try @header.find_where(name => name == column)])
   if text.is_empty() { none } else { text }
 }
 
@@ -27,15 +27,57 @@ pub fn each_row(text: Str, columns: [Str], handle: fn(Row) fails Mistake) {
   }
 }
 
+// This doesn't use `csv.named_reader`, which refuses a blank row that's too short or too long.
 fn read_rows(text: Str, columns: [Str], handle: fn(Row) fails Mistake) {
-  var reader = csv.named_reader(text, csv.guess_separator(text))
-  reader.rename_columns(unicode.name_key)
-  if columns.first_where(column => not reader.names.has(column)) is some(missing) {
+  var reader = csv.reader(text, separator_of(text, columns))
+  header = read_header(edit reader)
+  if missing_from(header, columns) is some(missing) {
     message = "there's no column \"{missing}\" (this file needs {columns.join(", ")})"
     fail Mistake { line: reader.line, message }
   }
 
-  while reader.next() {
-    if reader.row.any(cell => not cell.is_blank()) { handle(Row { reader }) }
+  while next_filled_row(edit reader) {
+    if reader.row.size != header.size {
+      fail csv.ParseError { line: reader.line, kind: :wrong_cell_count }
+    }
+
+    handle(Row { reader, header })
   }
+}
+
+fn next_filled_row(edit reader: csv.Reader) -> Bool {
+  while reader.next() {
+    if reader.row.any(cell => not cell.is_blank()) { return true }
+  }
+
+  false
+}
+
+// Returns the names of the columns, folded by `unicode.name_key`.
+fn read_header(edit reader: csv.Reader) -> List<Text> {
+  if not next_filled_row(edit reader) { return [] }
+  header = reader.row.map(unicode.name_key)
+  named = header.filter(name => not name.is_empty())
+  if Set.of(named).size < named.size {
+    fail csv.ParseError { line: reader.line, kind: :duplicate_column }
+  }
+
+  header
+}
+
+fn missing_from(header: [Text], columns: [Str]) -> Str? {
+  columns.first_where(column => not header.any(name => name == column))
+}
+
+// Returns the separator that gives the header its columns. If none does, a guess will do, since
+// it's only used to say what's wrong.
+fn separator_of(text: Str, columns: [Str]) -> csv.Separator {
+  separators: [csv.Separator] = [',', ';', '\t', '|']
+  for separator in separators {
+    var reader = csv.reader(text, separator)
+    header = read_header(edit reader) catch csv.ParseError(_) { continue }
+    if missing_from(header, columns) is none { return separator }
+  }
+
+  csv.guess_separator(text)
 }
