@@ -84,6 +84,24 @@ test "a row of the wrong length, or a column that's named twice, is refused" {
   expect sightings_of_jon(",,{census_header},,1835,Hóll,Jón,30,J\n").size == 1
 }
 
+test "ditto marks can't swallow a row, in any column" {
+  var cells: List<Str> = ["1835", "Hóll", "Jón", "30", "J", "p. 4"]
+  cells[each(0..6)] = "\""
+  dittoed = cells.join(",")
+  between = each("", "1835,Hóll,Páll,9,,\n")
+  text = "year,household,name,age,entry,source\n\n{dittoed}\n{between}{dittoed}\n"
+  expect census(text.replace(",", each(",", ";")).replace("\n", each("\n", "\r\n"))) fails Mistake {
+    line: 3,
+    message: `a lone " joins this row to a later one (write out what a ditto mark stands for)`,
+  }
+}
+
+test "a long cell of two lines, or a ditto mark that a spreadsheet saved, is read as it is" {
+  source = each("a, b, c, d, e, f\ng", "\na, b, c, d, e, f, g", "\"")
+  text = "source,{census_header}\"{source.replace("\"", "\"\"")}\",1835,Hóll,Jón,30,J\n"
+  expect sightings_of_jon(text).map(each => each.source) == [source.trim()]
+}
+
 test "a household has those of one census, whether or not they're in the register" {
   farm = census("{census_header}1835,Hóll 1,Jón,30,J\n1835,HÓLL  1,Páll,9,\n1845,Hóll 1,Jón,40,J\n")
   expect farm.households.values().map(residents => residents.size) == [2, 1]

@@ -29,7 +29,8 @@ pub fn each_row(text: Str, columns: [Str], handle: fn(Row) fails Mistake) {
 
 // This doesn't use `csv.named_reader`, which refuses a blank row that's too short or too long.
 fn read_rows(text: Str, columns: [Str], handle: fn(Row) fails Mistake) {
-  var reader = csv.reader(text, separator_of(text, columns))
+  separator = separator_of(text, columns)
+  var reader = csv.reader(text, separator)
   header = read_header(edit reader)
   if missing_from(header, columns) is some(missing) {
     message = "there's no column \"{missing}\" (this file needs {columns.join(", ")})"
@@ -41,8 +42,23 @@ fn read_rows(text: Str, columns: [Str], handle: fn(Row) fails Mistake) {
       fail csv.ParseError { line: reader.line, kind: :wrong_cell_count }
     }
 
-    handle(Row { reader, header })
+    row = Row { reader, header }
+    if reader.row.any(cell => holds_a_row(cell, separator, header.size)) {
+      fail row.mistake(
+        `a lone " joins this row to a later one (write out what a ditto mark stands for)`
+      )
+    }
+
+    handle(row)
   }
+}
+
+// Two ditto marks that were typed in one column read as the quotes around a cell. That cell runs
+// from one cell's edge to another's, over a whole row's separators, and the row would be lost.
+fn holds_a_row(cell: Str, separator: csv.Separator, width: Size) -> Bool {
+  cell.has('\n')
+    and [cell[0], cell[cell.size - 1]].all(edge => edge == separator or edge is '\r' | '\n')
+    and cell.bytes.count(byte => byte == separator) >= width - 1
 }
 
 fn next_filled_row(edit reader: csv.Reader) -> Bool {
