@@ -12,6 +12,30 @@ test "a name is taken apart" {
   expect forms().read_name(" \u{a0}") is none
 }
 
+test "each ending gives the sex, and all but -sen do so after a name that isn't listed" {
+  (ending, sex) = each(
+    ("son", Sex.male),
+    ("sen", Sex.male),
+    ("s.", Sex.male),
+    ("dóttir", Sex.female),
+    ("dottir", Sex.female),
+    ("dotter", Sex.female),
+    ("datter", Sex.female),
+    ("d.", Sex.female),
+  )
+
+  expect name("Kristín Jóns{ending}").patronymic
+    == Patronymic { word: "jóns{ending}", stem: "jón", sex }
+  expect name("Kristín Helga{ending}").patronymic?.sex
+    == if ending == "sen" { none } else { some(sex) }
+}
+
+test "of two words that could be the patronymic, the last one counts" {
+  expect name("Páll Samson Jónsson").patronymic?.stem == "jón"
+  expect name("Páll Jónsson Sivertsen").patronymic?.stem == "sivert"
+  expect name("Páll Jónsson Thorarensen").patronymic?.stem == "jón"
+}
+
 test "family names, initials and first names aren't patronymics" {
   expect name(each("Bjarni Thorarensen", "Páll Briem", "Jón S.", "Samson")).patronymic is none
 }

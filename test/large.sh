@@ -16,6 +16,16 @@ expect_grouped_once() {
     { echo "expected $1 different census lines in the groups"; exit 1; }
 }
 
+# Checks that each cited line of the register has that id, and of the census that year, farm and age.
+expect_true_citations() {
+  awk '
+    FILENAME == "register" { split($0, cell, ","); id[FNR] = "(" cell[1] ","; next }
+    FILENAME == "census" { split($0, cell, ","); row[FNR] = cell[1] " " cell[2] " " cell[4]; next }
+    /is probably/ && id[$6 + 0] != $3 { print "wrong register line: " $0; exit 1 }
+    /^    census line/ && row[$3] != $4 " " $5 " " $6 " " $NF { print "wrong line: " $0; exit 1 }
+  ' register census out
+}
+
 printf 'name,genitive,variants\nJón,Jóns,Joen\n' > names
 
 # About all of Iceland in six censuses: 30,000 fathers and their sons. One son in 50 is two people.
@@ -34,6 +44,7 @@ awk 'BEGIN {
 }'
 check 'Found 600 likely fused entries, 0 entries with other conflicts and 0 doubtful parents.'
 expect_grouped_once 3600
+expect_true_citations
 
 # One entry that has fused 300 men, each of whom is in ten censuses.
 printf 'id,name,father,mother\nJ,Jón Jónsson,,\n' > register
@@ -45,6 +56,7 @@ awk 'BEGIN {
 }' > census
 check 'is probably 300 people.'
 expect_grouped_once 3000
+expect_true_citations
 
 # 20,000 names, each spread over five rows that are far apart. Only the first man is misnamed.
 awk 'BEGIN {
