@@ -49,13 +49,7 @@ pub fn Fusion.clash_between(self, one: Size, other: Size, criteria: Criteria) ->
 
   var weaker: Clash? = none
   for first in @people[one] {
-    invariant if weaker is some(clash) { clash.is_between(@people[one], @people[other], criteria) }
-
     for second in @people[other] {
-      invariant if weaker is some(clash) {
-        clash.is_between(@people[one], @people[other], criteria)
-      }
-
       conflict = criteria.conflict(first, second) else continue
       if conflict is :ages { return Clash { first, second, conflict } }
       if weaker is none { weaker = Clash { first, second, conflict } }

@@ -25,9 +25,22 @@ pub fn likelier_parent(link: Link, farm: Farm, criteria: Criteria) -> Candidate?
   }
 
   if lived_together(link.child.sightings, link.parent.sightings) { return none }
-  for child in link.child.sightings {
+  for done, child in link.child.sightings {
+    // Without these two invariants, the proof takes a long search.
+    invariant every earlier in link.child.sightings[..done] {
+      every adult in grounds.residents_with(earlier, farm) {
+        not grounds.is_likelier(adult, earlier, link, farm, criteria)
+      }
+    }
+
     if not (child.age is some(age) and age < working_age) { continue }
-    for adult in farm.household_of(child) {
+    residents = farm.household_of(child)
+    for tried, adult in residents {
+      // Nobody so far in this household is likelier.
+      invariant every other in residents[..tried] {
+        not grounds.is_likelier(other, child, link, farm, criteria)
+      }
+
       if could_be_parent(adult, child, link, farm, criteria)
           and has_fitting_name(adult, child, link, farm, criteria) {
         return Candidate { child, adult }

@@ -48,7 +48,6 @@ fn clashes_among(seen: [Sighting], criteria: Criteria) -> List<Clash> {
 
   var clashes = List<Clash>(), cited = Set<Size>()
   for done, first in seen {
-    invariant every clash in clashes { clash.is_between(seen, seen, criteria) }
     invariant if clashes.is_empty() {
       cited.is_empty() and grouping.all_allowed(seen[..done], seen, criteria)
     }

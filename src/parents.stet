@@ -134,12 +134,12 @@ pub fn unlikely_age(
 
   var nearest: AgeGap? = none
   for children_done, child in children {
+    // Every pair so far has missed, and `nearest` by the least.
     invariant if nearest is some(gap) { is_miss(gap, children, parents, role, tolerance) }
     invariant none_is_nearer(nearest, children[..children_done], parents, role)
 
     child_born = child.birth_year() else continue
     for parents_done, parent in parents {
-      invariant if nearest is some(gap) { is_miss(gap, children, parents, role, tolerance) }
       invariant none_is_nearer(nearest, children[..children_done], parents, role)
       invariant none_is_nearer(nearest, [child], parents[..parents_done], role)
 

@@ -62,10 +62,7 @@ proof fn stems_lead_to_parent(
   require has_spelling(rows, name, parent.first), is_stem_of_name(rows, name, last.stem)
   claim forms.derives(last, parent)
 
-  own = regular_stems(parent.first)[0]
   genitives_are_stems(rows, name)
-  prove is_stem_of_name(rows, name, own)
-  prove forms.stems.are_listed_together(own, last.stem)
 }
 
 proof fn joining_keeps_genitives(joined: [Listing], rows: [Listing]) {
