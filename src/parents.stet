@@ -33,7 +33,7 @@ pub fn links(farm: Farm) -> List<Link> {
           and any id, entry in farm.entries { not _rest.has(id) and entry == link.child })
     }
 
-    found += links_from(child, farm)
+    found.append(links_from(child, farm))
   }
 
   found

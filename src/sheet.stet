@@ -56,8 +56,9 @@ fn read_rows(text: Str, columns: [Str], handle: fn(Row) fails Mistake) {
 // Two ditto marks that were typed in one column read as the quotes around a cell. That cell runs
 // from one cell's edge to another's, over a whole row's separators, and the row would be lost.
 fn holds_a_row(cell: Str, separator: csv.Separator, width: Size) -> Bool {
-  cell.has('\n')
+  not cell.is_empty()
     and [cell[0], cell[cell.size - 1]].all(edge => edge == separator or edge is '\r' | '\n')
+    and cell.has('\n')
     and cell.bytes.count(byte => byte == separator) >= width - 1
 }
 
