@@ -53,9 +53,7 @@ fn clashes_among(seen: [Sighting], criteria: Criteria) -> List<Clash> {
     }
 
     if cited.has(first.line) { continue }
-    for tried, second in seen {
-      invariant every other in seen[..tried] { criteria.allow(first, other) }
-
+    for second in seen {
       conflict = criteria.conflict(first, second) else continue
       clashes.push(Clash { first, second, conflict })
       cited.add(second.line)

@@ -134,8 +134,10 @@ pub fn unlikely_age(
 
   var nearest: AgeGap? = none
   for children_done, child in children {
-    // Every pair so far has missed, and `nearest` by the least.
+    // `nearest` is a pair that misses by more than the tolerance.
     invariant if nearest is some(gap) { is_miss(gap, children, parents, role, tolerance) }
+
+    // No pair so far comes nearer.
     invariant none_is_nearer(nearest, children[..children_done], parents, role)
 
     child_born = child.birth_year() else continue
