@@ -96,6 +96,11 @@ test "ditto marks can't swallow a row, in any column" {
   }
 }
 
+test "a ditto mark with a space after it can't swallow a row" {
+  text = "year,household,name,age,entry,source\n1830,Hóll,Jón,30,J,\" \n1840,Hóll,Jón,4,J,\"\n"
+  expect census(text) fails Mistake { line: 2, .. }
+}
+
 test "a long cell of two lines, or a ditto mark that a spreadsheet saved, is read as it is" {
   source = each("a, b, c, d, e, f\ng", "\na, b, c, d, e, f, g", "\"")
   text = "source,{census_header}\"{source.replace("\"", "\"\"")}\",1835,Hóll,Jón,30,J\n"
