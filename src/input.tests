@@ -101,6 +101,28 @@ test "a ditto mark with a space after it can't swallow a row" {
   expect census(text) fails Mistake { line: 2, .. }
 }
 
+const stray_quotes: List<Text> = ["\"", "\" ", " \"", "\" Jónsson", "Páll \"", "\"-", "-\"", "-\"-"]
+
+test "whatever quotes are typed in two rows, every row is read or the file is refused" {
+  (first, second) = (each(stray_quotes), each(stray_quotes))
+  column = each(0..3)
+  gap = each(",", ", ", ";", "\t")
+  between = each([""], ["", "c,c,c"])
+  rows = [("a,a,a", first), ("b,b,b", second)].map(((row, typed)) => {
+    var cells = row.split(',').map(cell => "{cell}")
+    cells[column] = typed
+    cells.join(",")
+  })
+
+  lines = ["x,y,z", rows[0]] + between + [rows[1]]
+  var count = 0
+  sheet.each_row(lines.join("\n").replace(",", gap), ["x", "y", "z"], _ => { count += 1 }) catch _ {
+    return
+  }
+
+  expect count == lines.count(line => not line.is_empty()) - 1
+}
+
 test "a long cell of two lines, or a ditto mark that a spreadsheet saved, is read as it is" {
   source = each("a, b, c, d, e, f\ng", "\na, b, c, d, e, f, g", "\"")
   text = "source,{census_header}\"{source.replace("\"", "\"\"")}\",1835,Hóll,Jón,30,J\n"
