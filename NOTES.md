@@ -31,4 +31,4 @@
 - A child of a split entry is shown under each of its people who shared a household with the child and is of an age to be the parent.
 - In those two rules, a blank age is taken from that person's other sightings. Someone with no age on record may be anyone's parent, and may be the child of anyone who was old enough by that census.
 - A year is from 1000 to 9999, and an age or a tolerance from 0 to 150. The first mistake in a file stops the run, and so does an id that isn't in the register. Rows with nothing in them are passed over, however many cells they have.
-- A ditto mark that's typed as a lone `"` stops the run, since two of them would join their rows into one.
+- Ditto marks that are typed as `"` stop the run where two of them would join their rows into one. So does any cell of several lines with a whole row's separators in it, unless they have spaces after them, as in a note.

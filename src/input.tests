@@ -101,10 +101,10 @@ test "a ditto mark with a space after it can't swallow a row" {
   expect census(text) fails Mistake { line: 2, .. }
 }
 
-const stray_quotes: List<Text> = ["\"", "\" ", " \"", "\" Jónsson", "Páll \"", "\"-", "-\"", "-\"-"]
+const typed_quotes: List<Text> = [`"`, `" `, ` "`, `" Jónsson`, `Páll "`, `"-`, `-"`, `-"-`, `"Á"`]
 
 test "whatever quotes are typed in two rows, every row is read or the file is refused" {
-  (first, second) = (each(stray_quotes), each(stray_quotes))
+  (first, second) = (each(typed_quotes), each(typed_quotes))
   column = each(0..3)
   gap = each(",", ", ", ";", "\t")
   between = each([""], ["", "c,c,c"])

@@ -43,7 +43,7 @@ fn read_rows(text: Str, columns: [Str], handle: fn(Row) fails Mistake) {
     }
 
     row = Row { reader, header }
-    if reader.row.any(cell => holds_a_row(cell, separator, header.size)) {
+    if reader.row.any(cell => holds_a_row(cell, reader.row, separator)) {
       fail row.mistake(
         `a lone " joins this row to a later one (write out what a ditto mark stands for)`
       )
@@ -54,12 +54,17 @@ fn read_rows(text: Str, columns: [Str], handle: fn(Row) fails Mistake) {
 }
 
 // Two ditto marks that were typed in one column read as the quotes around a cell. That cell runs
-// from one cell's edge to another's, over a whole row's separators, and the row would be lost.
-fn holds_a_row(cell: Str, separator: csv.Separator, width: Size) -> Bool {
-  not cell.is_empty()
-    and [cell[0], cell[cell.size - 1]].all(edge => edge == separator or edge is '\r' | '\n')
-    and cell.has('\n')
-    and cell.bytes.count(byte => byte == separator) >= width - 1
+// over a line break and a whole row's separators, and the row would be lost.
+fn holds_a_row(cell: Str, row: [Text], separator: csv.Separator) -> Bool {
+  if not cell.has('\n') { return false }
+  separators = cell.bytes.count(byte => byte == separator)
+
+  // The commas of a long note have spaces after them. That proves nothing if the row's own
+  // separators have too, or if each quote stands apart from the text.
+  is_row_spaced = row.get(1) is some(second) and second.starts_with(" ")
+  are_quotes_lone = [cell[0], cell[cell.size - 1]].all(edge => edge == separator or edge.is_space())
+  in_prose = cell.trim().count("{Char(separator)} ")
+  separators - (if is_row_spaced or are_quotes_lone { 0 } else { in_prose }) >= row.size - 1
 }
 
 fn next_filled_row(edit reader: csv.Reader) -> Bool {
