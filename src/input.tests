@@ -129,6 +129,13 @@ test "a long cell of two lines, or a ditto mark that a spreadsheet saved, is rea
   expect sightings_of_jon(text).map(each => each.source) == [source.trim()]
 }
 
+test "a ditto mark that a spreadsheet saved isn't a household" {
+  expect census("{census_header}1850,Hóll,Anna,45,\n1850,\"\"\"\",Jón,4,J\n") fails Mistake {
+    line: 3,
+    message: "the household is a ditto mark (write out what it stands for)",
+  }
+}
+
 test "a household has those of one census, whether or not they're in the register" {
   farm = census("{census_header}1835,Hóll 1,Jón,30,J\n1835,HÓLL  1,Páll,9,\n1845,Hóll 1,Jón,40,J\n")
   expect farm.households.values().map(residents => residents.size) == [2, 1]
