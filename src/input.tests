@@ -136,6 +136,19 @@ test "a ditto mark that a spreadsheet saved isn't a household" {
   }
 }
 
+test "a household with a quote in it is refused just if it has no letter or digit" {
+  mark = each(`"`, "''", "\u{3003}", "„", "“", "”", "»")
+  around = each("", "-", "— ")
+  label = each("", "Á", "7")
+  cell = "{around}{mark}{label}{around}".replace(`"`, `""`)
+  text = "{census_header}1850,\"{cell}\",Jón,4,J\n"
+  if label.is_empty() {
+    expect census(text) fails Mistake { line: 2, .. }
+  } else {
+    expect sightings_of_jon(text).size == 1
+  }
+}
+
 test "a household has those of one census, whether or not they're in the register" {
   farm = census("{census_header}1835,Hóll 1,Jón,30,J\n1835,HÓLL  1,Páll,9,\n1845,Hóll 1,Jón,40,J\n")
   expect farm.households.values().map(residents => residents.size) == [2, 1]
