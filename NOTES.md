@@ -32,3 +32,4 @@
 - In those two rules, a blank age is taken from that person's other sightings. Someone with no age on record may be anyone's parent, and may be the child of anyone who was old enough by that census.
 - A year is from 1000 to 9999, and an age or a tolerance from 0 to 150. The first mistake in a file stops the run, and so does an id that isn't in the register. Rows with nothing in them are passed over, however many cells they have.
 - Ditto marks that are typed as `"` stop the run where two of them would join their rows into one. So does any cell of several lines with a whole row's separators in it, unless they have spaces after them, as in a note.
+- A household that has a quote mark and no letter or digit is a ditto mark, and stops the run. One written "do." is taken as a label.

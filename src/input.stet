@@ -77,15 +77,31 @@ pub fn read_census(text: Str, take entries: Map<Text, Entry>, forms: NameForms) 
 fn unknown_id(column: Str, id: Str) -> Text { "the {column} \"{id}\" isn't an id in the register" }
 
 fn read_sighting(row: Row, forms: NameForms) -> Sighting {
-  household = unicode.words(row.filled_cell("household")).join(" ")
+  household = read_household(row)
   Sighting {
     line: row.line(),
     year: read_year(row),
-    household: Household { written: household, key: unicode.name_key(household) },
+    household,
     name: read_name(row, forms),
     age: read_age(row),
     source: row.cell("source") else "",
   }
+}
+
+fn read_household(row: Row) -> Household {
+  written = unicode.words(row.filled_cell("household")).join(" ")
+
+  // As a label, it would put all who have one under one roof.
+  if is_ditto_mark(written) {
+    fail row.mistake("the household is a ditto mark (write out what it stands for)")
+  }
+
+  Household { written, key: unicode.name_key(written) }
+}
+
+fn is_ditto_mark(cell: Str) -> Bool {
+  cell.chars.any(each => each is '"' | '\'' | '\u{3003}' | '„' | '“' | '”' | '»')
+    and not cell.chars.any(each => unicode.is_letter(each) or unicode.is_digit(each))
 }
 
 fn read_name(row: Row, forms: NameForms) -> Name {
