@@ -128,3 +128,10 @@ test "a namesake's blank age fits, unless the namesake's other sightings rule it
   expect doubts(register, census + ["1855,Hóll,Jón,45,B"]) == "C's father: household [2, 3]"
   expect doubts(register, census + ["1855,Hóll,Jón,6,B"]) == ""
 }
+
+test "a child's blank age is under 15 if the child's other sightings say so" {
+  together: List<Str> = ["1850,Hóll,Páll,,C", "1850,Hóll,Jón,45,"]
+  expect doubts_at_holl(together + ["1855,Á,Páll,{each(3, 9, 19)},C"])
+    == "C's father: household [2, 3]"
+  expect doubts_at_holl(together + ["1855,Á,Páll,{each("2", "20", "")},C"]) == ""
+}
