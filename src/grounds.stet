@@ -201,16 +201,24 @@ pub spec fn is_likelier(
   criteria: Criteria,
 ) -> Bool {
   link.child.sightings.has(child)
-    and child.age is some(age)
-    and age < 15
     and residents_with(child, farm).has(adult)
     and adult.entry_id != link.child.id
     and not is_other_sex(adult.sighting.name, link.role)
-    and is_of_age(adult.sighting, life_of(adult, farm), child, link, criteria.tolerance)
+    and (any dated in link.child.sightings {
+      shows_a_child(dated, child, criteria.tolerance)
+        and is_of_age(adult.sighting, life_of(adult, farm), dated, link, criteria.tolerance)
+    })
     and (are_namesakes(adult.sighting.name, link.parent.name, criteria.forms)
       or (child.name.patronymic is some(last)
         and criteria.forms.derives(last, adult.sighting.name)
         and points_elsewhere(child.name, link, farm, criteria.forms)))
+}
+
+// Whether `dated` gives the age for this sighting, by which the child was born and under 15.
+pub spec fn shows_a_child(dated: Sighting, child: Sighting, tolerance: Int) -> Bool {
+  (dated == child or child.age is none)
+    and dated.age is some(age)
+    and -tolerance <= age + (child.year - dated.year) < 15
 }
 
 spec fn are_namesakes(a: Name, b: Name, forms: NameForms) -> Bool {

@@ -309,7 +309,7 @@ fn describe_household(tie: Tie, farm: Sample) -> Lines {
     return []
   }
 
-  for child in life.filter(seen => seen.age is some(age) and age < 15) {
+  for child in life {
     adult = farm.census.first_where(seen => is_likelier(seen, child, tie, farm)) else continue
     who: Text = if adult.entry is some(id) { "entry E{id}" } else { "who has no entry" }
     return [
@@ -324,10 +324,13 @@ fn describe_household(tie: Tie, farm: Sample) -> Lines {
 
 fn is_likelier(adult: Seen, child: Seen, tie: Tie, farm: Sample) -> Bool {
   life = farm.census.filter(seen => adult.entry is not none and seen.entry == adult.entry)
+  childs_births = known_births(child, sightings(tie.child, farm))
+    .filter(born => child.year - 15 < born <= child.year + farm.tolerance)
   are_housemates(adult, child)
     and adult.entry != child.entry
     and not is_other_sex(adult.name, tie)
-    and is_of_age(adult, life, child, tie, farm)
+    and childs_births.size > 0
+    and any_birth_suits(known_births(adult, life), childs_births, tie, farm)
     and (adult.name.first.root == tie.parent.name.first.root
       or (comes_from(child.name, adult.name) and is_stray(child.name, tie, farm)))
 }
@@ -339,7 +342,6 @@ fn raised(life: [Seen], tie: Tie, farm: Sample) -> Bool {
 }
 
 fn is_of_age(adult: Seen, life: [Seen], child: Seen, tie: Tie, farm: Sample) -> Bool {
-  births = known_births(adult, life)
   var childs_births = known_births(child, sightings(tie.child, farm))
 
   // A child with no age on record may have been born in any earlier year.
@@ -347,6 +349,10 @@ fn is_of_age(adult: Seen, life: [Seen], child: Seen, tie: Tie, farm: Sample) -> 
     childs_births = List.filled_by(200, back => child.year - back)
   }
 
+  any_birth_suits(known_births(adult, life), childs_births, tie, farm)
+}
+
+fn any_birth_suits(births: [Int], childs_births: [Int], tie: Tie, farm: Sample) -> Bool {
   births.is_empty()
     or births.any(
       born => childs_births.any(childs => years_off(childs - born, tie) <= farm.tolerance)
