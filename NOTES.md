@@ -29,7 +29,7 @@
 - A father is 15 to 80 at a birth, and a mother 15 to 50, give or take the tolerance. A parent's age is doubted only if both have an age on record, and no pair of their ages fits.
 - Living apart from a parent isn't doubtful by itself. It is when a child under 15, who is never seen with that parent, lives with someone of a fitting age and sex who has the parent's first name or explains a last name that neither parent does.
 - A child of a split entry is shown under each of its people who shared a household with the child and is of an age to be the parent.
-- In those two rules, a blank age is taken from that person's other sightings. Someone with no age on record may be anyone's parent, and may be the child of anyone who was old enough by that census.
+- In those two rules, a blank age is taken from that person's other sightings. A child with no age on record isn't taken to be under 15. Otherwise, someone with no age on record may be anyone's parent, and may be the child of anyone who was old enough by that census.
 - A year is from 1000 to 9999, and an age or a tolerance from 0 to 150. The first mistake in a file stops the run, and so does an id that isn't in the register. Rows with nothing in them are passed over, however many cells they have.
 - Ditto marks that are typed as `"` stop the run where two of them would join their rows into one. So does any cell of several lines with a whole row's separators in it, unless they have spaces after them, as in a note.
 - A household that has a quote mark and no letter or digit is a ditto mark, and stops the run. One written "do." is taken as a label.

@@ -33,7 +33,8 @@ pub fn likelier_parent(link: Link, farm: Farm, criteria: Criteria) -> Candidate?
       }
     }
 
-    if not (child.age is some(age) and age < working_age) { continue }
+    ages = ages_as_child(child, link.child.sightings, criteria.tolerance)
+    if ages.is_empty() { continue }
     residents = farm.household_of(child)
     for tried, adult in residents {
       // Nobody so far in this household is likelier.
@@ -41,7 +42,7 @@ pub fn likelier_parent(link: Link, farm: Farm, criteria: Criteria) -> Candidate?
         not grounds.is_likelier(other, child, link, farm, criteria)
       }
 
-      if could_be_parent(adult, child, link, farm, criteria)
+      if ages.any(dated => could_be_parent(adult, dated, link, farm, criteria))
           and has_fitting_name(adult, child, link, farm, criteria) {
         return Candidate { child, adult }
       }
@@ -49,6 +50,21 @@ pub fn likelier_parent(link: Link, farm: Farm, criteria: Criteria) -> Candidate?
   }
 
   none
+}
+
+// Returns the sightings by whose ages someone is a child when `seen`. A blank age is taken from the
+// rest of their `life`.
+fn ages_as_child(seen: Sighting, life: [Sighting], tolerance: Tolerance) -> List<Sighting> {
+  claim every dated: Sighting {
+    if life.has(seen) {
+      result.has(dated) == (life.has(dated) and grounds.shows_a_child(dated, seen, tolerance))
+    }
+  }
+
+  ages: [Sighting] = if seen.age is none { life } else { [seen] }
+  ages.filter(dated => {
+    dated.birth_year() is some(born) and -tolerance <= seen.year - born < working_age
+  })
 }
 
 fn could_be_parent(
