@@ -91,3 +91,10 @@ test "a person's blank age is taken from that person's other sightings" {
   expect shown_as_parent(["1860,Bakki,Jón,,J", "1860,Bakki,Páll,50,P"]) == []
   expect shown_as_parent(["1860,Bakki,Jón,,J", "1860,Bakki,Páll,1,P"]) == ["1840"]
 }
+
+test "in an entry that's its own father, a man who lives alone isn't shown as a parent" {
+  register = ["J,Jón Jónsson,J,"]
+  apart: List<Str> = ["1801,Á,Jón,60,J", "1816,Bakki,Jón,,J", "1835,Hóll,Jón,60,J"]
+  expect not report_on(register, apart).contains("Probably the parent")
+  expect report_on(register, apart + ["1801,Á,Jón,26,J"]).count("Probably the parent") == 1
+}
