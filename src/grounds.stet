@@ -171,8 +171,9 @@ pub spec fn all_miss_by(years: Int, children: [Sighting], parents: [Sighting], r
   }
 }
 
+// It takes two lines of a census, which matters when an entry is its own parent.
 spec fn are_housemates(a: Sighting, b: Sighting) -> Bool {
-  a.year == b.year and a.household.key == b.household.key
+  a.line != b.line and a.year == b.year and a.household.key == b.household.key
 }
 
 pub spec fn never_met(link: Link) -> Bool {

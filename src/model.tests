@@ -301,7 +301,9 @@ fn descends_from(person: Person, ancestor: Person, generations: Int, farm: Sampl
     }))
 }
 
-fn are_housemates(a: Seen, b: Seen) -> Bool { a.year == b.year and a.home.place == b.home.place }
+fn are_housemates(a: Seen, b: Seen) -> Bool {
+  a != b and a.year == b.year and a.home.place == b.home.place
+}
 
 fn describe_household(tie: Tie, farm: Sample) -> Lines {
   life = sightings(tie.child, farm)
