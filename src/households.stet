@@ -11,7 +11,11 @@ const working_age = 15
 pub data Candidate { child: Sighting, adult: Resident }
 
 pub fn lived_together(ours: [Sighting], theirs: [Sighting]) -> Bool {
-  ours.any(a => theirs.any(b => a.year == b.year and a.household.key == b.household.key))
+  ours.any(
+    a => theirs.any(
+      b => a.line != b.line and a.year == b.year and a.household.key == b.household.key
+    )
+  )
 }
 
 // Looks for a likelier parent of a child who was never seen with the recorded one. Fostering was
