@@ -44,6 +44,25 @@ test "a household isn't kept together at the cost of an extra person" {
   expect lines_of_groups(entry) == "[[2, 3], [4, 5]]"
 }
 
+test "a household that has to be parted doesn't part the others" {
+  drifting: Group = [
+    seen(2, 1830, 30),
+    seen(3, 1835, 33, at: "bakki"),
+    seen(4, 1840, 37, at: "bakki"),
+    seen(5, 1845, 40),
+  ]
+  with_blank = [seen(6, 1870, 30, at: "á"), seen(7, 1880, none, at: "á")]
+  expect lines_of_groups(drifting + with_blank) == "[[2, 3], [4, 5], [6, 7]]"
+
+  neighbors = [
+    seen(6, 1870, 30, at: "á"),
+    seen(7, 1870, 29, at: "nes"),
+    seen(8, 1880, 39, at: "á"),
+    seen(9, 1880, 40, at: "nes"),
+  ]
+  expect lines_of_groups(drifting + neighbors) == "[[2, 3], [4, 5], [6, 8], [7, 9]]"
+}
+
 type Birth = Int where 1800 <= it <= 1812
 type Draws = List<(Birth, Bool)> where it.size <= 12
 
