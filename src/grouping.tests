@@ -1,3 +1,4 @@
+import random
 import ./samples { criteria, seen }
 
 fn lines_of_groups(entry: [Sighting]) -> Text {
@@ -80,4 +81,47 @@ test "when only ages conflict, no fewer people would do" (draws: Draws) {
   }
 
   expect split(entry, criteria())?.size == if apart.size > 1 { some(apart.size) } else { none }
+}
+
+// Each sighting is in a census of its own, so that only ages conflict.
+fn draw_entry(seed: u64) -> List<Sighting> {
+  var rng = random.new(seed), entry = List<Sighting>()
+  for at in 0..2 + rng.below(8) {
+    year = 1808 + at
+    age: Int? = if rng.below(6) == 0 { none } else { rng.below(9) + at }
+    entry.push(seen(at, year, age, at: "farm {rng.below(4)}"))
+  }
+
+  entry
+}
+
+// Tries every way to share out the parts among the people.
+fn can_share_out(parts: [Group], people: [Group]) -> Bool {
+  part = parts.first() else return true
+  for at, person in people {
+    life = person + part
+    if life.any(a => life.any(b => criteria().conflict(a, b) is not none)) { continue }
+    var tried = copy people
+    tried[at] = life
+    if can_share_out(parts[1..], tried) { return true }
+    if person.is_empty() { break }
+  }
+
+  false
+}
+
+test "when only ages conflict, a household is parted only to save a person" {
+  for seed in 0..500 {
+    groups = split(draw_entry(u64(seed)), criteria()) else continue
+    stays = groups.flat_map(group => group.group_by(each => each.household.key).values())
+    for later, stay in stays {
+      for earlier in 0..later {
+        if stays[earlier][0].household != stay[0].household { continue }
+        var joined = copy stays
+        joined[earlier].extend(stay)
+        _ = joined.remove(later)
+        expect not can_share_out(joined, List.filled(groups.size, Group()))
+      }
+    }
+  }
 }
