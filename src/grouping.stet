@@ -30,7 +30,51 @@ pub fn split(seen: [Sighting], criteria: Criteria) -> List<Group>? {
   singles = one_each(seen.sorted_by(each => (each.born_by(), each.year)))
   by_birth = merge(singles, criteria, :anywhere)
   by_household = merge(merge(singles, criteria, :within_household), criteria, :anywhere)
-  if by_household.size <= by_birth.size { by_household } else { by_birth }
+  if by_household.size <= by_birth.size { return by_household }
+  merge(affordable_stays(singles, by_birth.size, criteria), criteria, :anywhere)
+}
+
+// Joins each part to an earlier one from its household, if `people` are still enough after that.
+// This tries a whole grouping for each part, so it's for when the households can't all be kept.
+fn affordable_stays(parts: [Group], people: Size, criteria: Criteria) -> List<Group> {
+  proved require every part in parts { is_one_life(part, criteria) }
+  claim every sighting: Sighting { times_in(result, sighting) == times_in(parts, sighting) }
+  claim every stay in result { is_one_life(stay, criteria) }
+
+  var stays = List<Group>()
+  for done, part in parts {
+    match stay_to_join(stays, part, parts[done + 1..], people, criteria) {
+      some(at) => stays[at].extend(part)
+      none => stays.push(part)
+    }
+  }
+
+  stays
+}
+
+fn stay_to_join(
+  stays: [Group],
+  part: Group,
+  rest: [Group],
+  people: Size,
+  criteria: Criteria,
+) -> Size? {
+  proved require is_one_life(part, criteria)
+  proved require every stay in stays { is_one_life(stay, criteria) }
+  proved require every later in rest { is_one_life(later, criteria) }
+  claim if result is some(at) { at < stays.size and all_allowed(stays[at], part, criteria) }
+
+  for at, stay in stays {
+    if not (Reach.within_household.covers(stay, part) and can_merge(stay, part, criteria)) {
+      continue
+    }
+
+    var tried = stays + rest
+    tried[at].extend(part)
+    if merge(tried, criteria, :anywhere).size <= people { return at }
+  }
+
+  none
 }
 
 // All that `split` promises of its groups, for the claims of those who pass them on.
