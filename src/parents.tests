@@ -135,3 +135,9 @@ test "a child's blank age is under 15 if the child's other sightings say so" {
     == "C's father: household [2, 3]"
   expect doubts_at_holl(together + ["1855,Á,Páll,{each("2", "20", "")},C"]) == ""
 }
+
+test "a word after the patronymic doesn't put a real parent in doubt" {
+  word = each("Sivertsen", "cand.", "niðurs.")
+  expect doubts([jon, "C,Páll Jónsson {word},F,"]) == ""
+  expect doubts(["M,Guðrún Jónsdóttir {word},,", "C,Páll,,M"]) == ""
+}
