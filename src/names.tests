@@ -30,10 +30,21 @@ test "each ending gives the sex, and all but -sen do so after a name that isn't 
     == if ending == "sen" { none } else { some(sex) }
 }
 
-test "of two words that could be the patronymic, the last one counts" {
-  expect name("Páll Samson Jónsson").patronymic?.stem == "jón"
-  expect name("Páll Jónsson Sivertsen").patronymic?.stem == "sivert"
-  expect name("Páll Jónsson Thorarensen").patronymic?.stem == "jón"
+const endings: List<Text> = ["son", "s.", "dóttir", "dottir", "dotter", "datter", "d."]
+
+// Sivert is listed, and the others aren't.
+const later_words: List<Text> = [
+  "", "Briem", "Sivertsen", "Thorarensen", "Thorsteinsson", "cand.", "niðurs.", "fósturdóttir",
+]
+
+test "no family name or title after a patronymic is taken for it" {
+  last = each(endings.flat_map(ending => ["Jóns{ending}", "Arnar{ending}"]) + ["Joensen"])
+  expect name("Kristín {last} {each(later_words)}").patronymic?.word == last.lower_ascii()
+}
+
+test "nor is a middle name, before the patronymic of a listed name" {
+  written = "Páll {each("Samson", "Guðmund.", "Örn")} Jóns{each(endings)} {each(later_words)}"
+  expect name(written).patronymic?.stem == "jón"
 }
 
 test "family names, initials and first names aren't patronymics" {
