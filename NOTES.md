@@ -3,7 +3,6 @@
 ## Open questions
 - **Should two names that share a genitive vouch for each other's last names?** We take it that they do. If a regular genitive of a parent's name is also a genitive of another listed name, any last name from that other name fits the parent too. So with Helge listed under Helga, which gives her the genitive Helga, a father Helgi isn't doubted over a son Helguson. The same goes for a father Steinar and a son Steinsson, with Stein listed under Steinn.
 - **Should a father be doubted when the last name may be from the mother's unlisted genitive?** We take it that he should, since nothing tells us where it's from. So Jón, whose genitive is listed, is doubted over Páll Bjargarson until Bjargar is listed for the mother, Björg.
-- **Is a -sen after a patronymic a family name?** We take the last word that could be a patronymic. So with Sivert listed, Páll Jónsson Sivertsen is read as Sivert's son, and a father Jón is doubted.
 - **Should a whole last name that's listed reach every spelling of the parent's name?** We take it that it doesn't, since two names' rows are never joined. With Bjarnarson listed only as a variant of Björnsson, it fits a father Björn, but not his variant Biørn. Listing Bjarnar as Björn's genitive fits both.
 
 ## Rules that must always hold
@@ -23,7 +22,7 @@
 - A spelling that's listed under two names matches both, and doesn't make them one name, even if it's the `name` of one of them.
 - A name is compared by its first word and its patronymic. Middle names and family names aren't compared, and a name with no patronymic agrees with any patronymic.
 - A patronymic ends in -son, -dóttir, -dottir, -dotter, -datter, "s." or "d.". It may end in -sen after a listed name. Any other -sen is a family name.
-- If two words of a name could be its patronymic, the last one is.
+- If several words of a name could be its patronymic, it's the first that comes from a listed name, or else the first of all. A -sen after another of them is a family name.
 - Jónson is the same as Jónsson. Whole last names may be listed as variants too.
 - A last name counts only against a father. It's left unchecked if the names file has neither his genitive nor the name that it comes from.
 - A father is 15 to 80 at a birth, and a mother 15 to 50, give or take the tolerance. A parent's age is doubted only if both have an age on record, and no pair of their ages fits.

@@ -15,8 +15,9 @@ pub data Name { written: Text, first: Text, patronymic: Patronymic? }
 pub data Patronymic { word: Text, stem: Text, sex: Sex }
 
 // Censuses were often kept in Danish, or abbreviated. Family names such as Thorarensen end in -sen
-// too, so that ending counts only after a name that the historian has listed.
-table Ending   | text: Str | sex: Sex | needs_listed_stem: Bool {
+// too, so that ending counts only after a name that the historian has listed, and never after
+// a patronymic.
+table Ending   | text: Str | sex: Sex | ends_family_names: Bool {
   son          | "son"     | :male    | false
   sen          | "sen"     | :male    | true
   short_son    | "s."      | :male    | false
@@ -245,14 +246,23 @@ pub fn NameForms.read_name(self, written: Str) -> Name? {
   words = unicode.words(written)
   keys = words.map(unicode.name_key)
   first = try keys.first()
-  patronymics = keys[1..].filter_map(key => @read_patronymic(key))
-  Name { written: words.join(" "), first, patronymic: patronymics.last() }
+  Name { written: words.join(" "), first, patronymic: @find_patronymic(keys[1..]) }
 }
 
-fn NameForms.read_patronymic(self, word: Str) -> Patronymic? {
-  (stem, ending) = try cut_ending(word)
-  if ending.needs_listed_stem and not @stems.has(stem) { return none }
-  Patronymic { word, stem, sex: ending.sex }
+// A middle name such as Samson, a family name or a title such as "cand." may end like a patronymic.
+// So this takes the first that's from a listed name, or else the first of all.
+fn NameForms.find_patronymic(self, words: [Text]) -> Patronymic? {
+  var first: Patronymic? = none
+  for word in words {
+    (stem, ending) = cut_ending(word) else continue
+    is_listed = @stems.has(stem)
+    if ending.ends_family_names and (first is not none or not is_listed) { continue }
+    found = Patronymic { word, stem, sex: ending.sex }
+    if is_listed { return found }
+    if first is none { first = found }
+  }
+
+  first
 }
 
 fn cut_ending(word: Str) -> (Text, Ending)? {
