@@ -471,3 +471,22 @@ test "a parent has the regular genitives of each spelling, and no others" with s
   reported = ids.filter(id => printed.contains("({id}, register line"))
   expect reported == ids.filter(id => not declension.genitives.words().has(id))
 }
+
+test "a mark beside a name hides no wrong father, and makes no conflict" with scenarios {
+  outcome = check(
+    names: ["Jón,Jóns,Joen", "Sigurður,Sigurðar,"],
+    register: ["F,Jón,,", "C,\"Páll Sigurðsson, yngri\",F,", "D,Anna Jóns\u{ad}dóttir,F,"],
+    census: ["1835,Hóll,Joen?,30,F"],
+  )
+
+  printed = """
+    Checked 3 entries against 1 census line, with an age tolerance of 2 years.
+    Found 0 likely fused entries, 0 entries with other conflicts and 1 doubtful parent.
+
+    DOUBTFUL PARENTS
+
+    Páll Sigurðsson, yngri (C, register line 3) has a doubtful father, Jón (F, register line 2).
+      In the register, the last name isn't from a recorded parent's first name.
+    """
+  expect outcome == CommandResult { exit_code: 1, stdout: "{printed}\n" }
+}
