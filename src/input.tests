@@ -184,3 +184,57 @@ test "a missing column or cell is refused" {
   expect census(each("", "year,household,name,entry\n")) fails Mistake { line: 1, .. }
   expect census("{census_header}1835,Hóll,Jón,30\n") fails Mistake { line: 2, .. }
 }
+
+// What an editor, or a web page that was copied, may leave in a word. The # stands for its letters.
+const markings: List<Text> = [
+  "#,",
+  "#;",
+  "#:",
+  "#?",
+  "#!",
+  "#*",
+  "#†",
+  "(#)",
+  "[#]",
+  "[#?]",
+  "„#“",
+  "'#'",
+  "#-",
+  "#\u{ad}",
+  "\u{200b}#",
+  "#\u{2060}",
+  "\u{200e} #",
+]
+
+test "marks change nothing about a name but how it's printed, in any file" {
+  marking = each(markings)
+  plain = ["Joen", each("Sigurðsson", "Sivertsen", "Sigurðard.")]
+  at = each(0..2)
+  var words = plain.map(word => "{word}")
+  words[at] = marking.replace("#", plain[at])
+  written = words.join(" ")
+  expected = Name { ..name(plain.join(" ")), written }
+
+  expect read_register("{register_header}J,\"{written}\",,\n", forms())["J"].name == expected
+  expect sightings_of_jon("{census_header}1835,Hóll,\"{written}\",30,J\n")[0].name == expected
+
+  row = ["Björn", "Bjarnar", "Biørn"].map(word => "\"{marking.replace("#", word)}\"").join(",")
+  listed = read_name_forms("name,genitive,variants\n{row}\n")
+  expect listed.agree(name("Björn Bjarnarson"), name("Biørn Björnsson"))
+}
+
+test "a patronymic is found with a mark inside it, or right after it" {
+  last = each("Jóns-son", "Jóns[son]", "Jón(s)son", "Jóns\u{ad}son", "Jónsson.", "Jónsson,yngri")
+  expect name("Páll {last}").patronymic == name("Páll Jónsson").patronymic
+}
+
+test "a mark in place of a first name is no other name" {
+  expect name("? Jónsson").patronymic == name("Páll Jónsson").patronymic
+  expect not forms().agree(name("? Jónsson"), name(each("Páll Jónsson", "- Jónsson")))
+}
+
+test "what can't be seen doesn't make another household, but punctuation does" {
+  homes = ["Hólskot 12", "Hóls\u{ad}kot \u{200b} 12", "Hólskot 1-2"]
+  farm = census(census_header + homes.map(home => "1835,{home},Páll,30,\n").join(""))
+  expect farm.households.values().map(residents => residents.size) == [2, 1]
+}
