@@ -19,6 +19,7 @@
 - A sighting with no age conflicts in age only with someone born more than the tolerance after that census.
 - Sightings from one household stay in one group where they can, unless that would take an extra person.
 - Names and households are compared without regard to case. Accents count, so Arni has to be listed to match Árni. Ids must match exactly.
+- Punctuation in a name is ignored, as in "[Jónsson?]" or "Jónsson, yngri", but for a period after s or d. Unseen characters such as a soft hyphen are ignored in names and households.
 - A spelling that's listed under two names matches both, and doesn't make them one name, even if it's the `name` of one of them.
 - A name is compared by its first word and its patronymic. Middle names and family names aren't compared, and a name with no patronymic agrees with any patronymic.
 - A patronymic ends in -son, -dóttir, -dottir, -dotter, -datter, "s." or "d.". It may end in -sen after a listed name. Any other -sen is a family name.

@@ -5,26 +5,21 @@ import ./listings { Listing }
 import ./names { Name, NameForms }
 import ./sheet { Mistake, Row }
 import ./sightings { Age, Household, Sighting, Year }
+import ./typed
 
 pub fn read_name_forms(text: Str) -> NameForms {
   var rows = List<Listing>()
   sheet.each_row(text, ["name", "genitive", "variants"], row => {
-    name = spellings_in(row.filled_cell("name"))
+    name = typed.words(row.filled_cell("name"))
 
     // Otherwise "Anna María" would make Anna and María one name.
     if name.size != 1 { fail row.mistake("the name must be one word") }
-    variants = spellings_in(row.cell("variants") else "")
-    genitives = spellings_in(row.cell("genitive") else "")
+    variants = typed.words(row.cell("variants") else "")
+    genitives = typed.words(row.cell("genitive") else "")
     rows.push(Listing(name[0], variants, genitives))
   })
 
   NameForms(rows)
-}
-
-fn spellings_in(cell: Str) -> List<Str> {
-  unicode
-    .split_where(cell, letter => letter is ',' | ';' | '/' | '|')
-    .flat_map(part => unicode.words(part))
 }
 
 // Returns the entries by their ids. Every parent that they name is among them.
@@ -89,7 +84,7 @@ fn read_sighting(row: Row, forms: NameForms) -> Sighting {
 }
 
 fn read_household(row: Row) -> Household {
-  written = unicode.words(row.filled_cell("household")).join(" ")
+  written = unicode.words(typed.visible(row.filled_cell("household"))).join(" ")
 
   // As a label, it would put all who have one under one roof.
   if is_ditto_mark(written) {

@@ -228,6 +228,12 @@ test "a patronymic is found with a mark inside it, or right after it" {
   expect name("Páll {last}").patronymic == name("Páll Jónsson").patronymic
 }
 
+test "a listed abbreviation still begins a patronymic" {
+  short = each("Guðm.", "Guðmund.")
+  listed = read_name_forms("name,genitive,variants\nGuðmundur,,{short}\n")
+  expect listed.agree(name("Guðmundur Guðmundsson"), name("{short} {short}son"))
+}
+
 test "a mark in place of a first name is no other name" {
   expect name("? Jónsson").patronymic == name("Páll Jónsson").patronymic
   expect not forms().agree(name("? Jónsson"), name(each("Páll Jónsson", "- Jónsson")))

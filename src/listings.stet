@@ -1,15 +1,15 @@
 // The rows of the names file, of which one name may have several.
-import unicode
+import ./typed
 
-// What's listed for one name, folded by `unicode.name_key`.
+// What's listed for one name, folded by `typed.key`.
 pub data Listing { name: Text, spellings: Set<Text> = Set(), genitives: Set<Text> = Set() }
 
-pub fn Listing.new(name: Str, variants: [Str], genitives: [Str]) -> Listing {
-  key = unicode.name_key(name)
+pub fn Listing.new(name: Str, variants: [Text], genitives: [Text]) -> Listing {
+  key = typed.key(name)
   Listing {
     name: key,
-    spellings: Set.of([key] + variants.map(unicode.name_key)),
-    genitives: Set.of(genitives.map(unicode.name_key)),
+    spellings: Set.of([key] + variants.map(typed.key)),
+    genitives: Set.of(genitives.map(typed.key)),
   }
 }
 

@@ -3,11 +3,12 @@ part proofs/names
 
 import unicode
 import ./listings { Listing, has_genitive, has_spelling, share_a_row, spell_one_name }
+import ./typed
 import ./variants { Variants }
 
 pub type Sex = male | female
 
-// A person's name. All but `written` is folded by `unicode.name_key`, ready to be compared.
+// A person's name. All but `written` is folded by `typed.key`, ready to be compared.
 pub data Name { written: Text, first: Text, patronymic: Patronymic? }
 
 // A last name that's made from a parent's first name, whether the father's or the mother's.
@@ -243,10 +244,9 @@ fn stem_of(key: Str) -> Text {
 // Returns none if the name is blank. Middle names, family names and words like "yngri" (the
 // younger) are kept only in `written`.
 pub fn NameForms.read_name(self, written: Str) -> Name? {
-  words = unicode.words(written)
-  keys = words.map(unicode.name_key)
+  keys = typed.words(written).map(typed.key)
   first = try keys.first()
-  Name { written: words.join(" "), first, patronymic: @find_patronymic(keys[1..]) }
+  Name { written: unicode.words(written).join(" "), first, patronymic: @find_patronymic(keys[1..]) }
 }
 
 // A middle name such as Samson, a family name or a title such as "cand." may end like a patronymic.
