@@ -1,7 +1,12 @@
 # Notes
 
 ## Open questions
-- **Should two names that share a genitive vouch for each other's last names?** We take it that they do. If a regular genitive of a parent's name is also a genitive of another listed name, any last name from that other name fits the parent too. So with Helge listed under Helga, which gives her the genitive Helga, a father Helgi isn't doubted over a son Helguson. The same goes for a father Steinar and a son Steinsson, with Stein listed under Steinn.
+- **Should a last name that we can't read be reported?** We take it for a family name. So a wrong father of Anna Sigurðsd (no period), Anna Sigurðsdóttur or Páll Sigurðs son (two words) passes without a word. The alternative is to list every child in whose name no patronymic was found.
+- **Should a blank age be limited by how long people live?** We set no limit. So a man of 60 in 1703 agrees with a sighting of no age in 1901. In a split, a sighting with no age and a new household goes to the eldest person that it fits, and is marked as fitting the others.
+- **Should a parent be doubted who was born after a child with no age was seen?** We doubt an age only if both have one on record. So a father born in 1845 passes for a child who is in the census of 1835.
+- **Does a -sen after a listed name show that someone is a man, and whose son?** We take it that it does, if the name has no other patronymic. So with Sivert listed, a mother Guðrún Sivertsen is doubted for her sex, though hers is a family name. The alternative would miss a Joen Joensen in the mother's column.
+- **May a last name come from a father's second name?** We take only his first. So Hans Einar is doubted over Páll Einarsson.
+- **Should two names that share a genitive vouch for each other's last names?** We take it that they do. If a regular genitive of a parent's name is also a genitive of another listed name, any last name from that other name fits the parent too. So with Helge listed under Helga, which gives her the genitive Helga, a father Helgi isn't doubted over a son Helguson. The same goes for a father Steinar and a son Steinsson, with Stein listed under Steinn. It can also work against a father: with Arnar listed and Örn not, Örn is doubted over Páll Arnarson.
 - **Should a father be doubted when the last name may be from the mother's unlisted genitive?** We take it that he should, since nothing tells us where it's from. So Jón, whose genitive is listed, is doubted over Páll Bjargarson until Bjargar is listed for the mother, Björg.
 - **Should a whole last name that's listed reach every spelling of the parent's name?** We take it that it doesn't, since two names' rows are never joined. With Bjarnarson listed only as a variant of Björnsson, it fits a father Björn, but not his variant Biørn. Listing Bjarnar as Björn's genitive fits both.
 
@@ -29,7 +34,7 @@
 - A father is 15 to 80 at a birth, and a mother 15 to 50, give or take the tolerance. A parent's age is doubted only if both have an age on record, and no pair of their ages fits.
 - Living apart from a parent isn't doubtful by itself. It is when a child under 15, who is never seen with that parent, lives with someone of a fitting age and sex who has the parent's first name or explains a last name that neither parent does.
 - A child of a split entry is shown under each of its people who shared a household with the child and is of an age to be the parent.
-- In those two rules, a blank age is taken from that person's other sightings. A child with no age on record isn't taken to be under 15. Otherwise, someone with no age on record may be anyone's parent, and may be the child of anyone who was old enough by that census.
-- A year is from 1000 to 9999, and an age or a tolerance from 0 to 150. The first mistake in a file stops the run, and so does an id that isn't in the register. Rows with nothing in them are passed over, however many cells they have.
+- In those two rules, a blank age is taken from that person's other sightings. Someone with no age on record may be anyone's parent, and may be the child of anyone who was old enough by that census, but isn't taken to be under 15.
+- A year is from 1000 to 9999, and an age or a tolerance from 0 to 150. The first mistake in a file stops the run, and so does an id that isn't in the register, or two columns of one name, even ignored ones. Rows with nothing in them are passed over, however many cells they have.
 - Ditto marks that are typed as `"` stop the run where two of them would join their rows into one. So does any cell of several lines with a whole row's separators in it, unless they have spaces after them, as in a note.
 - A household that has a quote mark and no letter or digit is a ditto mark, and stops the run. One written "do." is taken as a label.
