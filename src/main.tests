@@ -490,3 +490,73 @@ test "a mark beside a name hides no wrong father, and makes no conflict" with sc
     """
   expect outcome == CommandResult { exit_code: 1, stdout: "{printed}\n" }
 }
+
+const common_names: List<Text> = ["Jón,Jóns,Jon", "Sigurður,Sigurðar Sigurðs,", "Guðrún,Guðrúnar,"]
+
+test "a last name in -d or -dóttur, or in two words, hides no wrong father" with scenarios {
+  outcome = check(
+    names: common_names,
+    register: [
+      "F,Jón Jónsson,,",
+      "A,Anna Sigurðsd,F,",
+      "B,Helga Sigurðsdóttur,F,",
+      "C,Páll Sigurðs son,F,",
+      "D,Guðrún Sigurðar d,F,",
+    ],
+    census: [],
+  )
+
+  printed = """
+    Checked 5 entries against 0 census lines, with an age tolerance of 2 years.
+    Found 0 likely fused entries, 0 entries with other conflicts and 4 doubtful parents.
+
+    DOUBTFUL PARENTS
+
+    Anna Sigurðsd (A, register line 3) has a doubtful father, Jón Jónsson (F, register line 2).
+      In the register, the last name isn't from a recorded parent's first name.
+
+    Helga Sigurðsdóttur (B, register line 4) has a doubtful father, Jón Jónsson (F, register line 2).
+      In the register, the last name isn't from a recorded parent's first name.
+
+    Páll Sigurðs son (C, register line 5) has a doubtful father, Jón Jónsson (F, register line 2).
+      In the register, the last name isn't from a recorded parent's first name.
+
+    Guðrún Sigurðar d (D, register line 6) has a doubtful father, Jón Jónsson (F, register line 2).
+      In the register, the last name isn't from a recorded parent's first name.
+    """
+  expect outcome == CommandResult { exit_code: 1, stdout: "{printed}\n" }
+}
+
+test "such last names are compared in the census, but not initials or family names" with scenarios {
+  outcome = check(
+    names: common_names,
+    register: [
+      "F,Jón Jónsson,,",
+      "A,Anna Jónsd,F,",
+      "B,Páll Sigurður S. Jónsson,F,",
+      "C,Helga Bernhard,F,",
+      "D,Einar Jon s,F,",
+    ],
+    census: ["1835,Hóll,Anna Jon d,20,A", "1840,Hóll,Anna Sigurðs Dóttir,25,A"],
+  )
+
+  printed = """
+    Checked 5 entries against 2 census lines, with an age tolerance of 2 years.
+    Found 0 likely fused entries, 1 entry with other conflicts and 1 doubtful parent.
+
+    OTHER CONFLICTS
+
+    Anna Jónsd (A, register line 3) has sightings that don't fit.
+      census line 2  1835  Hóll  Anna Jon d           age 20
+      census line 3  1840  Hóll  Anna Sigurðs Dóttir  age 25
+      Census lines 2 and 3 have names that aren't listed as variants.
+      The name on census line 3 isn't listed as a variant of the register's.
+
+    DOUBTFUL PARENTS
+
+    Anna Jónsd (A, register line 3) has a doubtful father, Jón Jónsson (F, register line 2).
+      In the census, the last name isn't from a recorded parent's first name:
+        census line 3  1840  Hóll  Anna Sigurðs Dóttir  age 25
+    """
+  expect outcome == CommandResult { exit_code: 1, stdout: "{printed}\n" }
+}
