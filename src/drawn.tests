@@ -32,6 +32,11 @@ pub table Last  | text: Str        | root: Root? | is_daughter: Bool {
   biornsen      | " Biørnsen"      | :bjorn      | false
   gudrunarson   | " Guðrúnarson"   | :gudrun     | false
   arnarson      | " Arnarson"      | :orn        | false
+  bernhard      | " Bernhard"      | none        | false
+  sigurdsd      | " Sigurðsd"      | :sigurdur   | true
+  jonsdottur    | " Jónsdóttur"    | :jon        | true
+  bjarnar_son   | " Bjarnar son"   | :bjorn      | false
+  arnar_d       | " Arnar d"       | :orn        | true
 }
 
 pub table Home | text: Str | place: Int {

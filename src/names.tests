@@ -104,3 +104,67 @@ test "a whole last name that's listed comes from the parent's name" {
   last = name("Helga Bjarnardóttir").patronymic else panic("that's a patronymic")
   expect as_variant.derives(last, name("Björn")) and as_genitive.derives(last, name("Björn"))
 }
+
+// How a clerk may end a patronymic, and whether it counts after a name that isn't listed.
+table Written  | text: Str   | sex: Sex | needs_listing: Bool {
+  dottur       | "dóttur"    | :female  | false
+  plain_dottur | "dottur"    | :female  | false
+  d            | "d"         | :female  | true
+  lone_son     | " son"      | :male    | false
+  lone_sen     | " sen"      | :male    | true
+  lone_s       | " s"        | :male    | false
+  short_son    | " S."       | :male    | false
+  lone_dottir  | " Dóttir"   | :female  | false
+  lone_plain   | " dottir"   | :female  | false
+  lone_dottur  | " dóttur"   | :female  | false
+  lone_both    | " dottur"   | :female  | false
+  lone_dotter  | " dotter"   | :female  | false
+  lone_datter  | " datter"   | :female  | false
+  lone_d       | " d"        | :female  | false
+  short_dottir | " d."       | :female  | false
+  twice_parted | " s dóttir" | :female  | false
+}
+
+test "a patronymic gives the parent's name and the sex, however its ending is written" {
+  ending = each(Written.all)
+  (genitive, stem, is_listed) =
+    each(("Jóns", "jón", true), ("Sigurðar", "sigurðar", true), ("Helga", "helga", false))
+  last = name("Kim {each("", "María ")}{genitive}{ending.text} {each("", "Briem")}").patronymic
+  if is_listed or not ending.needs_listing {
+    expect last?.stem == stem and last?.sex == ending.sex
+  } else {
+    expect last is none
+  }
+}
+
+test "a name that has a plain patronymic isn't read again" {
+  other = "Sigurðar{each(Written.all).text}"
+  last = each("Jónsson", "Arnard.", "Joensen")
+  expect name(each("Kim {other} {last}", "Kim {last} {other}")).patronymic
+    == name("Kim {last}").patronymic
+}
+
+test "an ending isn't joined to the first name" {
+  expect name("Jón{each(Written.all).text} {each("", "Briem")}").patronymic is none
+}
+
+test "a -d after another patronymic is a family name, as a -sen is" {
+  expect name("Anna Arnar{each("dóttur", " dóttir")} Jónsd").patronymic?.stem == "arnar"
+}
+
+test "an initial or the d. of a death doesn't spoil the patronymic before it" {
+  last = name("Kim Jóns{each(Written.all).text} {each("S.", "d. 1850")}").patronymic
+  expect last?.stem == "jón"
+}
+
+test "a lone ending is joined to a name that ends in -d" {
+  listed = NameForms([Listing("Thor", [], []), Listing("Thord", [], [])])
+  last = listed.read_name("Páll Thord {each("s", "son")}")?.patronymic
+  expect last?.stem == "thord" and last?.sex == :male
+}
+
+test "a listed spelling in -d isn't a whole last name, but one in -dóttur is" {
+  listed = NameForms([Listing("Þórður", ["Thord"], []), Listing("Björn", [], ["Bjarnardóttur"])])
+  expect not listed.agree(name("Jón Þórðarson"), name("Jón Thorsson"))
+  expect listed.agree(name("Anna Björnsdóttir"), name("Anna Bjarnardóttur"))
+}
