@@ -1,7 +1,6 @@
 # Notes
 
 ## Open questions
-- **Should a last name that we can't read be reported?** We take it for a family name. So a wrong father of Anna Sigurðsd (no period), Anna Sigurðsdóttur or Páll Sigurðs son (two words) passes without a word. The alternative is to list every child in whose name no patronymic was found.
 - **Should a blank age be limited by how long people live?** We set no limit. So a man of 60 in 1703 agrees with a sighting of no age in 1901. In a split, a sighting with no age and a new household goes to the eldest person that it fits, and is marked as fitting the others.
 - **Should a parent be doubted who was born after a child with no age was seen?** We doubt an age only if both have one on record. So a father born in 1845 passes for a child who is in the census of 1835.
 - **Does a -sen after a listed name show that someone is a man, and whose son?** We take it that it does, if the name has no other patronymic. So with Sivert listed, a mother Guðrún Sivertsen is doubted for her sex, though hers is a family name. The alternative would miss a Joen Joensen in the mother's column.
@@ -27,9 +26,9 @@
 - Punctuation in a name is ignored, as in "[Jónsson?]" or "Jónsson, yngri", but for a period after s or d. Unseen characters such as a soft hyphen are ignored in names and households.
 - A spelling that's listed under two names matches both, and doesn't make them one name, even if it's the `name` of one of them.
 - A name is compared by its first word and its patronymic. Middle names and family names aren't compared, and a name with no patronymic agrees with any patronymic.
-- A patronymic ends in -son, -dóttir, -dottir, -dotter, -datter, "s." or "d.". It may end in -sen after a listed name. Any other -sen is a family name.
-- If several words of a name could be its patronymic, it's the first that comes from a listed name, or else the first of all. A -sen after another of them is a family name.
-- Jónson is the same as Jónsson. Whole last names may be listed as variants too.
+- If several words of a name could be its patronymic, it's the first that comes from a listed name, or else the first of all. A -sen or a -d after another of them is a family name.
+- A lone s or d isn't joined to a word that's already a patronymic from a listed name, as in "Jónsdóttur d. 1850", unless that makes another. In "Jón s dóttir", both endings are joined.
+- Jónson is the same as Jónsson. Whole last names may be listed as variants too, with any ending but a -d with no period.
 - A last name counts only against a father. It's left unchecked if the names file has neither his genitive nor the name that it comes from.
 - A father is 15 to 80 at a birth, and a mother 15 to 50, give or take the tolerance. A parent's age is doubted only if both have an age on record, and no pair of their ages fits.
 - Living apart from a parent isn't doubtful by itself. It is when a child under 15, who is never seen with that parent, lives with someone of a fitting age and sex who has the parent's first name or explains a last name that neither parent does.

@@ -15,19 +15,25 @@ pub data Name { written: Text, first: Text, patronymic: Patronymic? }
 // For Jónsdóttir, `word` is "jónsdóttir" and `stem` is "jón".
 pub data Patronymic { word: Text, stem: Text, sex: Sex }
 
-// Censuses were often kept in Danish, or abbreviated. Family names such as Thorarensen end in -sen
-// too, so that ending counts only after a name that the historian has listed, and never after
-// a patronymic.
-table Ending   | text: Str | sex: Sex | ends_family_names: Bool {
-  son          | "son"     | :male    | false
-  sen          | "sen"     | :male    | true
-  short_son    | "s."      | :male    | false
-  dottir       | "dóttir"  | :female  | false
-  plain_dottir | "dottir"  | :female  | false
-  dotter       | "dotter"  | :female  | false
-  datter       | "datter"  | :female  | false
-  short_dottir | "d."      | :female  | false
+// Censuses were often kept in Danish, or abbreviated. Family names such as Thorarensen and Bernhard
+// end in -sen and -d too, so those count only after a name that the historian has listed, and never
+// after a patronymic.
+table Ending   | text: Str | sex: Sex | ends_family_names: Bool | reading: Reading {
+  son          | "son"     | :male    | false                   | :strict
+  sen          | "sen"     | :male    | true                    | :strict
+  short_son    | "s."      | :male    | false                   | :strict
+  dottir       | "dóttir"  | :female  | false                   | :strict
+  plain_dottir | "dottir"  | :female  | false                   | :strict
+  dotter       | "dotter"  | :female  | false                   | :strict
+  datter       | "datter"  | :female  | false                   | :strict
+  short_dottir | "d."      | :female  | false                   | :strict
+  dottur       | "dóttur"  | :female  | false                   | :loose
+  plain_dottur | "dottur"  | :female  | false                   | :loose
+  bare_d       | "d"       | :female  | true                    | :loose
 }
+
+// A name is read loosely only if a strict reading finds no patronymic in it.
+type Reading = strict | loose
 
 // The historian's name forms: how each name is spelled, and how it begins a patronymic.
 pub type NameForms {
@@ -142,9 +148,9 @@ spec fn gives_stem(row: Listing, stem: Str) -> Bool {
   }) or any genitive in row.genitives { stem_of(genitive) == stem or has_stem(genitive, stem) }
 }
 
-// A whole last name may be listed in place of a spelling or a genitive.
+// A whole last name may be listed in place of a spelling or a genitive. Sigurd isn't one.
 spec fn has_stem(last_name: Str, stem: Str) -> Bool {
-  cut_ending(last_name) is some((found, _)) and found == stem
+  cut_ending(last_name) is some((found, ending)) and found == stem and ending is not :bare_d
 }
 
 pub spec fn is_stem_of_name(rows: [Listing], name: Str, stem: Str) -> Bool {
@@ -208,8 +214,7 @@ fn stems_of_name(name: Listing) -> List<Text> {
     regular.has(stem) == any key in name.spellings { regular_stems(key).has(stem) }
   }
 
-  in_last_names =
-    (spellings + genitives).filter_map(key => cut_ending(key).map(((stem, _)) => stem))
+  in_last_names = (spellings + genitives).filter_map(key => stem_if_whole(key))
   prove every stem: Text {
     in_last_names.has(stem)
       == ((any key in name.spellings { has_stem(key, stem) })
@@ -217,6 +222,12 @@ fn stems_of_name(name: Listing) -> List<Text> {
   }
 
   listed + regular + in_last_names
+}
+
+// Returns none unless the listed word is a whole last name. Many first names end in -d.
+fn stem_if_whole(key: Str) -> Text? {
+  (stem, ending) = try cut_ending(key)
+  if ending is :bare_d { none } else { stem }
 }
 
 // Returns the stems that a name with this ending usually has: Helgu for Helga, Helga for Helgi, and
@@ -246,15 +257,18 @@ fn stem_of(key: Str) -> Text {
 pub fn NameForms.read_name(self, written: Str) -> Name? {
   keys = typed.words(written).map(typed.key)
   first = try keys.first()
-  Name { written: unicode.words(written).join(" "), first, patronymic: @find_patronymic(keys[1..]) }
+  patronymic = @find_patronymic(keys[1..], :strict)
+    else @find_patronymic(@join_lone_endings(keys[1..]), :loose)
+  Name { written: unicode.words(written).join(" "), first, patronymic }
 }
 
 // A middle name such as Samson, a family name or a title such as "cand." may end like a patronymic.
 // So this takes the first that's from a listed name, or else the first of all.
-fn NameForms.find_patronymic(self, words: [Text]) -> Patronymic? {
+fn NameForms.find_patronymic(self, words: [Text], reading: Reading) -> Patronymic? {
   var first: Patronymic? = none
   for word in words {
     (stem, ending) = cut_ending(word) else continue
+    if ending.reading is :loose and reading is :strict { continue }
     is_listed = @stems.has(stem)
     if ending.ends_family_names and (first is not none or not is_listed) { continue }
     found = Patronymic { word, stem, sex: ending.sex }
@@ -263,6 +277,34 @@ fn NameForms.find_patronymic(self, words: [Text]) -> Patronymic? {
   }
 
   first
+}
+
+// Makes one word of "Sigurðs son", of "Sigurðar d" and of "Jón s dóttir".
+fn NameForms.join_lone_endings(self, words: [Text]) -> List<Text> {
+  var joined = List<Text>()
+  for word in words {
+    ending: Text = if word is "s" | "d" { "{word}." } else { word }
+    if joined.is_empty() or not Ending.all.any(each => each.text == ending) {
+      joined.push(word)
+      continue
+    }
+
+    edit before = joined[joined.size - 1]
+    whole = before.trim_suffix(".") + ending
+
+    // In "Jónsdóttur d. 1850", joining would lose a last name that comes from Jón.
+    if ending is "s." | "d." and @is_from_listed_name(before) and not @is_from_listed_name(whole) {
+      continue
+    }
+
+    before = whole
+  }
+
+  joined
+}
+
+fn NameForms.is_from_listed_name(self, word: Str) -> Bool {
+  cut_ending(word) is some((stem, _)) and @stems.has(stem)
 }
 
 fn cut_ending(word: Str) -> (Text, Ending)? {
