@@ -560,3 +560,39 @@ test "such last names are compared in the census, but not initials or family nam
     """
   expect outcome == CommandResult { exit_code: 1, stdout: "{printed}\n" }
 }
+
+test "a genitive that two names share hides no wrong father" with scenarios {
+  outcome = check(
+    names: [
+      "Steinn,Steins,Stein", "Steinar,Steinars,", "Helga,Helgu,Helge", "Helgi,Helga,",
+      "Björnsson,,Bjarnarson",
+    ],
+    register: [
+      "F,Steinar Jónsson,,",
+      "G,Helgi Jónsson,,",
+      "H,Steinn Jónsson,,",
+      "I,Björn Jónsson,,",
+      "A,Páll Steinsson,F,",
+      "B,Páll Helguson,G,",
+      "C,Anna Steinarsdóttir,F,",
+      "D,Páll Helgason,G,",
+      "E,Páll Steinarson,H,",
+      "J,Páll Bjarnarson,I,",
+    ],
+    census: [],
+  )
+
+  printed = """
+    Checked 10 entries against 0 census lines, with an age tolerance of 2 years.
+    Found 0 likely fused entries, 0 entries with other conflicts and 2 doubtful parents.
+
+    DOUBTFUL PARENTS
+
+    Páll Steinsson (A, register line 6) has a doubtful father, Steinar Jónsson (F, register line 2).
+      In the register, the last name isn't from a recorded parent's first name.
+
+    Páll Helguson (B, register line 7) has a doubtful father, Helgi Jónsson (G, register line 3).
+      In the register, the last name isn't from a recorded parent's first name.
+    """
+  expect outcome == CommandResult { exit_code: 1, stdout: "{printed}\n" }
+}
