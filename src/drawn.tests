@@ -3,11 +3,13 @@
 import random { Rng }
 import ./layouts { lay_out }
 
-// Örn isn't in the names file, and his genitive is irregular.
-pub type Root = jon | sigurdur | bjorn | gudrun | orn
+// Örn isn't in the names file, and his genitive is irregular. Björn and Björnar share the regular
+// genitive Björnar, and no other.
+pub type Root = jon | sigurdur | bjorn | bjornar | gudrun | orn
 
 const name_rows: List<Text> = [
   "Jón,Jóns,Joen", "Björn,Bjarnar,", "Sigurður,Sigurðar,Sivert", "Guðrún,Guðrúnar,", "björn,,Biørn",
+  "Björnar,Björnars,",
 ]
 
 pub table First | text: Str  | root: Root {
@@ -17,6 +19,7 @@ pub table First | text: Str  | root: Root {
   sivert        | "Sivert"   | :sigurdur
   bjorn         | "Björn"    | :bjorn
   biorn         | "Biørn"    | :bjorn
+  bjornar       | "Björnar"  | :bjornar
   gudrun        | "Guðrún"   | :gudrun
   orn           | "Örn"      | :orn
 }

@@ -86,14 +86,13 @@ pub fn NameForms.new(rows: [Listing]) -> NameForms {
     }
   }
 
-  claim every parent: Name, name: Text, last: Patronymic {
-    if has_spelling(rows, name, parent.first)
-        and shares_no_stem(rows, name, parent.first)
-        and not is_stem_of_name(rows, name, last.stem) {
-      not result.derives(last, parent)
+  // A last name never fits a parent by a genitive that only another name has.
+  claim every parent: Name, last: Patronymic {
+    if result.derives(last, parent) {
+      regular_stems(parent.first).has(last.stem)
+        or is_stem_of_spelling(rows, parent.first, last.stem)
+        or any row in rows { lists_whole(row, last.stem) }
     }
-  } by {
-    genitives_are_stems(rows, name)
   }
 
   // A genitive that's listed for a name counts for all of its spellings, and for no others.
@@ -148,6 +147,11 @@ spec fn gives_stem(row: Listing, stem: Str) -> Bool {
   }) or any genitive in row.genitives { stem_of(genitive) == stem or has_stem(genitive, stem) }
 }
 
+spec fn lists_whole(row: Listing, stem: Str) -> Bool {
+  (any spelling in row.spellings { has_stem(spelling, stem) })
+    or any genitive in row.genitives { has_stem(genitive, stem) }
+}
+
 // A whole last name may be listed in place of a spelling or a genitive. Sigurd isn't one.
 spec fn has_stem(last_name: Str, stem: Str) -> Bool {
   cut_ending(last_name) is some((found, ending)) and found == stem and ending is not :bare_d
@@ -161,10 +165,10 @@ pub spec fn are_stems_of_one_name(rows: [Listing], a: Str, b: Str) -> Bool {
   any row in rows { gives_stem(row, a) and is_stem_of_name(rows, row.name, b) }
 }
 
-// Whether no regular genitive of this spelling is also a genitive of some other name.
-spec fn shares_no_stem(rows: [Listing], name: Str, spelling: Str) -> Bool {
-  every row in rows {
-    every own in regular_stems(spelling) { row.name == name or not gives_stem(row, own) }
+// Whether the stem belongs to a name that's listed with this spelling.
+pub spec fn is_stem_of_spelling(rows: [Listing], spelling: Str, stem: Str) -> Bool {
+  any row in rows {
+    row.spellings.has(spelling) and is_stem_of_name(rows, row.name, stem)
   }
 }
 
