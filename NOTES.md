@@ -5,7 +5,7 @@
 - **Should a parent be doubted who was born after a child with no age was seen?** We doubt an age only if both have one on record. So a father born in 1845 passes for a child who is in the census of 1835.
 - **Does a -sen after a listed name show that someone is a man, and whose son?** We take it that it does, if the name has no other patronymic. So with Sivert listed, a mother Guðrún Sivertsen is doubted for her sex, though hers is a family name. The alternative would miss a Joen Joensen in the mother's column.
 - **May a last name come from a father's second name?** We take only his first. So Hans Einar is doubted over Páll Einarsson.
-- **Should two names that share a genitive vouch for each other's last names?** We take it that they do. If a regular genitive of a parent's name is also a genitive of another listed name, any last name from that other name fits the parent too. So with Helge listed under Helga, which gives her the genitive Helga, a father Helgi isn't doubted over a son Helguson. The same goes for a father Steinar and a son Steinsson, with Stein listed under Steinn. It can also work against a father: with Arnar listed and Örn not, Örn is doubted over Páll Arnarson.
+- **Should Steinsson fit Steinar once it's listed whole for Steinn?** We take it that it shouldn't, by rule 8, though other whole last names still fit any parent who shares a genitive with their name. So with `Steinn,Steins,Stein Steinsson`, Steinar is doubted over Páll Steinsson.
 - **Should a father be doubted when the last name may be from the mother's unlisted genitive?** We take it that he should, since nothing tells us where it's from. So Jón, whose genitive is listed, is doubted over Páll Bjargarson until Bjargar is listed for the mother, Björg.
 - **Should a whole last name that's listed reach every spelling of the parent's name?** We take it that it doesn't, since two names' rows are never joined. With Bjarnarson listed only as a variant of Björnsson, it fits a father Björn, but not his variant Biørn. Listing Bjarnar as Björn's genitive fits both.
 
@@ -17,6 +17,7 @@
 5. I'm never shown two groups that could just as well be one person.
 6. A last name that comes from either recorded parent's first name is never held against a parent. That includes one made by a regular genitive from any listed spelling of that name.
 7. Every census line that's cited is the line of that number in my file, and no row is skipped silently.
+8. A last name never fits a parent by a genitive that only another name has.
 
 ## Other rules
 - The tolerance is for a pair of sightings: with 2, births in 1800 and 1802 agree, and births in 1800 and 1803 conflict.
@@ -29,6 +30,7 @@
 - If several words of a name could be its patronymic, it's the first that comes from a listed name, or else the first of all. A -sen or a -d after another of them is a family name.
 - A lone s or d isn't joined to a word that's already a patronymic from a listed name, as in "Jónsdóttur d. 1850", unless that makes another. In "Jón s dóttir", both endings are joined.
 - Jónson is the same as Jónsson. Whole last names may be listed as variants too, with any ending but a -d with no period.
+- A last name that's listed whole also fits a parent whose own regular genitive is listed with it, as Bjarnarson fits Björn when it's a variant of Björnsson.
 - A last name counts only against a father. It's left unchecked if the names file has neither his genitive nor the name that it comes from.
 - A father is 15 to 80 at a birth, and a mother 15 to 50, give or take the tolerance. A parent's age is doubted only if both have an age on record, and no pair of their ages fits.
 - Living apart from a parent isn't doubtful by itself. It is when a child under 15, who is never seen with that parent, lives with someone of a fitting age and sex who has the parent's first name or explains a last name that neither parent does.

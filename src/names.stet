@@ -4,7 +4,7 @@ part proofs/names
 import unicode
 import ./listings { Listing, has_genitive, has_spelling, share_a_row, spell_one_name }
 import ./typed
-import ./variants { Variants }
+import ./variants { Lookup, Variants }
 
 pub type Sex = male | female
 
@@ -39,6 +39,8 @@ type Reading = strict | loose
 pub type NameForms {
   pub readonly spellings: Variants,
   pub readonly stems: Variants,
+  stems_by_spelling: Lookup = Lookup(),
+  whole_by_stem: Lookup = Lookup(),  // the stems of the last names that are listed whole
   with_genitive: Set<Text> = Set(),
 }
 
@@ -63,7 +65,7 @@ pub fn NameForms.new(rows: [Listing]) -> NameForms {
       row => row.spellings.has(parent.first) and has_spelling(rows, row.name, spelling)
     ) is some(row) {
       genitives_are_stems(rows, row.name)
-      stems_lead_to_parent(result, rows, row.name, parent, last)
+      prove is_stem_of_spelling(rows, parent.first, last.stem)
     }
   }
 
@@ -76,14 +78,16 @@ pub fn NameForms.new(rows: [Listing]) -> NameForms {
     }
   } by {
     genitives_are_stems(rows, name)
-    stems_lead_to_parent(result, rows, name, parent, last)
+    prove is_stem_of_spelling(rows, parent.first, last.stem)
   }
 
-  // Nothing else is, unless the parent's name shares a regular genitive with another listed name.
+  // Nothing else is, but for a whole last name that's listed.
   claim every parent: Name, last: Patronymic {
-    result.derives(last, parent) == any own in regular_stems(parent.first) {
-      own == last.stem or are_stems_of_one_name(rows, own, last.stem)
-    }
+    result.derives(last, parent)
+      == (is_stem_of_spelling(rows, parent.first, last.stem)
+        or any own in regular_stems(parent.first) {
+          own == last.stem or leads_to_whole(rows, own, last.stem)
+        })
   }
 
   // A last name never fits a parent by a genitive that only another name has.
@@ -127,6 +131,16 @@ pub fn NameForms.new(rows: [Listing]) -> NameForms {
       forms.stems.are_listed_together(a, b) == are_stems_of_one_row(joined[..done], a, b)
     }
 
+    invariant every spelling: Text, stem: Text {
+      forms.stems_by_spelling.is_filed(spelling, stem)
+        == any row in joined[..done] { row.spellings.has(spelling) and gives_stem(row, stem) }
+    }
+
+    invariant every own: Text, stem: Text {
+      forms.whole_by_stem.is_filed(own, stem)
+        == any row in joined[..done] { row_leads_to_whole(row, own, stem) }
+    }
+
     invariant every spelling: Text {
       forms.with_genitive.has(spelling) == any row in joined[..done] { declines(row, spelling) }
     }
@@ -136,18 +150,24 @@ pub fn NameForms.new(rows: [Listing]) -> NameForms {
 
   proof joining_keeps_stems(joined, rows)
   proof joining_keeps_genitives(joined, rows)
+  proof joining_keeps_owners(joined, rows)
+  proof joining_keeps_whole_names(joined, rows)
   forms
 }
 
 // Whether what's listed on this row lets a patronymic begin with the stem.
 spec fn gives_stem(row: Listing, stem: Str) -> Bool {
+  gives_genitive(row, stem) or lists_whole(row, stem)
+}
+
+spec fn gives_genitive(row: Listing, stem: Str) -> Bool {
   opaque
-  (any spelling in row.spellings {
-    regular_stems(spelling).has(stem) or has_stem(spelling, stem)
-  }) or any genitive in row.genitives { stem_of(genitive) == stem or has_stem(genitive, stem) }
+  (any spelling in row.spellings { regular_stems(spelling).has(stem) })
+    or any genitive in row.genitives { stem_of(genitive) == stem }
 }
 
 spec fn lists_whole(row: Listing, stem: Str) -> Bool {
+  opaque
   (any spelling in row.spellings { has_stem(spelling, stem) })
     or any genitive in row.genitives { has_stem(genitive, stem) }
 }
@@ -170,6 +190,32 @@ pub spec fn is_stem_of_spelling(rows: [Listing], spelling: Str, stem: Str) -> Bo
   any row in rows {
     row.spellings.has(spelling) and is_stem_of_name(rows, row.name, stem)
   }
+}
+
+// Whether a last name that's listed whole fits a parent who has the regular genitive `own`. It does
+// if it's listed with the last name that `own` makes. It also does if it's listed for a name that
+// shares `own`, unless it just spells out one of that name's genitives.
+spec fn leads_to_whole(rows: [Listing], own: Str, stem: Str) -> Bool {
+  opaque
+  any row in rows {
+    lists_whole(row, stem)
+      and (is_whole_of_name(rows, row.name, own)
+        or (is_genitive_of_name(rows, row.name, own)
+          and not is_genitive_of_name(rows, row.name, stem)))
+  }
+}
+
+spec fn is_whole_of_name(rows: [Listing], name: Str, stem: Str) -> Bool {
+  any row in rows { row.name == name and lists_whole(row, stem) }
+}
+
+spec fn is_genitive_of_name(rows: [Listing], name: Str, stem: Str) -> Bool {
+  any row in rows { row.name == name and gives_genitive(row, stem) }
+}
+
+spec fn row_leads_to_whole(row: Listing, own: Str, stem: Str) -> Bool {
+  lists_whole(row, stem)
+    and (lists_whole(row, own) or (gives_genitive(row, own) and not gives_genitive(row, stem)))
 }
 
 spec fn declines(row: Listing, spelling: Str) -> Bool {
@@ -196,20 +242,39 @@ fn NameForms.add(edit self, name: Listing) {
     @with_genitive.has(spelling) == ((old @with_genitive).has(spelling) or declines(name, spelling))
   }
 
+  claim every spelling: Text, stem: Text {
+    @stems_by_spelling.is_filed(spelling, stem)
+      == ((old @stems_by_spelling).is_filed(spelling, stem)
+        or (name.spellings.has(spelling) and gives_stem(name, stem)))
+  }
+
+  claim every own: Text, stem: Text {
+    @whole_by_stem.is_filed(own, stem)
+      == ((old @whole_by_stem).is_filed(own, stem) or row_leads_to_whole(name, own, stem))
+  }
+
   if not name.genitives.is_empty() { @with_genitive.add_all(name.spellings) }
-  @spellings.add(name.spellings.keys())
-  @stems.add(stems_of_name(name))
+  spellings = name.spellings.keys()
+  declined = genitive_stems(name)
+  whole = whole_stems(name)
+  stems = declined + whole
+  prove every stem: Text { stems.has(stem) == gives_stem(name, stem) }
+  @spellings.add(spellings)
+  @stems.add(stems)
+  @stems_by_spelling.add(spellings, stems)
+  @whole_by_stem.add(whole, whole)
+
+  // Listing Steinsson for Steinn doesn't lend it to Steinar, who shares another of his genitives.
+  @whole_by_stem.add(declined, whole.filter(stem => not declined.has(stem)))
 }
 
 // Each spelling brings its regular genitives, so that listing Arni beside Árni is enough to make
 // Arnason a variant of Árnason.
-fn stems_of_name(name: Listing) -> List<Text> {
-  claim every stem: Text { result.has(stem) == gives_stem(name, stem) }
+fn genitive_stems(name: Listing) -> List<Text> {
+  claim every stem: Text { result.has(stem) == gives_genitive(name, stem) }
 
-  spellings = name.spellings.keys()
-  genitives = name.genitives.keys()
-  listed = genitives.map(key => stem_of(key))
-  regular = spellings.flat_map(key => regular_stems(key))
+  listed = name.genitives.keys().map(key => stem_of(key))
+  regular = name.spellings.keys().flat_map(key => regular_stems(key))
   prove every stem: Text {
     listed.has(stem) == any key in name.genitives { stem_of(key) == stem }
   }
@@ -218,14 +283,13 @@ fn stems_of_name(name: Listing) -> List<Text> {
     regular.has(stem) == any key in name.spellings { regular_stems(key).has(stem) }
   }
 
-  in_last_names = (spellings + genitives).filter_map(key => stem_if_whole(key))
-  prove every stem: Text {
-    in_last_names.has(stem)
-      == ((any key in name.spellings { has_stem(key, stem) })
-        or any key in name.genitives { has_stem(key, stem) })
-  }
+  listed + regular
+}
 
-  listed + regular + in_last_names
+fn whole_stems(name: Listing) -> List<Text> {
+  claim every stem: Text { result.has(stem) == lists_whole(name, stem) }
+
+  (name.spellings.keys() + name.genitives.keys()).filter_map(key => stem_if_whole(key))
 }
 
 // Returns none unless the listed word is a whole last name. Many first names end in -d.
@@ -353,11 +417,15 @@ pub fn NameForms.share_first_name(self, a: Name, b: Name) -> Bool {
 
 // Whether a last name is made from this parent's first name.
 pub fn NameForms.derives(self, last: Patronymic, parent: Name) -> Bool {
-  claim result == any own in regular_stems(parent.first) {
-    own == last.stem or @stems.are_listed_together(own, last.stem)
-  }
+  claim result
+    == (@stems_by_spelling.is_filed(parent.first, last.stem)
+      or any own in regular_stems(parent.first) {
+        own == last.stem or @whole_by_stem.is_filed(own, last.stem)
+      })
 
-  regular_stems(parent.first).any(stem => @stems.are_one_name(stem, last.stem))
+  @stems_by_spelling.has(parent.first, last.stem)
+    or regular_stems(parent.first)
+      .any(own => own == last.stem or @whole_by_stem.has(own, last.stem))
 }
 
 pub fn NameForms.has_genitive(self, name: Name) -> Bool { @with_genitive.has(name.first) }

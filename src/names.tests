@@ -168,3 +168,24 @@ test "a listed spelling in -d isn't a whole last name, but one in -dóttur is" {
   expect not listed.agree(name("Jón Þórðarson"), name("Jón Thorsson"))
   expect listed.agree(name("Anna Björnsdóttir"), name("Anna Bjarnardóttur"))
 }
+
+fn fits(rows: [Listing], last_name: Str, parent: Str) -> Bool {
+  last = name("Páll {last_name}").patronymic else panic("that's a patronymic")
+  NameForms(rows).derives(last, name(parent))
+}
+
+test "a whole last name fits a parent whose regular genitive is listed beside it" {
+  row = each(
+    Listing("Bjarnarson", ["Björnsson"], []),
+    Listing("Bjarnarson", [], ["Björns"]),
+    Listing("Björnsson", ["Bjarnarson"], ["Bjarnar"]),
+  )
+  rows = [row, Listing("Björn", ["Biørn"], [])]
+  expect fits(rows, "Bjarnarson", "Björn") and not fits(rows, "Bjarnarson", "Biørn")
+}
+
+test "a whole last name doesn't lend its name's genitives to another name" {
+  rows = [Listing("Steinn", ["Stein", each("Steinsson", "Steinsen", "Steinarson")], ["Steins"])]
+  expect fits(rows, "Steinsson", "Steinn") and fits(rows, "Steinarson", each("Steinn", "Steinar"))
+  expect not fits(rows, "Steinsson", "Steinar")
+}

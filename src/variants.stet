@@ -71,6 +71,39 @@ pub fn Variants.are_one_name(self, a: Str, b: Str) -> Bool {
   found.any(at => @lists[at].has(b))
 }
 
+// Lists of words that are filed under keys. A key finds its lists' words, but not the other way.
+pub type Lookup { lists: List<List<Text>> = [], lists_by_key: Index = Map() }
+  claim every key: Text, at: Size {
+    if finds(@lists_by_key, key, at) { at < @lists.size }
+  }
+
+pub fn Lookup.new() -> Lookup {
+  claim every key: Text, word: Text { not result.is_filed(key, word) }
+
+  Lookup {}
+}
+
+pub spec fn Lookup.is_filed(self, key: Str, word: Str) -> Bool {
+  any at, list in @lists { finds(@lists_by_key, key, at) and list.has(word) }
+}
+
+pub fn Lookup.add(edit self, keys: [Text], words: [Text]) {
+  claim every key: Text, word: Text {
+    @is_filed(key, word) == ((old self).is_filed(key, word) or (keys.has(key) and words.has(word)))
+  }
+
+  if words.is_empty() { return }
+  add_to_index(edit @lists_by_key, keys, @lists.size)
+  @lists.push(copy words)
+}
+
+pub fn Lookup.has(self, key: Str, word: Str) -> Bool {
+  claim result == @is_filed(key, word)
+
+  found = @lists_by_key.get(key) else return false
+  found.any(at => @lists[at].has(word))
+}
+
 test "a spelling in two lists matches both, and doesn't join them" {
   var variants = Variants()
   variants.add(["guðrún", "gunna"])

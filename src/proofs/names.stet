@@ -8,12 +8,7 @@ proof fn joining_keeps_stems(joined: [Listing], rows: [Listing]) {
     are_stems_of_one_row(joined, a, b) == are_stems_of_one_name(rows, a, b)
   }
 
-  prove every listing in joined {
-    every stem: Text {
-      gives_stem(listing, stem) == is_stem_of_name(rows, listing.name, stem)
-    }
-  }
-
+  joining_keeps_kinds(joined, rows)
   prove every a: Text, b: Text {
     if are_stems_of_one_row(joined, a, b) { are_stems_of_one_name(rows, a, b) }
   } by {
@@ -47,22 +42,65 @@ proof fn genitives_are_stems(rows: [Listing], name: Str) {
   }
 }
 
-// Any spelling of a name has a regular stem, which is listed with all of that name's other stems.
-proof fn stems_lead_to_parent(
-  forms: NameForms,
-  rows: [Listing],
-  name: Str,
-  parent: Name,
-  last: Patronymic,
-) {
-  require every a: Text, b: Text {
-    forms.stems.are_listed_together(a, b) == are_stems_of_one_name(rows, a, b)
+proof fn joining_keeps_kinds(joined: [Listing], rows: [Listing]) {
+  require listings.are_joined(joined, rows)
+  claim every listing in joined {
+    every stem: Text {
+      lists_whole(listing, stem) == is_whole_of_name(rows, listing.name, stem)
+    }
   }
 
-  require has_spelling(rows, name, parent.first), is_stem_of_name(rows, name, last.stem)
-  claim forms.derives(last, parent)
+  claim every listing in joined {
+    every stem: Text {
+      gives_genitive(listing, stem) == is_genitive_of_name(rows, listing.name, stem)
+    }
+  }
 
-  genitives_are_stems(rows, name)
+  claim every listing in joined {
+    every stem: Text {
+      gives_stem(listing, stem) == is_stem_of_name(rows, listing.name, stem)
+    }
+  }
+}
+
+proof fn joining_keeps_owners(joined: [Listing], rows: [Listing]) {
+  require listings.are_joined(joined, rows)
+  claim every spelling: Text, stem: Text {
+    (any row in joined { row.spellings.has(spelling) and gives_stem(row, stem) })
+      == is_stem_of_spelling(rows, spelling, stem)
+  }
+
+  joining_keeps_kinds(joined, rows)
+}
+
+proof fn joining_keeps_whole_names(joined: [Listing], rows: [Listing]) {
+  require listings.are_joined(joined, rows)
+  claim every own: Text, stem: Text {
+    (any row in joined { row_leads_to_whole(row, own, stem) }) == leads_to_whole(rows, own, stem)
+  }
+
+  joining_keeps_kinds(joined, rows)
+  prove every own: Text, stem: Text {
+    if any row in joined { row_leads_to_whole(row, own, stem) } { leads_to_whole(rows, own, stem) }
+  } by {
+    if joined.first_where(row => row_leads_to_whole(row, own, stem)) is some(listing) {
+      prove is_whole_of_name(rows, listing.name, stem)
+      prove lists_whole(listing, own) == is_whole_of_name(rows, listing.name, own)
+      prove gives_genitive(listing, own) == is_genitive_of_name(rows, listing.name, own)
+      prove gives_genitive(listing, stem) == is_genitive_of_name(rows, listing.name, stem)
+    }
+  }
+
+  prove every row in rows {
+    every own: Text, stem: Text {
+      if lists_whole(row, stem)
+          and (is_whole_of_name(rows, row.name, own)
+            or (is_genitive_of_name(rows, row.name, own)
+              and not is_genitive_of_name(rows, row.name, stem))) {
+        any listing in joined { row_leads_to_whole(listing, own, stem) }
+      }
+    }
+  }
 }
 
 proof fn joining_keeps_genitives(joined: [Listing], rows: [Listing]) {
