@@ -101,6 +101,16 @@ test "a ditto mark with a space after it can't swallow a row" {
   expect census(text) fails Mistake { line: 2, .. }
 }
 
+test "a quote mark in the header can't swallow the first row" {
+  text = "year,household,name,age,entry,\"source\n1830,Hóll,Jón,30,J,\"\n"
+  expect census(text) fails Mistake { line: 1, .. }
+}
+
+test "ditto marks in neighboring columns can't swallow a row" {
+  text = "name,genitive,variants,book,page,hand\nJón,,,A,\",B\nPáll,,,\",\",\"\n"
+  expect read_name_forms(text) fails Mistake { line: 2, .. }
+}
+
 const typed_quotes: List<Text> = [`"`, `" `, ` "`, `" Jónsson`, `Páll "`, `"-`, `-"`, `-"-`, `"Á"`]
 
 test "whatever quotes are typed in two rows, every row is read or the file is refused" {

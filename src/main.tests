@@ -596,3 +596,23 @@ test "a genitive that two names share hides no wrong father" with scenarios {
     """
   expect outcome == CommandResult { exit_code: 1, stdout: "{printed}\n" }
 }
+
+test "two quote marks can't swallow a row that has a space, or follows a bare CR" with scenarios {
+  rows = each(
+    "1840,Hóll,Jón Jónsson,50,A,\"p. 4\n1845,Hóll,Jón Jónsson, 20,A,\"\n",
+    "1840,Hóll,Jón Jónsson,50,A,\"\r1845,Hóll,Jón Jónsson,20,A,\"\n",
+  )
+
+  with_example(() => {
+    write_file("register", "id,name,father,mother\nA,Jón Jónsson,,\n")
+    write_file(
+      "census",
+      "year,household,name,age,entry,source\n1835,Hóll,Jón Jónsson,45,A,p. 3\n{rows}",
+    )
+
+    outcome = run_command(files)
+    expect outcome.exit_code == 2 and outcome.stdout == ""
+    expect outcome.stderr.starts_with("namesakes: census:3: ")
+    expect outcome.stderr.contains("put a note on one line")
+  })
+}
