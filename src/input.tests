@@ -1,3 +1,4 @@
+import random
 import ./samples { forms, name }
 
 const register_header = "id,name,father,mother\n"
@@ -131,6 +132,52 @@ test "whatever quotes are typed in two rows, every row is read or the file is re
   }
 
   expect count == lines.count(line => not line.is_empty()) - 1
+}
+
+// Returns the lines that the rows were read from, or none if the file was refused.
+fn lines_read(text: Str) -> List<Size>? {
+  var lines = List<Size>()
+  sheet.each_row(text, ["x", "y"], row => { lines.push(row.line()) }) catch _ { return none }
+  lines
+}
+
+test "wherever quotes are typed, and however rows end, no row is lost" {
+  var rng = random.new(0), files_read = 0
+  marks = [`"`, `"`, `"#`, `#"`]
+  for _ in 0..100_000 {
+    separator = [",", ";", "\t"][rng.below(3)]
+    (width, row_count) = (2 + rng.below(4), 1 + rng.below(3))
+    var rows: List<List<Text>> = [["x", "y", "a", "b", "c"][..width].map(cell => "{cell}")]
+    for _ in 0..row_count {
+      rows.push(List.filled_by(width, _ => ["p", " p", "p. 4"][rng.below(3)]))
+    }
+
+    for _ in 0..2 * (1 + rng.below(3)) {
+      edit cell = rows[rng.below(rows.size)][rng.below(width)]
+      if not cell.has('"') { cell = marks[rng.below(marks.size)].replace("#", cell) }
+    }
+
+    text = rows.map(row => row.join(separator) + ["\n", "\n", "\r\n", "\r"][rng.below(4)]).join("")
+    lines = lines_read(text) else continue
+    expect (text, lines) == (text, List.filled_by(row_count, at => at + 2))
+    files_read += 1
+  }
+
+  expect files_read > 100
+}
+
+test "a note is refused just if it has a line break and a whole row's separators" {
+  (separator, line_break) = (each(",", ";", "\t"), each("\n", "\r", "\r\n", " "))
+  (count, filler) = (each(0..5), each("", "a", " a"))
+  note = line_break + "{separator}{filler}".repeat(count)
+  is_refused = line_break != " " and count >= 3
+  lines = ["x,y,z,note", "a,b,c,\"#\""].map(line => line.replace(",", separator).replace("#", note))
+  expect lines_read(lines.join("\n")) == if is_refused { none } else { some([2]) }
+}
+
+test "the limit is for each note, and not for a row's notes together" {
+  notes = each("\"a, b,\nc\",\"d, e, f, g, h\"", "\"a, b,\nc\",\"d,\ne, f\"")
+  expect lines_read("x,y,note,source\n1,2,{notes}\n") == [2]
 }
 
 test "a long cell of two lines, or a ditto mark that a spreadsheet saved, is read as it is" {
