@@ -16,7 +16,7 @@
 4. No group holds two sightings that can't belong to one life.
 5. I'm never shown two groups that could just as well be one person.
 6. A last name that comes from either recorded parent's first name is never held against a parent. That includes one made by a regular genitive from any listed spelling of that name.
-7. Every census line that's cited is the line of that number in my file, and no row is skipped silently.
+7. Every census line that's cited is the line of that number in my file, and no row is skipped silently, wherever I've typed a quote mark.
 8. A last name never fits a parent by a genitive that only another name has.
 
 ## Other rules
@@ -37,5 +37,5 @@
 - A child of a split entry is shown under each of its people who shared a household with the child and is of an age to be the parent.
 - In those two rules, a blank age is taken from that person's other sightings. Someone with no age on record may be anyone's parent, and may be the child of anyone who was old enough by that census, but isn't taken to be under 15.
 - A year is from 1000 to 9999, and an age or a tolerance from 0 to 150. The first mistake in a file stops the run, and so does an id that isn't in the register, or two columns of one name, even ignored ones. Rows with nothing in them are passed over, however many cells they have.
-- Ditto marks that are typed as `"` stop the run where two of them would join their rows into one. So does any cell of several lines with a whole row's separators in it, unless they have spaces after them, as in a note.
+- Stray quotes in several columns may leave no one cell with a whole row's separators. So a row, or the header, also stops the run if two of its lines would each be exactly one whole row without the quotes.
 - A household that has a quote mark and no letter or digit is a ditto mark, and stops the run. One written "do." is taken as a label.

@@ -93,7 +93,7 @@ test "ditto marks can't swallow a row, in any column" {
   text = "year,household,name,age,entry,source\n\n{dittoed}\n{between}{dittoed}\n"
   expect census(text.replace(",", each(",", ";")).replace("\n", each("\n", "\r\n"))) fails Mistake {
     line: 3,
-    message: `a lone " joins this row to a later one (write out what a ditto mark stands for)`,
+    message: `a lone " joins this row to a later one (write out what a ditto mark stands for), or a note is too long (put a note on one line)`,
   }
 }
 
@@ -110,6 +110,10 @@ test "a quote mark in the header can't swallow the first row" {
 test "ditto marks in neighboring columns can't swallow a row" {
   text = "name,genitive,variants,book,page,hand\nJón,,,A,\",B\nPáll,,,\",\",\"\n"
   expect read_name_forms(text) fails Mistake { line: 2, .. }
+}
+
+test "two ditto marks with a tab between them aren't a blank row" {
+  expect lines_read("x\ty\n\"\t\"\n") is none
 }
 
 const typed_quotes: List<Text> = [`"`, `" `, ` "`, `" Jónsson`, `Páll "`, `"-`, `-"`, `-"-`, `"Á"`]
@@ -143,7 +147,7 @@ fn lines_read(text: Str) -> List<Size>? {
 
 test "wherever quotes are typed, and however rows end, no row is lost" {
   var rng = random.new(0), files_read = 0
-  marks = [`"`, `"`, `"#`, `#"`]
+  marks = [`"`, `"`, `"#`, `#"`, `"#"`]
   for _ in 0..100_000 {
     separator = [",", ";", "\t"][rng.below(3)]
     (width, row_count) = (2 + rng.below(4), 1 + rng.below(3))
@@ -180,8 +184,12 @@ test "the limit is for each note, and not for a row's notes together" {
   expect lines_read("x,y,note,source\n1,2,{notes}\n") == [2]
 }
 
-test "a long cell of two lines, or a ditto mark that a spreadsheet saved, is read as it is" {
-  source = each("a, b, c, d, e, f\ng", "\na, b, c, d, e, f, g", "\"")
+test "a header may have a cell of two lines, even in its very middle" {
+  expect lines_read("x,a,\"b\nc\",y,d\n1,2,3,4,5\n") == [3]
+}
+
+test "a note of two lines, or a ditto mark that a spreadsheet saved, is read as it is" {
+  source = each("a, b, c, d, e\nf", "\na, b, c, d, e", "\"")
   text = "source,{census_header}\"{source.replace("\"", "\"\"")}\",1835,Hóll,Jón,30,J\n"
   expect sightings_of_jon(text).map(each => each.source) == [source.trim()]
 }

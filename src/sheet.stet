@@ -32,40 +32,63 @@ fn read_rows(text: Str, columns: [Str], handle: fn(Row) fails Mistake) {
   separator = separator_of(text, columns)
   var reader = csv.reader(text, separator)
   header = read_header(edit reader)
+  if header_hides_a_row(reader.row, columns, separator) { fail hidden_row(reader.line) }
   if missing_from(header, columns) is some(missing) {
     message = "there's no column \"{missing}\" (this file needs {columns.join(", ")})"
     fail Mistake { line: reader.line, message }
   }
 
-  while next_filled_row(edit reader) {
+  while reader.next() {
+    if has_long_note(reader.row, header.size, separator)
+        or spans_rows(reader.row, header.size, separator) {
+      fail hidden_row(reader.line)
+    }
+
+    // A tab between two ditto marks isn't a blank cell.
+    if reader.row.all(cell => cell.is_blank() and not cell.has(separator)) { continue }
     if reader.row.size != header.size {
       fail csv.ParseError { line: reader.line, kind: :wrong_cell_count }
     }
 
-    row = Row { reader, header }
-    if reader.row.any(cell => holds_a_row(cell, reader.row, separator)) {
-      fail row.mistake(
-        `a lone " joins this row to a later one (write out what a ditto mark stands for)`
-      )
-    }
-
-    handle(row)
+    handle(Row { reader, header })
   }
 }
 
-// Two ditto marks that were typed in one column read as the quotes around a cell. That cell runs
-// over a line break and a whole row's separators, and the row would be lost.
-fn holds_a_row(cell: Str, row: [Text], separator: csv.Separator) -> Bool {
-  if not cell.has('\n') { return false }
-  separators = cell.bytes.count(byte => byte == separator)
-
-  // The commas of a long note have spaces after them. That proves nothing if the row's own
-  // separators have too, or if each quote stands apart from the text.
-  is_row_spaced = row.get(1) is some(second) and second.starts_with(" ")
-  are_quotes_lone = [cell[0], cell[cell.size - 1]].all(edge => edge == separator or edge.is_space())
-  in_prose = cell.trim().count("{Char(separator)} ")
-  separators - (if is_row_spaced or are_quotes_lone { 0 } else { in_prose }) >= row.size - 1
+fn hidden_row(line: Size) -> Mistake {
+  message = `a lone " joins this row to a later one (write out what a ditto mark stands for)`
+    + ", or a note is too long (put a note on one line)"
+  Mistake { line, message }
 }
+
+const line_breaks = ascii_set("\r\n")
+
+// Two ditto marks that were typed in one column read as the quotes around a cell. That cell runs
+// over a line break and a whole row's separators, and can't be told from a long note.
+fn has_long_note(cells: [Text], width: Int, separator: csv.Separator) -> Bool {
+  cells.any(cell => cell.find_in(line_breaks) is not none and width_of(cell, separator) >= width)
+}
+
+// Marks in several columns may share those separators out among cells. But without its quotes, such
+// a row is still two whole rows.
+fn spans_rows(cells: [Text], width: Int, separator: csv.Separator) -> Bool {
+  cells.any(cell => cell.find_in(line_breaks) is not none)
+    and lines_of(cells, separator).count(line => width_of(line, separator) == width) > 1
+}
+
+// A row that's joined to the header may add cells to it, so the header's first line is tried too.
+fn header_hides_a_row(cells: [Text], columns: [Str], separator: csv.Separator) -> Bool {
+  first_line = lines_of(cells, separator)[0].split(separator).map(unicode.name_key)
+  has_long_note(cells, max(cells.size, columns.size), separator)
+    or (missing_from(first_line, columns) is none and spans_rows(cells, first_line.size, separator))
+}
+
+// Returns a row as it stands in the file, but for its quotes.
+fn lines_of(cells: [Text], separator: csv.Separator) -> List<Text> {
+  cells.join("{Char(separator)}").split_in(line_breaks).map(line => "{line}")
+}
+
+// How many cells the text would make if it stood as a row.
+fn width_of(text: Str, separator: csv.Separator) -> Int { text.split(separator).count() }
 
 fn next_filled_row(edit reader: csv.Reader) -> Bool {
   while reader.next() {
