@@ -616,3 +616,74 @@ test "two quote marks can't swallow a row that has a space, or follows a bare CR
     expect outcome.stderr.contains("put a note on one line")
   })
 }
+
+test "a blank age doesn't let a man live for 258 years" with scenarios {
+  outcome = check(
+    names: common_names,
+    register: ["A,Jón Jónsson,,", "B,Sigurður Jónsson,,"],
+    census: [
+      "1703,Hóll,Jón Jónsson,60,A",
+      "1901,Hóll,Jón Jónsson,,A",
+      "1801,Hóll,Sigurður Jónsson,60,B",
+      "1845,Bakki,Sigurður Jónsson,20,B",
+      "1880,Nes,Sigurður Jónsson,,B",
+    ],
+  )
+
+  printed = """
+    Checked 2 entries against 5 census lines, with an age tolerance of 2 years.
+    Found 2 likely fused entries, 0 entries with other conflicts and 0 doubtful parents.
+
+    LIKELY FUSED ENTRIES
+
+    Jón Jónsson (A, register line 2) is probably 2 people.
+      Person 1, born about 1643:
+        census line 2  1703  Hóll  Jón Jónsson  age 60
+      Person 2, of unknown age:
+        census line 3  1901  Hóll  Jón Jónsson  no age
+      Person 1 isn't person 2. Census lines 2 and 3 put the birth in 1643 and in 1791 or later, 148 years apart.
+
+    Sigurður Jónsson (B, register line 3) is probably 2 people.
+      Person 1, born about 1741:
+        census line 4  1801  Hóll  Sigurður Jónsson  age 60
+      Person 2, born about 1825:
+        census line 5  1845  Bakki  Sigurður Jónsson  age 20
+        census line 6  1880  Nes    Sigurður Jónsson  no age
+      Person 1 isn't person 2. Census lines 4 and 5 put the birth in 1741 and in 1825, 84 years apart.
+    """
+  expect outcome == CommandResult { exit_code: 1, stdout: "{printed}\n" }
+}
+
+test "two blank ages conflict beyond 110 years and the tolerance" with scenarios {
+  census = """
+    year,household,name,age,entry,note
+    1801,Hóll,Jón Jónsson,33,A,
+    1880,Hóll,Jón Jónsson,,A,
+    1703,Nes,Páll Jónsson,,B,
+    1816,Nes,Páll Jónsson,,B,
+    1801,Bakki,Anna Jónsdóttir,10,C,"torn, faded, stained,
+    and in part, lost"
+    """
+  printed = """
+    Checked 3 entries against 5 census lines, with an age tolerance of 2 years.
+    Found 1 likely fused entry, 0 entries with other conflicts and 0 doubtful parents.
+
+    LIKELY FUSED ENTRIES
+
+    Páll Jónsson (B, register line 3) is probably 2 people.
+      Person 1, of unknown age:
+        census line 4  1703  Nes  Páll Jónsson  no age
+      Person 2, of unknown age:
+        census line 5  1816  Nes  Páll Jónsson  no age
+      Person 1 isn't person 2. Census lines 4 and 5 put the birth by 1703 and in 1706 or later, 3 years apart.
+    """
+  with_example(() => {
+    write_file("names", "name,genitive,variants\n{common_names.join("\n")}")
+    write_file(
+      "register",
+      "id,name,father,mother\nA,Jón Jónsson,,\nB,Páll Jónsson,,\nC,Anna Jónsdóttir,,\n",
+    )
+    write_file("census", census)
+    expect run_command(files) == CommandResult { exit_code: 1, stdout: "{printed}\n" }
+  })
+}
