@@ -108,6 +108,12 @@ fn draw_birth(edit rng: Rng) -> Int {
   pick(edit rng, [1750, 1780, 1817, 1830, 1830]) + rng.below(4)
 }
 
+// The rarer years are about 110 from another census or a birth, or 50 or 80 before a birth.
+fn draw_year(edit rng: Rng) -> Int {
+  if rng.below(8) == 0 { return pick(edit rng, [1713, 1750, 1780, 1863, 1893]) }
+  pick(edit rng, [1825, 1835, 1840, 1845, 1846])
+}
+
 fn draw_seen(edit rng: Rng, people: [Person]) -> Seen {
   person = pick(edit rng, people)
   other = draw_name(edit rng)
@@ -124,7 +130,7 @@ fn draw_seen(edit rng: Rng, people: [Person]) -> Seen {
     },
   }
 
-  year = pick(edit rng, [1825, 1835, 1840, 1845, 1846])
+  year = draw_year(edit rng)
   born = if rng.below(5) == 0 { draw_birth(edit rng) } else { person.born + rng.below(3) }
   Seen {
     year,

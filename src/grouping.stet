@@ -23,6 +23,17 @@ pub fn split(seen: [Sighting], criteria: Criteria) -> List<Group>? {
 
   claim if result is some(groups) { none_can_merge(groups, criteria) }
 
+  // No group, and no entry that's left whole, holds sightings that no one life could cover.
+  claim if result is some(groups) {
+    every group in groups { fit_a_lifetime(group, criteria.tolerance) }
+  } by {
+    agreeing_ages_fit_a_lifetime(group, criteria.tolerance)
+  }
+
+  claim if result is none { fit_a_lifetime(seen, criteria.tolerance) } by {
+    agreeing_ages_fit_a_lifetime(seen, criteria.tolerance)
+  }
+
   if not seen.any(a => seen.any(b => criteria.conflict(a, b) == :ages)) { return none }
 
   // Going by birth gives the fewest groups that the ages allow, but may part two sightings from one
@@ -85,6 +96,32 @@ pub spec fn is_split_of(groups: [Group], seen: [Sighting], criteria: Criteria) -
   })
     and (every group in groups { is_one_life(group, criteria) })
     and none_can_merge(groups, criteria)
+}
+
+// Whether there's a year of birth that gives each sighting its age, or 0 to 110 if that's blank.
+// The census may make the person younger by the tolerance.
+spec fn fit_a_lifetime(life: [Sighting], tolerance: Int) -> Bool {
+  opaque
+  life.is_empty() or any born: Int { could_be_born_in(born, life, tolerance) }
+}
+
+spec fn could_be_born_in(born: Int, life: [Sighting], tolerance: Int) -> Bool {
+  every seen in life {
+    (seen.age else 0) <= seen.year - born <= (seen.age else 110) + tolerance
+  }
+}
+
+proof fn agreeing_ages_fit_a_lifetime(life: [Sighting], tolerance: Int) {
+  require every a in life {
+    every b in life { not ages_conflict(a, b, tolerance) }
+  }
+
+  require tolerance >= 0
+  claim fit_a_lifetime(life, tolerance)
+
+  if life.min_by(seen => seen.born_by()) is some(eldest) {
+    prove could_be_born_in(eldest.born_by(), life, tolerance)
+  }
 }
 
 spec fn times_in(groups: [Group], sighting: Sighting) -> Int {

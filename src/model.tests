@@ -64,21 +64,32 @@ fn names_agree(a: FullName, b: FullName) -> Bool {
     and (a.last.root is none or b.last.root is none or a.last.root == b.last.root)
 }
 
+// Returns the years in which a sighting allows the birth.
+fn possible_births(seen: Seen) -> List<Int> {
+  if birth(seen) is some(year) { [year] } else { List.filled_by(111, age => seen.year - age) }
+}
+
+// Returns the births that come nearest to each other.
+fn nearest_births(a: Seen, b: Seen) -> (Int, Int) {
+  theirs = possible_births(b)
+  possible_births(a)
+      .map(born => (born, born.clamp(theirs[theirs.size - 1], theirs[0])))
+      .min_by(((one, other)) => (one - other).abs())
+    else panic("a sighting allows some birth")
+}
+
 fn ages_conflict(a: Seen, b: Seen, farm: Sample) -> Bool {
-  match (birth(a), birth(b)) {
-    (some(one), some(other)) => (one - other).abs() > farm.tolerance
-    (some(born), none) => born > b.year + farm.tolerance
-    (none, some(born)) => born > a.year + farm.tolerance
-    (none, none) => false
-  }
+  (one, other) = nearest_births(a, b)
+  (one - other).abs() > farm.tolerance
 }
 
 // Returns the sentence that says why two sightings can't belong to one life, if they can't.
 fn clash(a: Seen, b: Seen, farm: Sample) -> Text? {
   both = "Census lines {a.line} and {b.line}"
   if ages_conflict(a, b, farm) {
-    gap = ((birth(a) else a.year) - (birth(b) else b.year)).abs().with_noun("year")
-    return "{both} put the birth {when_born(a)} and {when_born(b)}, {gap} apart."
+    (one, other) = nearest_births(a, b)
+    gap = (one - other).abs().with_noun("year")
+    return "{both} put the birth {when_born(a, one)} and {when_born(b, other)}, {gap} apart."
   }
 
   if a.year == b.year and a.line != b.line { return "{both} are both in the census of {a.year}." }
@@ -86,8 +97,9 @@ fn clash(a: Seen, b: Seen, farm: Sample) -> Text? {
   none
 }
 
-fn when_born(seen: Seen) -> Text {
-  if birth(seen) is some(year) { "in {year}" } else { "by {seen.year}" }
+fn when_born(seen: Seen, year: Int) -> Text {
+  if seen.age is not none { return "in {year}" }
+  if year == seen.year { "by {year}" } else { "in {year} or later" }
 }
 
 fn clashes(ours: [Seen], theirs: [Seen], farm: Sample) -> Lines {
