@@ -1,7 +1,6 @@
 # Notes
 
 ## Open questions
-- **Should a blank age be limited by how long people live?** We set no limit. So a man of 60 in 1703 agrees with a sighting of no age in 1901. In a split, a sighting with no age and a new household goes to the eldest person that it fits, and is marked as fitting the others.
 - **Should a parent be doubted who was born after a child with no age was seen?** We doubt an age only if both have one on record. So a father born in 1845 passes for a child who is in the census of 1835.
 - **Does a -sen after a listed name show that someone is a man, and whose son?** We take it that it does, if the name has no other patronymic. So with Sivert listed, a mother Guðrún Sivertsen is doubted for her sex, though hers is a family name. The alternative would miss a Joen Joensen in the mother's column.
 - **May a last name come from a father's second name?** We take only his first. So Hans Einar is doubted over Páll Einarsson.
@@ -13,7 +12,7 @@
 1. An entry is split when two of its sightings' ages conflict beyond my tolerance, and never otherwise.
 2. Every sighting of a split entry lands in exactly one group.
 3. Spellings that I listed as variants of one name never count as a conflict, however I spread them over that name's rows.
-4. No group holds two sightings that can't belong to one life.
+4. No group holds sightings that no one life could cover.
 5. I'm never shown two groups that could just as well be one person.
 6. A last name that comes from either recorded parent's first name is never held against a parent. That includes one made by a regular genitive from any listed spelling of that name.
 7. Every census line that's cited is the line of that number in my file, and no row is skipped silently, wherever I've typed a quote mark.
@@ -21,7 +20,8 @@
 
 ## Other rules
 - The tolerance is for a pair of sightings: with 2, births in 1800 and 1802 agree, and births in 1800 and 1803 conflict.
-- A sighting with no age conflicts in age only with someone born more than the tolerance after that census.
+- A sighting with no age conflicts in age with someone born more than the tolerance after that census. It also conflicts with a birth, or another blank age's census, more than 110 years plus the tolerance before it.
+- In a split, a sighting with no age and a new household goes to the eldest person that it fits, and is marked as fitting the others.
 - Sightings from one household stay in one group where they can, unless that would take an extra person.
 - Names and households are compared without regard to case. Accents count, so Arni has to be listed to match Árni. Ids must match exactly.
 - Punctuation in a name is ignored, as in "[Jónsson?]" or "Jónsson, yngri", but for a period after s or d. Unseen characters such as a soft hyphen are ignored in names and households.

@@ -84,12 +84,16 @@ test "when only ages conflict, no fewer people would do" (draws: Draws) {
 }
 
 // Each sighting is in a census of its own, so that only ages conflict.
-fn draw_entry(seed: u64) -> List<Sighting> {
+fn draw_entry(seed: u64, has_late_blanks: Bool) -> List<Sighting> {
   var rng = random.new(seed), entry = List<Sighting>()
   for at in 0..2 + rng.below(8) {
     year = 1808 + at
     age: Int? = if rng.below(6) == 0 { none } else { rng.below(9) + at }
-    entry.push(seen(at, year, age, at: "farm {rng.below(4)}"))
+    home = "farm {rng.below(4)}"
+    is_late = has_late_blanks and rng.below(3) == 0
+    entry.push(
+      if is_late { seen(at, year + 104, none, at: home) } else { seen(at, year, age, at: home) }
+    )
   }
 
   entry
@@ -111,8 +115,9 @@ fn can_share_out(parts: [Group], people: [Group]) -> Bool {
 }
 
 test "when only ages conflict, a household is parted only to save a person" {
+  has_late_blanks = each(false, true)
   for seed in 0..500 {
-    groups = split(draw_entry(u64(seed)), criteria()) else continue
+    groups = split(draw_entry(u64(seed), has_late_blanks), criteria()) else continue
     stays = groups.flat_map(group => group.group_by(each => each.household.key).values())
     for later, stay in stays {
       for earlier in 0..later {
@@ -123,5 +128,13 @@ test "when only ages conflict, a household is parted only to save a person" {
         expect not can_share_out(joined, List.filled(groups.size, Group()))
       }
     }
+  }
+}
+
+test "no fewer people would do when blank ages are a lifetime apart" {
+  for seed in 0..500 {
+    entry = draw_entry(u64(seed), has_late_blanks: true)
+    groups = split(entry, criteria()) else continue
+    expect not can_share_out(one_each(entry), List.filled(groups.size - 1, Group()))
   }
 }

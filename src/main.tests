@@ -316,7 +316,6 @@ test "the drawn farms have every kind of finding" with scenarios {
       "could also be",
       "of unknown age",
       "put the birth by",
-      "or later and",
       "or later, ",
       "are both in",
       "have names that aren't",

@@ -106,13 +106,21 @@ fn describe_clash(clash: Clash) -> Text {
   "Census lines {clash.first.line} and {clash.second.line} {reason}."
 }
 
+// Gives the two births that come nearest to each other.
 fn describe_ages(first: Sighting, second: Sighting) -> Text {
-  gap = (first.born_by() - second.born_by()).abs().with_noun("year")
-  "put the birth {when_born(first)} and {when_born(second)}, {gap} apart"
+  (one, other) = if first.born_by() < second.born_by() {
+    (first.born_by(), second.born_from())
+  } else {
+    (first.born_from(), second.born_by())
+  }
+
+  gap = (one - other).abs().with_noun("year")
+  "put the birth {when_born(first, one)} and {when_born(second, other)}, {gap} apart"
 }
 
-fn when_born(sighting: Sighting) -> Text {
-  if sighting.birth_year() is some(year) { "in {year}" } else { "by {sighting.year}" }
+fn when_born(sighting: Sighting, year: Int) -> Text {
+  if sighting.age is not none { return "in {year}" }
+  if year == sighting.born_by() { "by {year}" } else { "in {year} or later" }
 }
 
 fn describe_doubt(doubt: Doubt) -> Lines {

@@ -98,3 +98,9 @@ test "in an entry that's its own father, a man who lives alone isn't shown as a 
   expect not report_on(register, apart).contains("Probably the parent")
   expect report_on(register, apart + ["1801,Á,Jón,26,J"]).count("Probably the parent") == 1
 }
+
+test "a blank age is given as the birth that comes nearest, whichever sighting is first" {
+  (early, late) = (samples.seen(2, 1703, none), samples.seen(3, 1901, none))
+  expect describe_ages(early, late) == "put the birth by 1703 and in 1791 or later, 88 years apart"
+  expect describe_ages(late, early) == "put the birth in 1791 or later and by 1703, 88 years apart"
+}

@@ -20,8 +20,13 @@ pub data Sighting {
   source: Text = "",  // the historian's own reference, such as a page number
 }
 
-// Without an age, all that's known is that the person had been born by the time of the census.
+// Between sightings, a blank age stands for any age up to this.
+const oldest_blank_age = 110
+
+// The latest and the earliest birth that the sighting allows. They differ only if its age is blank.
 pub fn Sighting.born_by(self) -> Int { @birth_year() else @year }
+
+pub fn Sighting.born_from(self) -> Int { @year - (@age else oldest_blank_age) }
 
 pub fn Sighting.birth_year(self) -> Int? { @year - (try @age) }
 
@@ -31,14 +36,14 @@ pub data Criteria { forms: NameForms, tolerance: Tolerance }
 pub type Conflict = ages | same_census | names
 
 // The rule on ages as a historian would put it: between two censuses, a person grows older by the
-// years that have passed, give or take the tolerance.
+// years that have passed, give or take the tolerance. A blank age is 0 to 110.
 pub spec fn ages_conflict(a: Sighting, b: Sighting, tolerance: Int) -> Bool {
   years_passed = b.year - a.year
   match (a.age, b.age) {
     (some(first), some(second)) => (second - first - years_passed).abs() > tolerance
-    (none, some(second)) => second + tolerance < years_passed
-    (some(first), none) => first + tolerance < -years_passed
-    (none, none) => false
+    (none, some(second)) => not (-tolerance <= second - years_passed <= 110 + tolerance)
+    (some(first), none) => not (-tolerance <= first + years_passed <= 110 + tolerance)
+    (none, none) => years_passed.abs() > 110 + tolerance
   }
 }
 
@@ -70,5 +75,5 @@ pub spec fn Criteria.allow(self, a: Sighting, b: Sighting) -> Bool {
 }
 
 fn Criteria.is_born_too_late(self, sighting: Sighting, other: Sighting) -> Bool {
-  sighting.birth_year() is some(born) and born - other.born_by() > @tolerance
+  sighting.born_from() - other.born_by() > @tolerance
 }

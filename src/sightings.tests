@@ -12,10 +12,18 @@ test "ages conflict only beyond the tolerance" {
   expect conflict(seen(2, 1835, 30), seen(3, 1845, 41), tolerance: 0) == :ages
 }
 
-test "a sighting with no age conflicts only with someone who wasn't born yet" {
+test "a sighting with no age conflicts with someone who wasn't born yet" {
   expect conflict(seen(2, 1835, none), seen(3, 1845, each(8, 90))) is none
   expect conflict(seen(2, 1835, none), seen(3, 1845, 7)) == :ages
   expect conflict(seen(2, 1835, none), seen(3, 1845, none)) is none
+}
+
+test "a blank age is at most 110, give or take the tolerance, but a written one may be more" {
+  earlier = each(seen(2, 1730, 30), seen(2, 1700, none))
+  expect conflict(earlier, seen(3, 1812, none)) is none
+  expect conflict(earlier, seen(3, 1813, none)) == :ages
+  expect conflict(earlier, seen(3, 1811, none), tolerance: 0) == :ages
+  expect conflict(earlier, seen(3, 1850, 150)) is none
 }
 
 test "two lines of one census are two people, even in one household" {
