@@ -688,3 +688,51 @@ test "two blank ages conflict beyond 110 years and the tolerance" with scenarios
     expect run_command(files) == CommandResult { exit_code: 1, stdout: "{printed}\n" }
   })
 }
+
+test "a parent's age is checked when only one of the two has an age on record" with scenarios {
+  outcome = check(
+    names: common_names,
+    register: [
+      "F,Jón Jónsson,,",
+      "M,Guðrún Jónsdóttir,,",
+      "A,Páll Jónsson,F,",
+      "B,Einar Jónsson,F,M",
+      "C,Anna Pálsdóttir,,M",
+      "D,Helga Pálsdóttir,,M",
+    ],
+    census: [
+      "1870,Hóll,Jón Jónsson,24,F",
+      "1880,Hóll,Jón Jónsson,35,F",
+      "1801,Nes,Guðrún Jónsdóttir,,M",
+      "1860,Bakki,Páll Jónsson,,A",
+      "1857,Bakki,Páll Jónsson,,A",
+      "1858,Vík,Einar Jónsson,,B",
+      "1860,Foss,Anna Pálsdóttir,6,C",
+      "1860,Foss,Helga Pálsdóttir,7,D",
+    ],
+  )
+
+  printed = """
+    Checked 6 entries against 8 census lines, with an age tolerance of 2 years.
+    Found 0 likely fused entries, 0 entries with other conflicts and 2 doubtful parents.
+
+    DOUBTFUL PARENTS
+
+    Páll Jónsson (A, register line 4) has a doubtful father, Jón Jónsson (F, register line 2).
+      The father can't have been 15 to 80 at the birth:
+        census line 6  1857  Bakki  Páll Jónsson  no age
+        census line 3  1880  Hóll   Jón Jónsson   age 35
+
+    Anna Pálsdóttir (C, register line 6) has a doubtful mother, Guðrún Jónsdóttir (M, register line 3).
+      The mother can't have been 15 to 50 at the birth:
+        census line 8  1860  Foss  Anna Pálsdóttir    age 6
+        census line 4  1801  Nes   Guðrún Jónsdóttir  no age
+    """
+  expect outcome == CommandResult { exit_code: 1, stdout: "{printed}\n" }
+}
+
+test "a father born in 1845 is doubted over a child seen in 1835" with scenarios {
+  census: List<Text> = ["1835,Hóll,Páll,,C", "1870,Hóll,Jón,25,F"]
+  outcome = check(common_names, ["F,Jón,,", "C,Páll,F,"], census)
+  expect outcome.stdout.contains("The father can't have been 15 to 80 at the birth:")
+}
