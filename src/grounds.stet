@@ -60,6 +60,11 @@ spec fn leave_out_nothing(reasons: [Reason], link: Link, farm: Farm, criteria: C
     ) {
       any reason in reasons { reason is :age(_) }
     })
+    and (if census_rules_out(
+      link.child.sightings, link.parent.sightings, link.role, criteria.tolerance,
+    ) {
+      any reason in reasons { reason is :age(_) }
+    })
     and (if never_met(link) and has_likelier_parent(link, farm, criteria) {
       any reason in reasons { reason is :household(_) }
     })
@@ -169,6 +174,34 @@ pub spec fn all_miss_by(years: Int, children: [Sighting], parents: [Sighting], r
       if age_at_birth(child, parent) is some(age) { years_off(age, role) >= years }
     }
   }
+}
+
+// Whether one of the two has no age on record, and is seen too early for every age of the other's.
+pub spec fn census_rules_out(
+  children: [Sighting],
+  parents: [Sighting],
+  role: Role,
+  tolerance: Int,
+) -> Bool {
+  opaque
+  (not has_age(children) and has_age(parents) and any child in children {
+    every parent in parents {
+      if parent.age is some(age) { is_too_young(age + (child.year - parent.year), tolerance) }
+    }
+  })
+    or (not has_age(parents) and has_age(children) and any parent in parents {
+      every child in children {
+        if child.age is some(age) {
+          is_too_old((child.year - parent.year) - age, role, tolerance)
+        }
+      }
+    })
+}
+
+spec fn is_too_young(age: Int, tolerance: Int) -> Bool { age + tolerance < 15 }
+
+spec fn is_too_old(age: Int, role: Role, tolerance: Int) -> Bool {
+  age > 15 and years_off(age, role) > tolerance
 }
 
 // It takes two lines of a census, which matters when an entry is its own parent.

@@ -325,6 +325,8 @@ test "the drawn farms have every kind of finding" with scenarios {
       "In the census",
       "of the other sex",
       "at the birth",
+      "father can't have been",
+      "mother can't have been",
       "after the child",
       "its own ancestor",
       "father, but lives with a likelier one, entry",

@@ -245,7 +245,7 @@ fn describe_doubt(tie: Tie, farm: Sample) -> Lines {
     lines.push("The {role}'s own last name is one of the other sex.")
   }
 
-  lines += describe_age(tie, farm)
+  lines += describe_age(tie, farm) + describe_early_census(tie, farm)
   if descends_from(tie.parent, tie.child, farm.people.size, farm) {
     lines.push("This makes the entry its own ancestor, as when two generations are fused.")
   }
@@ -304,6 +304,35 @@ fn describe_age(tie: Tie, farm: Sample) -> Lines {
   }
 
   ["The {tie.role()} would have been {when}:", cite(child), cite(parent)]
+}
+
+// Someone with no age on record may have been born in any year up to their earliest census.
+fn births_on_record(life: [Seen]) -> List<(Seen, Int)> {
+  dated = life.filter_map(seen => (seen, try birth(seen)))
+  if dated.size > 0 { return dated }
+  earliest = life.min_by(seen => seen.year) else return []
+  List.filled_by(300, back => (earliest, earliest.year - back))
+}
+
+fn describe_early_census(tie: Tie, farm: Sample) -> Lines {
+  (children, parents) = (sightings(tie.child, farm), sightings(tie.parent, farm))
+  if children.any(seen => seen.age is not none) == parents.any(seen => seen.age is not none) {
+    return []
+  }
+
+  parents_births = births_on_record(parents)
+  var nearest: (Seen, Seen, Int)? = none
+  for (child, childs_birth) in births_on_record(children) {
+    for (parent, parents_birth) in parents_births {
+      miss = years_off(childs_birth - parents_birth, tie)
+      if miss <= farm.tolerance { return [] }
+      if miss < (nearest?.2 else miss + 1) { nearest = (child, parent, miss) }
+    }
+  }
+
+  (child, parent, _) = nearest else return []
+  ages = if tie.is_father { "15 to 80" } else { "15 to 50" }
+  ["The {tie.role()} can't have been {ages} at the birth:", cite(child), cite(parent)]
 }
 
 fn descends_from(person: Person, ancestor: Person, generations: Int, farm: Sample) -> Bool {
