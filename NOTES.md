@@ -1,7 +1,7 @@
 # Notes
 
 ## Open questions
-- **Should a parent be doubted who was born after a child with no age was seen?** We doubt an age only if both have one on record. So a father born in 1845 passes for a child who is in the census of 1835.
+- **Should the earliest census also limit who's offered as a parent?** We use it only to doubt a recorded parent. So a namesake with no age on record, first seen in 1790, is still a likelier mother of a child born in 1850 who lives with her.
 - **Does a -sen after a listed name show that someone is a man, and whose son?** We take it that it does, if the name has no other patronymic. So with Sivert listed, a mother Guðrún Sivertsen is doubted for her sex, though hers is a family name. The alternative would miss a Joen Joensen in the mother's column.
 - **May a last name come from a father's second name?** We take only his first. So Hans Einar is doubted over Páll Einarsson.
 - **Should Steinsson fit Steinar once it's listed whole for Steinn?** We take it that it shouldn't, by rule 8, though other whole last names still fit any parent who shares a genitive with their name. So with `Steinn,Steins,Stein Steinsson`, Steinar is doubted over Páll Steinsson.
@@ -32,10 +32,12 @@
 - Jónson is the same as Jónsson. Whole last names may be listed as variants too, with any ending but a -d with no period.
 - A last name that's listed whole also fits a parent whose own regular genitive is listed with it, as Bjarnarson fits Björn when it's a variant of Björnsson.
 - A last name counts only against a father. It's left unchecked if the names file has neither his genitive nor the name that it comes from.
-- A father is 15 to 80 at a birth, and a mother 15 to 50, give or take the tolerance. A parent's age is doubted only if both have an age on record, and no pair of their ages fits.
+- A father is 15 to 80 at a birth, and a mother 15 to 50, give or take the tolerance. If both have an age on record, the parent is doubted when no pair of their ages fits.
+- Someone with no age on record was born by their earliest census, however long before. A parent is doubted whose every age is too young for such a child's birth in that year. Such a parent is doubted who, if born in that year, is too old by every age of the child's. If neither has an age, there's no such doubt.
+- That doubt cites the earliest sighting and the other person's nearest miss, the child first. A tie goes to the first in the file.
 - Living apart from a parent isn't doubtful by itself. It is when a child under 15, who is never seen with that parent, lives with someone of a fitting age and sex who has the parent's first name or explains a last name that neither parent does.
 - A child of a split entry is shown under each of its people who shared a household with the child and is of an age to be the parent.
-- In those two rules, a blank age is taken from that person's other sightings. Someone with no age on record may be anyone's parent, and may be the child of anyone who was old enough by that census, but isn't taken to be under 15.
+- In those two rules, a blank age is taken from that person's other sightings. There, someone with no age on record may be anyone's parent, and may be the child of anyone who was old enough by that census, but isn't taken to be under 15.
 - A year is from 1000 to 9999, and an age or a tolerance from 0 to 150. The first mistake in a file stops the run, and so does an id that isn't in the register, or two columns of one name, even ignored ones. Rows with nothing in them are passed over, however many cells they have.
 - Stray quotes in several columns may leave no one cell with a whole row's separators. So a row, or the header, also stops the run if two of its lines would each be exactly one whole row without the quotes.
 - A household that has a quote mark and no letter or digit is a ditto mark, and stops the run. One written "do." is taken as a label.

@@ -37,6 +37,11 @@ pub spec fn holds(reason: Reason, link: Link, farm: Farm, criteria: Criteria) ->
     :wrong_sex => is_other_sex(link.parent.name, link.role)
     :age(gap) => is_nearest_miss(gap, link.child.sightings, link.parent.sightings, link.role)
       and ages_rule_out(link.child.sightings, link.parent.sightings, link.role, criteria.tolerance)
+    :seen_too_early(cited) => gives_earliest_birth(cited.child, link.child.sightings)
+      and gives_earliest_birth(cited.parent, link.parent.sightings)
+      and census_rules_out(
+        link.child.sightings, link.parent.sightings, link.role, criteria.tolerance,
+      )
     :own_ancestor => true  // This one is only tested.
     :household(found) =>
       never_met(link) and is_likelier(found.adult, found.child, link, farm, criteria)
@@ -63,7 +68,7 @@ spec fn leave_out_nothing(reasons: [Reason], link: Link, farm: Farm, criteria: C
     and (if census_rules_out(
       link.child.sightings, link.parent.sightings, link.role, criteria.tolerance,
     ) {
-      any reason in reasons { reason is :age(_) }
+      any reason in reasons { reason is :seen_too_early(_) }
     })
     and (if never_met(link) and has_likelier_parent(link, farm, criteria) {
       any reason in reasons { reason is :household(_) }
@@ -113,7 +118,7 @@ pub spec fn blames_own_name(reason: Reason, link: Link, farm: Farm, forms: NameF
     }
     :household(found) => is_named_for_parent(found.child.name, child, farm, forms)
       and not are_namesakes(found.adult.sighting.name, link.parent.name, forms)
-    :wrong_sex | :age(_) | :own_ancestor => false
+    :wrong_sex | :age(_) | :seen_too_early(_) | :own_ancestor => false
   }
 }
 
@@ -196,6 +201,18 @@ pub spec fn census_rules_out(
         }
       }
     })
+}
+
+// That's the earliest sighting of someone with no age on record, and the other's nearest miss.
+pub spec fn gives_earliest_birth(cited: Sighting, life: [Sighting]) -> Bool {
+  life.has(cited) and every seen in life {
+    match (cited.age, seen.age) {
+      (some(ours), some(theirs)) => cited.year - ours <= seen.year - theirs
+      (some(_), none) => true
+      (none, some(_)) => false
+      (none, none) => cited.year <= seen.year
+    }
+  }
 }
 
 spec fn is_too_young(age: Int, tolerance: Int) -> Bool { age + tolerance < 15 }

@@ -14,11 +14,15 @@ pub type Reason =
   | patronymic_in_census(List<Sighting>)
   | wrong_sex
   | age(AgeGap)
+  | seen_too_early(EarlyCensus)
   | own_ancestor
   | household(Candidate)
 
 // A sighting of each, and the age that they give the parent at the child's birth.
 pub data AgeGap { child: Sighting, parent: Sighting, years: Int }
+
+// A sighting of each. One has no age, and is from too early a census for the other's.
+pub data EarlyCensus { child: Sighting, parent: Sighting }
 
 pub data Doubt { link: Link, reasons: List<Reason> }
 
@@ -66,6 +70,10 @@ pub fn Link.doubt(self, farm: Farm, loops: Loops, criteria: Criteria) -> Doubt? 
   if not @role.suits(@parent.name) { reasons.push(:wrong_sex) }
   if unlikely_age(@child.sightings, @parent.sightings, @role, criteria.tolerance) is some(gap) {
     reasons.push(:age(gap))
+  }
+
+  if early_census(@child.sightings, @parent.sightings, @role, criteria.tolerance) is some(cited) {
+    reasons.push(:seen_too_early(cited))
   }
 
   if loops.join(@child, @parent) { reasons.push(:own_ancestor) }
@@ -186,4 +194,38 @@ fn years_outside(role: Role, age: Int) -> Int {
   claim result == grounds.years_off(age, role)
 
   (age - age.clamp(role.youngest, role.oldest)).abs()
+}
+
+// Someone with no age on record was born by their earliest census. That can make a parent too young
+// for such a child, or such a parent too old.
+fn early_census(
+  children: [Sighting],
+  parents: [Sighting],
+  role: Role,
+  tolerance: Tolerance,
+) -> EarlyCensus? {
+  claim (result is not none) == grounds.census_rules_out(children, parents, role, tolerance)
+  claim if result is some(cited) {
+    grounds.gives_earliest_birth(cited.child, children)
+      and grounds.gives_earliest_birth(cited.parent, parents)
+  }
+
+  child = try earliest_born(children)
+  parent = try earliest_born(parents)
+  years = child.born_by() - parent.born_by()
+  is_ruled_out = match (child.age, parent.age) {
+    (none, some(_)) => years < role.youngest - tolerance
+    (some(_), none) => years > role.oldest + tolerance
+    else => false
+  }
+
+  if is_ruled_out { EarlyCensus { child, parent } } else { none }
+}
+
+// Returns the first sighting whose age gives the earliest birth, or else the earliest sighting.
+fn earliest_born(life: [Sighting]) -> read Sighting? {
+  claim (result is none) == life.is_empty()
+  claim if result is some(found) { grounds.gives_earliest_birth(found, life) }
+
+  life.min_by(seen => (seen.age is none, seen.born_by()))
 }

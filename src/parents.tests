@@ -17,6 +17,7 @@ fn label(reason: Reason) -> Text {
     :patronymic_in_census(cited) => "patronymic {cited.map(seen => seen.line)}"
     :wrong_sex => "sex"
     :age(gap) => "aged {gap.years} {[gap.child.line, gap.parent.line]}"
+    :seen_too_early(cited) => "early {[cited.child.line, cited.parent.line]}"
     :own_ancestor => "loop"
     :household(found) => "household {[found.child.line, found.adult.sighting.line]}"
   }
@@ -81,6 +82,34 @@ test "one likely age is enough, and otherwise the nearest miss is cited" {
   ]
   expect doubts(register, census) == "C's father: aged 10 [2, 4]"
   expect doubts(register, census + ["1880,Hóll,Jón,60,F"]) == ""
+}
+
+test "a parent is too young for a child with no age only beyond the tolerance, and never too old" {
+  register = [jon, "C,Páll,F,"]
+  expect doubts(register, ["1850,Á,Páll,,C", "1850,Hóll,Jón,{each("13", "150", "")},F"]) == ""
+  expect doubts(register, ["1850,Á,Páll,,C", "1850,Hóll,Jón,12,F"]) == "C's father: early [2, 3]"
+}
+
+// The child is born in 1850, and both parents are seen with no age in `year`.
+fn doubts_if_seen_in(year: Int) -> Text {
+  census = ["1850,Hóll,Páll,0,C", "{year},Á,Jón,,F", "{year},Á,Guðrún,,M"]
+  doubts([jon, gudrun, "C,Páll,F,M"], census)
+}
+
+test "a parent with no age is too old only beyond the tolerance, and never too young" {
+  expect doubts_if_seen_in(each(1798, 1850, 9999)) == ""
+  expect doubts_if_seen_in(each(1797, 1768)) == "C's mother: early [2, 4]"
+  expect doubts_if_seen_in(1767) == "C's father: early [2, 3]; C's mother: early [2, 4]"
+}
+
+test "the earliest census and the nearest miss are cited, and the first in the file on a tie" {
+  register = [jon, "C,Páll,F,"]
+  child: List<Str> = ["1840,Á,Páll,,C", "1835,Á,Páll,,C", "1835,Nes,Páll,,C"]
+  father: List<Str> = [
+    "1801,Hóll,Jón,,F", "1860,Hóll,Jón,10,F", "1880,Hóll,Jón,35,F", "1870,Hóll,Jón,25,F",
+  ]
+  expect doubts(register, child + father) == "C's father: early [3, 7]"
+  expect doubts(register, child + father + ["1890,Hóll,Jón,68,F"]) == ""
 }
 
 test "only the links on a loop of ancestors are doubted" {

@@ -143,6 +143,10 @@ fn describe_reason(reason: Reason, link: Link) -> Lines {
     )
     :wrong_sex => ["The {role}'s own last name is one of the other sex."]
     :age(gap) => under("The {role} {describe_gap(gap)}:", cite_sightings([gap.child, gap.parent]))
+    :seen_too_early(cited) => under(
+      "The {role} can't have been {link.role.youngest} to {link.role.oldest} at the birth:",
+      cite_sightings([cited.child, cited.parent]),
+    )
     :own_ancestor => ["This makes the entry its own ancestor, as when two generations are fused."]
     :household(candidate) => {
       who: Text = if candidate.adult.entry_id is some(id) {
