@@ -2,11 +2,9 @@
 
 ## Open questions
 - **Should the earliest census also limit who's offered as a parent?** We use it only to doubt a recorded parent. So a namesake with no age on record, first seen in 1790, is still a likelier mother of a child born in 1850 who lives with her.
-- **Does a -sen after a listed name show that someone is a man, and whose son?** We take it that it does, if the name has no other patronymic. So with Sivert listed, a mother Guðrún Sivertsen is doubted for her sex, though hers is a family name. The alternative would miss a Joen Joensen in the mother's column.
-- **May a last name come from a father's second name?** We take only his first. So Hans Einar is doubted over Páll Einarsson.
 - **Should Steinsson fit Steinar once it's listed whole for Steinn?** We take it that it shouldn't, by rule 8, though other whole last names still fit any parent who shares a genitive with their name. So with `Steinn,Steins,Stein Steinsson`, Steinar is doubted over Páll Steinsson.
-- **Should a father be doubted when the last name may be from the mother's unlisted genitive?** We take it that he should, since nothing tells us where it's from. So Jón, whose genitive is listed, is doubted over Páll Bjargarson until Bjargar is listed for the mother, Björg.
-- **Should a whole last name that's listed reach every spelling of the parent's name?** We take it that it doesn't, since two names' rows are never joined. With Bjarnarson listed only as a variant of Björnsson, it fits a father Björn, but not his variant Biørn. Listing Bjarnar as Björn's genitive fits both.
+- **Should an initial or a "d." after some other word be joined to it?** We take it that it should, like any lone ending. So Páll Briem d. 1850 is read as Briem's daughter, and his father may be doubted.
+- **Should a title after a last name like Jónsdóttur be passed over?** We read a name again only if the first reading finds nothing. So in Anna Jónsdóttur cand., "cand." is taken for the patronymic, and her father Jón is doubted.
 
 ## Rules that must always hold
 1. An entry is split when two of its sightings' ages conflict beyond my tolerance, and never otherwise.
@@ -14,7 +12,7 @@
 3. Spellings that I listed as variants of one name never count as a conflict, however I spread them over that name's rows.
 4. No group holds sightings that no one life could cover.
 5. I'm never shown two groups that could just as well be one person.
-6. A last name that comes from either recorded parent's first name is never held against a parent. That includes one made by a regular genitive from any listed spelling of that name.
+6. A patronymic that comes from either recorded parent's first name is never held against a parent, if it's made by a genitive that I listed for that name or by a regular genitive of any of its listed spellings. README.md says which last names are read as patronymics, and gives the limits.
 7. Every census line that's cited is the line of that number in my file, and no row is skipped silently, wherever I've typed a quote mark.
 8. A last name never fits a parent by a genitive that only another name has.
 
