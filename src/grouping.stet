@@ -30,9 +30,7 @@ pub fn split(seen: [Sighting], criteria: Criteria) -> List<Group>? {
     agreeing_ages_fit_a_lifetime(group, criteria.tolerance)
   }
 
-  claim if result is none { fit_a_lifetime(seen, criteria.tolerance) } by {
-    agreeing_ages_fit_a_lifetime(seen, criteria.tolerance)
-  }
+  claim if result is none { fit_a_lifetime(seen, criteria.tolerance) }
 
   if not seen.any(a => seen.any(b => criteria.conflict(a, b) == :ages)) { return none }
 

@@ -279,10 +279,6 @@ fn genitive_stems(name: Listing) -> List<Text> {
     listed.has(stem) == any key in name.genitives { stem_of(key) == stem }
   }
 
-  prove every stem: Text {
-    regular.has(stem) == any key in name.spellings { regular_stems(key).has(stem) }
-  }
-
   listed + regular
 }
 

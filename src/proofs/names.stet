@@ -9,25 +9,6 @@ proof fn joining_keeps_stems(joined: [Listing], rows: [Listing]) {
   }
 
   joining_keeps_kinds(joined, rows)
-  prove every a: Text, b: Text {
-    if are_stems_of_one_row(joined, a, b) { are_stems_of_one_name(rows, a, b) }
-  } by {
-    if joined.first_where(row => gives_stem(row, a) and gives_stem(row, b)) is some(listing) {
-      prove is_stem_of_name(rows, listing.name, a) and is_stem_of_name(rows, listing.name, b)
-    }
-  }
-
-  prove every a: Text, b: Text {
-    if are_stems_of_one_name(rows, a, b) { are_stems_of_one_row(joined, a, b) }
-  } by {
-    if rows.first_where(row => gives_stem(row, a) and is_stem_of_name(rows, row.name, b))
-        is some(row) {
-      if joined.first_where(listing => listing.name == row.name) is some(listing) {
-        prove is_stem_of_name(rows, listing.name, a) and is_stem_of_name(rows, listing.name, b)
-        prove gives_stem(listing, a) and gives_stem(listing, b)
-      }
-    }
-  }
 }
 
 proof fn genitives_are_stems(rows: [Listing], name: Str) {
@@ -80,27 +61,6 @@ proof fn joining_keeps_whole_names(joined: [Listing], rows: [Listing]) {
   }
 
   joining_keeps_kinds(joined, rows)
-  prove every own: Text, stem: Text {
-    if any row in joined { row_leads_to_whole(row, own, stem) } { leads_to_whole(rows, own, stem) }
-  } by {
-    if joined.first_where(row => row_leads_to_whole(row, own, stem)) is some(listing) {
-      prove is_whole_of_name(rows, listing.name, stem)
-      prove lists_whole(listing, own) == is_whole_of_name(rows, listing.name, own)
-      prove gives_genitive(listing, own) == is_genitive_of_name(rows, listing.name, own)
-      prove gives_genitive(listing, stem) == is_genitive_of_name(rows, listing.name, stem)
-    }
-  }
-
-  prove every row in rows {
-    every own: Text, stem: Text {
-      if lists_whole(row, stem)
-          and (is_whole_of_name(rows, row.name, own)
-            or (is_genitive_of_name(rows, row.name, own)
-              and not is_genitive_of_name(rows, row.name, stem))) {
-        any listing in joined { row_leads_to_whole(listing, own, stem) }
-      }
-    }
-  }
 }
 
 proof fn joining_keeps_genitives(joined: [Listing], rows: [Listing]) {
