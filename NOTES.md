@@ -2,7 +2,7 @@
 
 ## Open questions
 - **Should the earliest census also limit who's offered as a parent?** We use it only to doubt a recorded parent. So a namesake with no age on record, first seen in 1790, is still a likelier mother of a child born in 1850 who lives with her.
-- **Should Steinsson fit Steinar once it's listed whole for Steinn?** We take it that it shouldn't, by rule 8, though other whole last names still fit any parent who shares a genitive with their name. So with `Steinn,Steins,Stein Steinsson`, Steinar is doubted over Páll Steinsson.
+- **Should Steinsson fit Steinar once it's listed whole for Steinn?** We take it that it shouldn't, by rule 8, though other whole last names still fit any parent who shares a genitive with their name. So with `Steinn,Steins,Stein Steinsson`, Steinar is doubted over Páll Steinsson. If Steinarson is listed whole there too, the two are variants, and he isn't.
 - **Should an initial or a "d." after some other word be joined to it?** We take it that it should, like any lone ending. So Páll Briem d. 1850 is read as Briem's daughter, and his father may be doubted.
 - **Should a title after a last name like Jónsdóttur be passed over?** We read a name again only if the first reading finds nothing. So in Anna Jónsdóttur cand., "cand." is taken for the patronymic, and her father Jón is doubted.
 
