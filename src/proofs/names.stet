@@ -23,6 +23,7 @@ proof fn genitives_are_stems(rows: [Listing], name: Str) {
   }
 }
 
+// After joining, a stem still comes from a genitive, or from a whole last name, just if it did.
 proof fn joining_keeps_kinds(joined: [Listing], rows: [Listing]) {
   require listings.are_joined(joined, rows)
   claim every listing in joined {
@@ -44,6 +45,7 @@ proof fn joining_keeps_kinds(joined: [Listing], rows: [Listing]) {
   }
 }
 
+// Each spelling still has the stems of its own names, and no others.
 proof fn joining_keeps_owners(joined: [Listing], rows: [Listing]) {
   require listings.are_joined(joined, rows)
   claim every spelling: Text, stem: Text {
