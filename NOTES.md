@@ -1,10 +1,7 @@
 # Notes
 
 ## Open questions
-- **Should the earliest census also limit who's offered as a parent?** We use it only to doubt a recorded parent. So a namesake with no age on record, first seen in 1790, is still a likelier mother of a child born in 1850 who lives with her.
-- **Should Steinsson fit Steinar once it's listed whole for Steinn?** We take it that it shouldn't, by rule 8, though other whole last names still fit any parent who shares a genitive with their name. So with `Steinn,Steins,Stein Steinsson`, Steinar is doubted over Páll Steinsson. If Steinarson is listed whole there too, the two are variants, and he isn't.
-- **Should an initial or a "d." after some other word be joined to it?** We take it that it should, like any lone ending. So Páll Briem d. 1850 is read as Briem's daughter, and his father may be doubted.
-- **Should a title after a last name like Jónsdóttur be passed over?** We read a name again only if the first reading finds nothing. So in Anna Jónsdóttur cand., "cand." is taken for the patronymic, and her father Jón is doubted.
+- **Should `twice` leave one of its lines as the first count?** We take it that it shouldn't, since a ruling applies to every line that it matches. So if an entry has two lines at Hóll in 1845 and one at Nes, ruling Hóll `twice` also ends the conflict with Nes.
 
 ## Rules that must always hold
 1. An entry is split when two of its sightings' ages conflict beyond my tolerance, and never otherwise.
@@ -15,6 +12,11 @@
 6. A patronymic that comes from either recorded parent's first name is never held against a parent, if it's made by a genitive that I listed for that name or by a regular genitive of any of its listed spellings. README.md says which last names are read as patronymics, and gives the limits.
 7. Every census line that's cited is the line of that number in my file, and no row is skipped silently, wherever I've typed a quote mark.
 8. A last name never fits a parent by a genitive that only another name has.
+9. A ruling settles only what it names. Anything else that's wrong with that entry is still reported.
+10. Every ruling is either applied or listed as matching nothing.
+11. Ruling on a possible slip's age always ends that split.
+
+These rules, and those below, hold for the census lines as I've ruled them.
 
 ## Other rules
 - The tolerance is for a pair of sightings: with 2, births in 1800 and 1802 agree, and births in 1800 and 1803 conflict.
@@ -36,6 +38,9 @@
 - Living apart from a parent isn't doubtful by itself. It is when a child under 15, who is never seen with that parent, lives with someone of a fitting age and sex who has the parent's first name or explains a last name that neither parent does.
 - A child of a split entry is shown under each of its people who shared a household with the child and is of an age to be the parent.
 - In those two rules, a blank age is taken from that person's other sightings. There, someone with no age on record may be anyone's parent, and may be the child of anyone who was old enough by that census, but isn't taken to be under 15.
-- A year is from 1000 to 9999, and an age or a tolerance from 0 to 150. The first mistake in a file stops the run, and so does an id that isn't in the register, or two columns of one name, even ignored ones. Rows with nothing in them are passed over, however many cells they have.
+- A year is from 1000 to 9999, and an age or a tolerance from 0 to 150. The first mistake in a file stops the run, and so do two columns of one name, even ignored ones, and an id that isn't in the register, unless it's in a ruling. Rows with nothing in them are passed over, however many cells they have.
 - Stray quotes in several columns may leave no one cell with a whole row's separators. So a row, or the header, also stops the run if two of its lines would each be exactly one whole row without the quotes.
 - A household that has a quote mark and no letter or digit is a ditto mark, and stops the run. One written "do." is taken as a label.
+- An age that's been ruled a slip isn't one of the three written ages that a possible slip needs. The sighting that shares a possible slip's household label may be from any census, and may have no age.
+- A `name` ruling is matched against the whole name, word by word, middle names too. It ignores all punctuation, even a period after s or d.
+- A confirmed parent who is split is still shown with the child, by the usual rule.
