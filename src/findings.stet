@@ -7,6 +7,7 @@ import ./grouping
 import ./mismatch { Mismatch }
 import ./parents { Doubt, Link }
 import ./sightings { Criteria }
+import ./slips
 
 // Each list is in the order of the register.
 pub data Findings {
@@ -17,8 +18,8 @@ pub data Findings {
 }
 
 pub fn of(farm: Farm, criteria: Criteria) -> Findings {
-  // An entry is reported as fused just if two of its ages conflict, and then with sound groups and
-  // all of its children.
+  // An entry is reported as fused just if two of its ages conflict, and then with sound groups,
+  // all of its children and all of its possible slips.
   claim every fused in result.fusions { is_sound(fused, farm, criteria) }
 
   // Its other conflicts are reported too, and none is made up.
@@ -100,6 +101,7 @@ spec fn is_sound(fused: Fusion, farm: Farm, criteria: Criteria) -> Bool {
   is_registered(fused.entry, farm)
     and fusion.has_age_conflict(fused.entry, criteria.tolerance)
     and grouping.is_split_of(fused.people, fused.entry.sightings, criteria)
+    and slips.are_all_among(fused.slips, fused.entry.sightings, criteria)
     and every link: Link {
       fused.children.has(link)
         == (grounds.is_recorded(link, farm) and link.parent.id == fused.entry.id)

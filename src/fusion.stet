@@ -5,6 +5,7 @@ import ./grouping { Group }
 import ./households
 import ./parents { Link }
 import ./sightings { Conflict, Criteria, Sighting, ages_conflict }
+import ./slips
 
 // Two sightings that can't belong to one life, and why.
 pub data Clash { first: Sighting, second: Sighting, conflict: Conflict }
@@ -23,7 +24,12 @@ pub spec fn Clash.is_between(
   }
 }
 
-pub data Fusion { entry: Entry, people: List<Group>, children: List<Link> }
+pub data Fusion {
+  entry: Entry,
+  people: List<Group>,
+  children: List<Link>,
+  slips: List<Sighting>,  // those whose age may be a clerk's slip, and the only cause of the split
+}
 
 pub fn find(entry: Entry, children: [Link], criteria: Criteria) -> Fusion? {
   claim (result is not none) == has_age_conflict(entry, criteria.tolerance)
@@ -31,10 +37,14 @@ pub fn find(entry: Entry, children: [Link], criteria: Criteria) -> Fusion? {
     fused.entry == entry
       and fused.children == children
       and grouping.is_split_of(fused.people, entry.sightings, criteria)
+      and slips.are_all_among(fused.slips, entry.sightings, criteria)
   }
 
-  Fusion { entry, people: try grouping.split(entry.sightings, criteria), children }
+  people = try grouping.split(entry.sightings, criteria)
+  Fusion { entry, people, children, slips: slips.among(entry.sightings, criteria) }
 }
+
+pub fn Fusion.may_be_slip(self) -> Bool { not @slips.is_empty() }
 
 pub spec fn has_age_conflict(entry: Entry, tolerance: Int) -> Bool {
   any a in entry.sightings {

@@ -313,6 +313,7 @@ test "the drawn farms have every kind of finding" with scenarios {
     for seed in 0..1000 { printed.add(check_sample(Sample(u64(seed))).stdout) }
     kinds = [
       "probably 3 people",
+      "may be 2 people",
       "could also be",
       "of unknown age",
       "put the birth by",
@@ -737,4 +738,118 @@ test "a father born in 1845 is doubted over a child seen in 1835" with scenarios
   census: List<Text> = ["1835,Hóll,Páll,,C", "1870,Hóll,Jón,25,F"]
   outcome = check(common_names, ["F,Jón,,", "C,Páll,F,"], census)
   expect outcome.stdout.contains("The father can't have been 15 to 80 at the birth:")
+}
+
+const farm_names: List<Text> = [
+  "Jón,Jóns,Jon Joen",
+  "Einar,Einars,",
+  "Guðrún,Guðrúnar,Gudrun",
+  "Sigurður,Sigurðar Sigurðs,",
+  "Helga,Helgu,",
+]
+
+test "a split that one age explains is a possible slip" with scenarios {
+  outcome = check(
+    names: farm_names,
+    register: ["A,Jón Einarsson,,", "B,Guðrún Jónsdóttir,,", "C,Einar Jónsson,,"],
+    census: [
+      "1835,Hóll,Jón Einarsson,35,A",
+      "1840,Hóll,Jón Einarsson,40,A",
+      "1845,HÓLL,Jón Einarsson,35,A",
+      "1835,Bakki,Guðrún Jónsdóttir,30,B",
+      "1840,Bakki,Guðrún Jónsdóttir,35,B",
+      "1845,Bakki,Guðrún Jónsdóttir,29,B",
+      "1845,Nes,Einar Jónsson,22,C",
+      "1840,Nes,Einar Jónsson,18,C",
+      "1835,Nes,Einar Jónsson,15,C",
+    ],
+  )
+
+  printed = """
+    Checked 3 entries against 9 census lines, with an age tolerance of 2 years.
+    Found 1 likely fused entry, 2 possible slips, 0 entries with other conflicts and 0 doubtful parents.
+
+    LIKELY FUSED ENTRIES
+
+    Guðrún Jónsdóttir (B, register line 3) is probably 2 people.
+      Person 1, born about 1805:
+        census line 5  1835  Bakki  Guðrún Jónsdóttir  age 30
+        census line 6  1840  Bakki  Guðrún Jónsdóttir  age 35
+      Person 2, born about 1816:
+        census line 7  1845  Bakki  Guðrún Jónsdóttir  age 29
+      Person 1 isn't person 2. Census lines 5 and 7 put the birth in 1805 and in 1816, 11 years apart.
+
+    POSSIBLE SLIPS
+
+    Jón Einarsson (A, register line 2) may be 2 people.
+      Person 1, born about 1800:
+        census line 2  1835  Hóll  Jón Einarsson  age 35
+        census line 3  1840  Hóll  Jón Einarsson  age 40
+      Person 2, born about 1810:
+        census line 4  1845  HÓLL  Jón Einarsson  age 35
+      Person 1 isn't person 2. Census lines 2 and 4 put the birth in 1800 and in 1810, 10 years apart.
+      Or the age on census line 4 is a slip.
+
+    Einar Jónsson (C, register line 4) may be 2 people.
+      Person 1, born about 1820-1822:
+        census line 10  1835  Nes  Einar Jónsson  age 15
+        census line 9   1840  Nes  Einar Jónsson  age 18
+        Census line 9 could also be person 2.
+      Person 2, born about 1823:
+        census line 8  1845  Nes  Einar Jónsson  age 22
+      Person 1 isn't person 2. Census lines 10 and 8 put the birth in 1820 and in 1823, 3 years apart.
+      Or the age on census line 8 is a slip.
+      Or the age on census line 10 is a slip.
+    """
+  expect outcome == CommandResult { exit_code: 1, stdout: "{printed}\n" }
+}
+
+test "a split is no slip after a move, or if a blank age would leave a conflict" with scenarios {
+  outcome = check(
+    names: farm_names,
+    register: ["A,Jón Einarsson,,", "B,Guðrún Jónsdóttir,,", "C,Einar Jónsson,,"],
+    census: [
+      "1835,Hóll,Jón Einarsson,35,A",
+      "1840,Hóll,Jón Einarsson,40,A",
+      "1845,Nes,Jón Einarsson,40,A",
+      "1835,Bakki,Guðrún Jónsdóttir,30,B",
+      "1840,Bakki,Guðrún Jónsdóttir,35,B",
+      "1840,Bakki,Guðrún Jónsdóttir,30,B",
+      "1835,Nes,Einar Jónsson,2,C",
+      "1845,Nes,Einar Jónsson,5,C",
+      "1850,Nes,Einar Jónsson,10,C",
+    ],
+  )
+
+  printed = """
+    Checked 3 entries against 9 census lines, with an age tolerance of 2 years.
+    Found 3 likely fused entries, 0 entries with other conflicts and 0 doubtful parents.
+
+    LIKELY FUSED ENTRIES
+
+    Jón Einarsson (A, register line 2) is probably 2 people.
+      Person 1, born about 1800:
+        census line 2  1835  Hóll  Jón Einarsson  age 35
+        census line 3  1840  Hóll  Jón Einarsson  age 40
+      Person 2, born about 1805:
+        census line 4  1845  Nes  Jón Einarsson  age 40
+      Person 1 isn't person 2. Census lines 2 and 4 put the birth in 1800 and in 1805, 5 years apart.
+
+    Guðrún Jónsdóttir (B, register line 3) is probably 2 people.
+      Person 1, born about 1805:
+        census line 5  1835  Bakki  Guðrún Jónsdóttir  age 30
+        census line 6  1840  Bakki  Guðrún Jónsdóttir  age 35
+      Person 2, born about 1810:
+        census line 7  1840  Bakki  Guðrún Jónsdóttir  age 30
+      Person 1 isn't person 2. Census lines 5 and 7 put the birth in 1805 and in 1810, 5 years apart.
+
+    Einar Jónsson (C, register line 4) is probably 2 people.
+      Person 1, born about 1833:
+        census line 8  1835  Nes  Einar Jónsson  age 2
+      Person 2, born about 1840:
+        census line 9   1845  Nes  Einar Jónsson  age 5
+        census line 10  1850  Nes  Einar Jónsson  age 10
+      Person 1 isn't person 2. Census lines 8 and 9 put the birth in 1833 and in 1840, 7 years apart.
+    """
+  expect outcome == CommandResult { exit_code: 1, stdout: "{printed}\n" }
 }

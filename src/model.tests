@@ -7,10 +7,15 @@ type Lines = List<Text>
 
 // Returns whether there was anything to report.
 pub fn check_report(printed: Str, farm: Sample) -> Bool {
-  fused = farm.people.filter(person => is_fused(person, farm))
+  fused = farm.people.filter(person => is_fused(person, farm) and slips(person, farm).is_empty())
   fusions = section("LIKELY FUSED ENTRIES", printed)
   expect fusions.size == fused.size
   for at, person in fused { check_fusion(fusions[at], person, farm) }
+
+  slipped = farm.people.filter(person => slips(person, farm).size > 0)
+  possible = section("POSSIBLE SLIPS", printed)
+  expect possible.size == slipped.size
+  for at, person in slipped { check_fusion(possible[at], person, farm) }
 
   unfit =
     farm.people.filter(person => not (clashing(person, farm) + misnamed(person, farm)).is_empty())
@@ -25,9 +30,10 @@ pub fn check_report(printed: Str, farm: Sample) -> Bool {
   expect section("PATRONYMICS THAT COULDN'T BE CHECKED", printed) == unchecked
 
   numbers = printed.lines()[..2].join(" ").words().filter_map(word => word.to_int())
-  expect numbers
-    == [farm.people.size, farm.census.size, farm.tolerance, fused.size, unfit.size, doubts.size]
-  fused.size + unfit.size + doubts.size + unchecked.size > 0
+  var counts: List<Int> = [farm.people.size, farm.census.size, farm.tolerance, fused.size]
+  if slipped.size > 0 { counts.push(slipped.size) }
+  expect numbers == counts + [unfit.size, doubts.size]
+  fused.size + slipped.size + unfit.size + doubts.size + unchecked.size > 0
 }
 
 // Returns the paragraphs under a title, without their indents or the padding between columns.
@@ -111,6 +117,20 @@ fn is_fused(person: Person, farm: Sample) -> Bool {
   life.any(a => life.any(b => ages_conflict(a, b, farm)))
 }
 
+// Tries each written age in turn as a blank one.
+fn slips(person: Person, farm: Sample) -> List<Seen> {
+  life = sightings(person, farm)
+  if not is_fused(person, farm) or life.filter_map(birth).size < 3 { return [] }
+  life.filter(seen => {
+    born = birth(seen) else return false
+    others = life.filter(other => other != seen)
+    blanked = others + [Seen { ..seen, age: none }]
+    others.filter_map(birth).any(year => born - 10 <= year <= born + 10)
+      and others.any(other => other.home.place == seen.home.place)
+      and clashes(blanked, blanked, farm).is_empty()
+  })
+}
+
 fn check_fusion(printed: [Text], person: Person, farm: Sample) {
   var groups = List<List<Seen>>()
   for line in printed {
@@ -122,7 +142,8 @@ fn check_fusion(printed: [Text], person: Person, farm: Sample) {
   }
 
   expect groups.flat_map(group => group).sorted_by(seen => seen.line) == sightings(person, farm)
-  var expected: Lines = ["{cite_entry(person)} is probably {groups.size} people."]
+  verb = if slips(person, farm).is_empty() { "is probably" } else { "may be" }
+  var expected: Lines = ["{cite_entry(person)} {verb} {groups.size} people."]
   for at, group in groups {
     expect group.size > 0 and clashes(group, group, farm) == []
     expected += describe_person(at, groups, farm)
@@ -146,6 +167,7 @@ fn check_fusion(printed: [Text], person: Person, farm: Sample) {
     }
   }
 
+  expected += slips(person, farm).map(seen => "Or the age on census line {seen.line} is a slip.")
   expect printed == expected
 }
 

@@ -12,7 +12,8 @@ type Lines = List<Text>
 
 pub fn write(found: Findings, farm: Farm, criteria: Criteria) -> Text {
   lines = summary(found, farm, criteria)
-    + section("LIKELY FUSED ENTRIES", found.fusions.map(fused => describe_fusion(fused, criteria)))
+    + section("LIKELY FUSED ENTRIES", describe_fusions(found, criteria, as_slips: false))
+    + section("POSSIBLE SLIPS", describe_fusions(found, criteria, as_slips: true))
     + section("OTHER CONFLICTS", found.mismatches.map(describe_mismatch))
     + section("DOUBTFUL PARENTS", found.doubts.map(describe_doubt))
     + section("PATRONYMICS THAT COULDN'T BE CHECKED", found.unchecked.map(describe_unchecked))
@@ -25,12 +26,14 @@ fn summary(found: Findings, farm: Farm, criteria: Criteria) -> Lines {
   entries = farm.entries.size.with_noun("entry", "entries")
   census_lines = farm.census_line_count().with_noun("census line")
   tolerance = criteria.tolerance.with_noun("year")
-  fusions = found.fusions.size.with_noun("likely fused entry", "likely fused entries")
+  slips = found.fusions.count(fused => fused.may_be_slip())
+  var splits = (found.fusions.size - slips).with_noun("likely fused entry", "likely fused entries")
+  if slips > 0 { splits.add(", {slips.with_noun("possible slip")}") }
   mismatches = found.mismatches.size.with_noun("entry", "entries")
   doubts = found.doubts.size.with_noun("doubtful parent")
   [
     "Checked {entries} against {census_lines}, with an age tolerance of {tolerance}.",
-    "Found {fusions}, {mismatches} with other conflicts and {doubts}.",
+    "Found {splits}, {mismatches} with other conflicts and {doubts}.",
   ]
 }
 
@@ -51,6 +54,12 @@ fn under(heading: Str, details: [Text]) -> Lines {
   lines
 }
 
+fn describe_fusions(found: Findings, criteria: Criteria, as_slips: Bool) -> List<Lines> {
+  found.fusions.filter_map(fused => {
+    if fused.may_be_slip() == as_slips { describe_fusion(fused, criteria) } else { none }
+  })
+}
+
 fn describe_fusion(fused: Fusion, criteria: Criteria) -> Lines {
   var details = Lines()
   for person in 0..fused.people.size { details += describe_person(fused, person, criteria) }
@@ -61,7 +70,12 @@ fn describe_fusion(fused: Fusion, criteria: Criteria) -> Lines {
     }
   }
 
-  under("{cite_entry(fused.entry)} is probably {fused.people.size} people.", details)
+  for seen in fused.slips {
+    details.push("Or the age on census line {seen.line} is a slip.")
+  }
+
+  verb = if fused.may_be_slip() { "may be" } else { "is probably" }
+  under("{cite_entry(fused.entry)} {verb} {fused.people.size} people.", details)
 }
 
 fn describe_person(fused: Fusion, person: Size, criteria: Criteria) -> Lines {
