@@ -1,8 +1,9 @@
-// Reads the historian's three files. Each function fails with the first `sheet.Mistake` it finds.
+// Reads the historian's files. Each function fails with the first `sheet.Mistake` it finds.
 import unicode
 import ./farm { Entry, Farm, Resident, Role }
 import ./listings { Listing }
 import ./names { Name, NameForms }
+import ./rulings { Place, Ruling, Subject }
 import ./sheet { Mistake, Row }
 import ./sightings { Age, Household, Sighting, Year }
 import ./typed
@@ -69,6 +70,29 @@ pub fn read_census(text: Str, take entries: Map<Text, Entry>, forms: NameForms) 
   farm
 }
 
+// A ruling's ids needn't be in the register, since it then just matches nothing.
+pub fn read_rulings(text: Str) -> List<Ruling> {
+  var found = List<Ruling>()
+  sheet.each_row(text, ["ruling", "entry", "year", "household", "value"], row => {
+    subject = read_subject(row)
+    found.push(Ruling { line: row.line(), entry_id: row.filled_cell("entry"), subject })
+  })
+
+  found
+}
+
+fn read_subject(row: Row) -> Subject {
+  word = row.filled_cell("ruling")
+  match unicode.name_key(word) {
+    "age" => :age(read_place(row), read_ruled_age(row))
+    else => fail row.mistake("the ruling \"{word}\" isn't age")
+  }
+}
+
+fn read_place(row: Row) -> Place {
+  Place { year: read_year(row), household: read_household(row).key }
+}
+
 fn unknown_id(column: Str, id: Str) -> Text { "the {column} \"{id}\" isn't an id in the register" }
 
 fn read_sighting(row: Row, forms: NameForms) -> Sighting {
@@ -111,8 +135,14 @@ fn read_year(row: Row) -> Year {
 
 fn read_age(row: Row) -> Age? {
   cell = try row.cell("age")
-  if cell.parse_digits(10) is some(number) and Age.of(number) is some(age) { return age }
-  fail row.mistake(
-    "the age \"{cell}\" isn't a whole number from 0 to 150 (leave it blank if it's unknown)"
-  )
+  parse_age(cell) else fail row.mistake("{not_an_age(cell)} (leave it blank if it's unknown)")
 }
+
+fn read_ruled_age(row: Row) -> Age {
+  cell = row.filled_cell("value")
+  parse_age(cell) else fail row.mistake(not_an_age(cell))
+}
+
+fn parse_age(cell: Str) -> Age? { Age.of(try cell.parse_digits(10)) }
+
+fn not_an_age(cell: Str) -> Text { "the age \"{cell}\" isn't a whole number from 0 to 150" }

@@ -309,3 +309,25 @@ test "what can't be seen doesn't make another household, but punctuation does" {
   farm = census(census_header + homes.map(home => "1835,{home},Páll,30,\n").join(""))
   expect farm.households.values().map(residents => residents.size) == [2, 1]
 }
+
+table BadRuling | text: Str             | message: Str {
+  no_word       | ",J,1835,Hóll,30"     | "the ruling is blank"
+  unknown_word  | "Slip,J,1835,Hóll,30" | `the ruling "Slip" isn't age`
+  no_entry      | "age,,1835,Hóll,30"   | "the entry is blank"
+  no_year       | "age,J,,Hóll,30"      | "the year is blank"
+  short_year    | "age,J,35,Hóll,30"    | `the year "35" isn't a number from 1000 to 9999`
+  no_household  | "age,J,1835,,30"      | "the household is blank"
+  ditto         | "age,J,1835,»,30"     | "the household is a ditto mark (write out what it stands for)"
+  no_age        | "age,J,1835,Hóll,"    | "the value is blank"
+  too_old       | "age,J,1835,Hóll,151" | `the age "151" isn't a whole number from 0 to 150`
+}
+
+test "a bad ruling is refused, with its line" {
+  bad = each(BadRuling.all)
+  _ = samples.rulings_of(["age,J,1835,Hóll,30", bad.text]) catch mistake {
+    expect mistake == Mistake { line: 3, message: bad.message }
+    return
+  }
+
+  panic("the ruling was accepted")
+}

@@ -1,12 +1,13 @@
-// namesakes NAMES REGISTER CENSUS [--tolerance YEARS]
+// namesakes NAMES REGISTER CENSUS [--tolerance YEARS] [--rulings FILE]
 //
-// Reads the three files, checks them and prints the report. Only this module uses ports.
+// Reads the files, checks them and prints the report. Only this module uses ports.
 import cli
 import io
 import system
 import ./findings
 import ./input
 import ./report
+import ./rulings { Tally }
 import ./sheet { Mistake }
 import ./sightings { Criteria, Tolerance }
 
@@ -16,10 +17,15 @@ data Options {
   register: cli.File,        // CSV with the columns id, name, father, mother
   census: cli.File,          // CSV with the columns year, household, name, age, entry
   tolerance: Tolerance = 2,  // how far apart two sightings may put one person's birth
+  rulings: cli.File?,        // CSV with the columns ruling, entry, year, household, value
 }
 
 Options is cli.Cli {
-  names as "NAMES", register as "REGISTER", census as "CENSUS", tolerance as "-t --tolerance YEARS"
+  names as "NAMES",
+  register as "REGISTER",
+  census as "CENSUS",
+  tolerance as "-t --tolerance YEARS",
+  rulings as "--rulings FILE"
 }
 
 table Exit     | code: u8 {
@@ -45,15 +51,21 @@ fn load<T: Owned>(file: cli.File, parse: fn(Str) -> T fails Mistake) -> T {
 fn run(options: Options) -> Exit {
   forms = load(options.names, input.read_name_forms)
   entries = load(options.register, text => input.read_register(text, forms))
-  farm = load(options.census, text => input.read_census(text, entries, forms))
-  criteria = Criteria { forms, tolerance: options.tolerance }
+  var farm = load(options.census, text => input.read_census(text, entries, forms))
+  tally: Tally? = if options.rulings is some(file) {
+    rulings.apply(load(file, input.read_rulings), edit farm)
+  } else {
+    none
+  }
 
+  criteria = Criteria { forms, tolerance: options.tolerance }
   found = findings.of(farm, criteria)
-  io.with_stdout(print => print(report.write(found, farm, criteria))) catch e {
+  io.with_stdout(print => print(report.write(found, tally, farm, criteria))) catch e {
     fail Failure { exit: :output_lost, message: "the report is incomplete: {e}" }
   }
 
-  if found.are_clean() { :clean } else { :has_findings }
+  has_unmatched = tally is some(counted) and not counted.unmatched.is_empty()
+  if found.are_clean() and not has_unmatched { :clean } else { :has_findings }
 }
 
 fn main() -> u8 {

@@ -11,6 +11,8 @@ const example_census: [u8] = embed "../example/census.csv"
 const example_report: [u8] = embed "../example/report.txt"
 
 const files = "names register census"
+const ruled_files = "names register census --rulings rulings"
+const rulings_header = "ruling,entry,year,household,value"
 
 fn with_example(scene: fn()) {
   scenarios.run(
@@ -28,14 +30,15 @@ fn check_jon(census_rows: Str, options: Str = "") -> CommandResult {
   run_command("{files} {options}")
 }
 
-// Runs the tool on these rows, each file's from line 2 on.
-fn check(names: [Text], register: [Text], census: [Text]) -> CommandResult {
+// Runs the tool on these rows, each file's from line 2 on. `rulings` is a whole file.
+fn check(names: [Text], register: [Text], census: [Text], rulings: Str? = none) -> CommandResult {
   var outcome = CommandResult {}
   with_example(() => {
     write_file("names", "name,genitive,variants\n{names.join("\n")}")
     write_file("register", "id,name,father,mother\n{register.join("\n")}")
     write_file("census", "year,household,name,age,entry\n{census.join("\n")}")
-    outcome = run_command(files)
+    if rulings is some(text) { write_file("rulings", text) }
+    outcome = run_command(if rulings is none { files } else { ruled_files })
   })
 
   outcome
@@ -852,4 +855,40 @@ test "a split is no slip after a move, or if a blank age would leave a conflict"
       Person 1 isn't person 2. Census lines 8 and 9 put the birth in 1833 and in 1840, 7 years apart.
     """
   expect outcome == CommandResult { exit_code: 1, stdout: "{printed}\n" }
+}
+
+test "ruling on a slip ends the split, until the age is changed" with scenarios {
+  with_example(() => {
+    write_file("rulings", "{rulings_header}\nage,J,1845,Hóll,35\n")
+    steady = "1835,Hóll,Jón,35,J\n1840,Hóll,Jón,40,J\n"
+    expect check_jon("{steady}1845,Hóll,Jón,35,J").stdout.contains("1 possible slip,")
+
+    summary = """
+      Checked 1 entry against 3 census lines, with an age tolerance of 2 years.
+      Found 0 likely fused entries, 0 entries with other conflicts and 0 doubtful parents.
+      """
+    expect check_jon("{steady}1845,Hóll,Jón,35,J", "--rulings rulings")
+      == CommandResult { exit_code: 0, stdout: "{summary}\nApplied 1 of 1 ruling.\n" }
+
+    stale = """
+      Applied 0 of 1 ruling.
+
+      RULINGS THAT MATCH NOTHING
+
+      Rulings line 2 (age, J) matches nothing.
+      """
+    expect check_jon("{steady}1845,Hóll,Jón,45,J", "--rulings rulings")
+      == CommandResult { exit_code: 1, stdout: "{summary}\n{stale}\n" }
+  })
+}
+
+test "the rulings file has to be there, but may have no rulings" with scenarios {
+  with_example(() => {
+    expect run_command(ruled_files) == refusal("rulings: no such file or folder")
+
+    write_file("rulings", rulings_header)
+    printed =
+      example_report.utf8_lossy().replace(" parents.\n", " parents.\nApplied 0 of 0 rulings.\n")
+    expect run_command(ruled_files) == CommandResult { exit_code: 1, stdout: printed }
+  })
 }

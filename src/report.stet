@@ -6,23 +6,27 @@ import ./findings { Findings }
 import ./fusion { Clash, Fusion }
 import ./mismatch { Mismatch }
 import ./parents { AgeGap, Doubt, Link, Reason }
+import ./rulings { Ruling, Tally }
 import ./sightings { Criteria, Sighting }
 
 type Lines = List<Text>
 
-pub fn write(found: Findings, farm: Farm, criteria: Criteria) -> Text {
-  lines = summary(found, farm, criteria)
+// `tally` is none if there's no file of rulings.
+pub fn write(found: Findings, tally: Tally?, farm: Farm, criteria: Criteria) -> Text {
+  unmatched: [Ruling] = if tally is some(counted) { counted.unmatched } else { [] }
+  lines = summary(found, tally, farm, criteria)
     + section("LIKELY FUSED ENTRIES", describe_fusions(found, criteria, as_slips: false))
     + section("POSSIBLE SLIPS", describe_fusions(found, criteria, as_slips: true))
     + section("OTHER CONFLICTS", found.mismatches.map(describe_mismatch))
     + section("DOUBTFUL PARENTS", found.doubts.map(describe_doubt))
     + section("PATRONYMICS THAT COULDN'T BE CHECKED", found.unchecked.map(describe_unchecked))
+    + section("RULINGS THAT MATCH NOTHING", unmatched.map(describe_unmatched))
 
   // Cells may hold anything, and mustn't be able to control the terminal.
   lines.map(line => "{printf.replace_control_chars(line)}\n").join("")
 }
 
-fn summary(found: Findings, farm: Farm, criteria: Criteria) -> Lines {
+fn summary(found: Findings, tally: Tally?, farm: Farm, criteria: Criteria) -> Lines {
   entries = farm.entries.size.with_noun("entry", "entries")
   census_lines = farm.census_line_count().with_noun("census line")
   tolerance = criteria.tolerance.with_noun("year")
@@ -31,10 +35,17 @@ fn summary(found: Findings, farm: Farm, criteria: Criteria) -> Lines {
   if slips > 0 { splits.add(", {slips.with_noun("possible slip")}") }
   mismatches = found.mismatches.size.with_noun("entry", "entries")
   doubts = found.doubts.size.with_noun("doubtful parent")
-  [
+  var lines: Lines = [
     "Checked {entries} against {census_lines}, with an age tolerance of {tolerance}.",
     "Found {splits}, {mismatches} with other conflicts and {doubts}.",
   ]
+
+  if tally is some(counted) {
+    applied = counted.total - counted.unmatched.size
+    lines.push("Applied {applied.with_commas()} of {counted.total.with_noun("ruling")}.")
+  }
+
+  lines
 }
 
 fn section(title: Str, paragraphs: [Lines]) -> Lines {
@@ -189,6 +200,10 @@ fn describe_unchecked(link: Link) -> Lines {
   ["{cite_entry(link.child)}: list the genitive of the father's name, {link.parent.name.written}."]
 }
 
+fn describe_unmatched(ruling: Ruling) -> Lines {
+  ["Rulings line {ruling.line} ({ruling.word()}, {ruling.entry_id}) matches nothing."]
+}
+
 fn cite_entry(entry: Entry) -> Text {
   "{entry.name.written} ({entry.id}, register line {entry.line})"
 }
@@ -203,7 +218,12 @@ fn cells_of(sighting: Sighting) -> List<Text> {
     "{sighting.year}",
     sighting.household.written,
     sighting.name.written,
-    if sighting.age is some(age) { "age {age}" } else { "no age" },
+    cite_age(sighting),
     sighting.source,
   ]
+}
+
+fn cite_age(sighting: Sighting) -> Text {
+  if sighting.slipped_age is some(age) { return "age {age} (slip)" }
+  if sighting.age is some(age) { "age {age}" } else { "no age" }
 }

@@ -2,7 +2,7 @@ import ./samples { criteria }
 
 fn report_on(register: [Str], census: [Str]) -> Text {
   farm = samples.farm_of(register, census)
-  write(findings.of(farm, criteria()), farm, criteria())
+  write(findings.of(farm, criteria()), none, farm, criteria())
 }
 
 fn report_on_jon(census: [Str]) -> Text { report_on(["J,Jón Jónsson,,"], census) }

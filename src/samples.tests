@@ -3,6 +3,7 @@ import ./farm { Farm }
 import ./input
 import ./listings { Listing }
 import ./names { Name, NameForms }
+import ./rulings { Ruling }
 import ./sightings { Age, Criteria, Household, Sighting, Tolerance, Year }
 
 pub fn forms() -> NameForms {
@@ -34,4 +35,9 @@ pub fn seen(
 pub fn farm_of(register: [Str], census: [Str]) -> Farm {
   entries = input.read_register("id,name,father,mother\n{register.join("\n")}", forms())
   input.read_census("year,household,name,age,entry\n{census.join("\n")}", entries, forms())
+}
+
+// The rows are "ruling,entry,year,household,value", from line 2 on.
+pub fn rulings_of(rows: [Str]) -> List<Ruling> {
+  input.read_rulings("ruling,entry,year,household,value\n{rows.join("\n")}")
 }

@@ -1,0 +1,70 @@
+// Applies what the historian has settled to the farm, so that every check sees its lines as ruled.
+import ./farm { Entry, Farm }
+import ./sightings { Age, Sighting, Year }
+
+// A household in one census. `household` is its key.
+pub data Place { year: Year, household: Text }
+
+// What a ruling is about, as the other files have it.
+pub type Subject = age(Place, Age)
+
+pub data Ruling {
+  line: Size,  // in the rulings file
+  entry_id: Text,
+  subject: Subject,
+}
+
+pub fn Ruling.word(self) -> Str {
+  match @subject {
+    :age(_, _) => "age"
+  }
+}
+
+// How many rulings there were, and those that match nothing, in the order of their file.
+pub data Tally { total: Size, unmatched: List<Ruling> }
+
+// The farm has to be as it was read. Each line is matched against all the rulings before it's
+// changed, so that no ruling can make or spoil another's match.
+pub fn apply(rulings: [Ruling], edit farm: Farm) -> Tally {
+  unmatched = rulings.filter(ruling => not ruling.matches(farm))
+  by_entry = rulings.group_by(ruling => ruling.entry_id)
+
+  // The households have their own copies of the lines.
+  for _, edit residents in farm.households {
+    for edit resident in residents {
+      id = resident.entry_id else continue
+      own = by_entry.get(id) else continue
+      rule_line(edit resident.sighting, own)
+    }
+  }
+
+  for id, edit entry in farm.entries {
+    if by_entry.get(id) is some(own) { rule_entry(edit entry, own) }
+  }
+
+  Tally { total: rulings.size, unmatched }
+}
+
+fn Ruling.matches(self, farm: Farm) -> Bool {
+  entry = farm.entries.get(@entry_id) else return false
+  entry.sightings.any(seen => @subject.is_line(seen))
+}
+
+fn Subject.is_line(self, seen: Sighting) -> Bool {
+  match self {
+    :age(place, age) => place.has(seen) and seen.age == age
+  }
+}
+
+fn Place.has(self, seen: Sighting) -> Bool {
+  seen.year == @year and seen.household.key == @household
+}
+
+fn rule_entry(edit entry: Entry, own: [Ruling]) {
+  for edit seen in entry.sightings { rule_line(edit seen, own) }
+}
+
+// `own` are the rulings on the line's entry.
+fn rule_line(edit seen: Sighting, own: [Ruling]) {
+  if own.any(ruling => ruling.subject.is_line(seen)) { seen.slipped_age = seen.age.take() }
+}
