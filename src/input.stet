@@ -85,7 +85,8 @@ fn read_subject(row: Row) -> Subject {
   word = row.filled_cell("ruling")
   match unicode.name_key(word) {
     "age" => :age(read_place(row), read_ruled_age(row))
-    else => fail row.mistake("the ruling \"{word}\" isn't age")
+    "name" => :name(read_place(row), typed.bare_words(row.filled_cell("value")))
+    else => fail row.mistake("the ruling \"{word}\" isn't age or name")
   }
 }
 

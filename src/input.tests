@@ -312,7 +312,7 @@ test "what can't be seen doesn't make another household, but punctuation does" {
 
 table BadRuling | text: Str             | message: Str {
   no_word       | ",J,1835,Hóll,30"     | "the ruling is blank"
-  unknown_word  | "Slip,J,1835,Hóll,30" | `the ruling "Slip" isn't age`
+  unknown_word  | "Slip,J,1835,Hóll,30" | `the ruling "Slip" isn't age or name`
   no_entry      | "age,,1835,Hóll,30"   | "the entry is blank"
   no_year       | "age,J,,Hóll,30"      | "the year is blank"
   short_year    | "age,J,35,Hóll,30"    | `the year "35" isn't a number from 1000 to 9999`
@@ -320,6 +320,7 @@ table BadRuling | text: Str             | message: Str {
   ditto         | "age,J,1835,»,30"     | "the household is a ditto mark (write out what it stands for)"
   no_age        | "age,J,1835,Hóll,"    | "the value is blank"
   too_old       | "age,J,1835,Hóll,151" | `the age "151" isn't a whole number from 0 to 150`
+  no_name       | "name,J,1835,Hóll,"   | "the value is blank"
 }
 
 test "a bad ruling is refused, with its line" {

@@ -217,7 +217,11 @@ fn cells_of(sighting: Sighting) -> List<Text> {
     "census line {sighting.line}",
     "{sighting.year}",
     sighting.household.written,
-    sighting.name.written,
+    if sighting.has_slipped_name {
+      "{sighting.name.written} (slip)"
+    } else {
+      sighting.name.written
+    },
     cite_age(sighting),
     sighting.source,
   ]

@@ -1,7 +1,8 @@
 import ./samples { criteria }
 
-fn report_on(register: [Str], census: [Str]) -> Text {
-  farm = samples.farm_of(register, census)
+fn report_on(register: [Str], census: [Str], ruled: [Str] = []) -> Text {
+  var farm = samples.farm_of(register, census)
+  _ = rulings.apply(samples.rulings_of(ruled), edit farm)
   write(findings.of(farm, criteria()), none, farm, criteria())
 }
 
@@ -103,4 +104,20 @@ test "a blank age is given as the birth that comes nearest, whichever sighting i
   (early, late) = (samples.seen(2, 1703, none), samples.seen(3, 1901, none))
   expect describe_ages(early, late) == "put the birth by 1703 and in 1791 or later, 88 years apart"
   expect describe_ages(late, early) == "put the birth in 1791 or later and by 1703, 88 years apart"
+}
+
+test "a housemate is judged as ruled, and cited as written" {
+  register = ["F,Jón,,", "G,Jón,,", "C,Páll,F,"]
+  census = ["1850,Hóll,Páll,5,C", "1850,Hóll,Magnús,4,G"]
+  (name, age) = ("name,G,1850,Hóll,Magnús", "age,G,1850,Hóll,4")
+  expect not report_on(register, census, [each(name, age)]).contains("likelier")
+  expect report_on(register, census, [name, age])
+    .ends_with("census line 3  1850  Hóll  Magnús (slip)  age 4 (slip)\n")
+}
+
+test "a name ruling ends a doubt over that line's last name, but not over the register's" {
+  (census, ruled) = (["1850,Hóll,Páll Sivertsen,5,C"], ["name,C,1850,Hóll,Páll Sivertsen"])
+  expect report_on(["F,Jón,,", "C,Páll Jónsson,F,"], census, ruled)
+    .ends_with("0 doubtful parents.\n")
+  expect report_on(["F,Jón,,", "C,Páll Magnússon,F,"], census, ruled).contains("In the register")
 }

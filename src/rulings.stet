@@ -1,12 +1,14 @@
 // Applies what the historian has settled to the farm, so that every check sees its lines as ruled.
 import ./farm { Entry, Farm }
+import ./names { Name }
 import ./sightings { Age, Sighting, Year }
+import ./typed
 
 // A household in one census. `household` is its key.
 pub data Place { year: Year, household: Text }
 
-// What a ruling is about, as the other files have it.
-pub type Subject = age(Place, Age)
+// What a ruling is about, as the other files have it. A name is in `typed.bare_words`.
+pub type Subject = age(Place, Age) | name(Place, List<Text>)
 
 pub data Ruling {
   line: Size,  // in the rulings file
@@ -17,6 +19,7 @@ pub data Ruling {
 pub fn Ruling.word(self) -> Str {
   match @subject {
     :age(_, _) => "age"
+    :name(_, _) => "name"
   }
 }
 
@@ -34,7 +37,7 @@ pub fn apply(rulings: [Ruling], edit farm: Farm) -> Tally {
     for edit resident in residents {
       id = resident.entry_id else continue
       own = by_entry.get(id) else continue
-      rule_line(edit resident.sighting, own)
+      rule_line(edit resident.sighting, farm.entries[id].name, own)
     }
   }
 
@@ -53,6 +56,7 @@ fn Ruling.matches(self, farm: Farm) -> Bool {
 fn Subject.is_line(self, seen: Sighting) -> Bool {
   match self {
     :age(place, age) => place.has(seen) and seen.age == age
+    :name(place, words) => place.has(seen) and typed.bare_words(seen.name.written) == words
   }
 }
 
@@ -61,10 +65,15 @@ fn Place.has(self, seen: Sighting) -> Bool {
 }
 
 fn rule_entry(edit entry: Entry, own: [Ruling]) {
-  for edit seen in entry.sightings { rule_line(edit seen, own) }
+  for edit seen in entry.sightings { rule_line(edit seen, entry.name, own) }
 }
 
-// `own` are the rulings on the line's entry.
-fn rule_line(edit seen: Sighting, own: [Ruling]) {
-  if own.any(ruling => ruling.subject.is_line(seen)) { seen.slipped_age = seen.age.take() }
+// `registered` is the name of the line's entry, and `own` are the rulings on that entry.
+fn rule_line(edit seen: Sighting, registered: Name, own: [Ruling]) {
+  matching = own.filter(ruling => ruling.subject.is_line(seen))
+  if matching.any(ruling => ruling.subject is :age(_, _)) { seen.slipped_age = seen.age.take() }
+  if matching.any(ruling => ruling.subject is :name(_, _)) {
+    seen.name = Name { ..registered, written: seen.name.written }
+    seen.has_slipped_name = true
+  }
 }

@@ -54,3 +54,30 @@ test "a ruling that's repeated matches again, and changes no more" {
   expect unmatched(census, [row, "age,J,1835,Hóll,3", row]) == [3]
   expect ruled(census, [row, row]) == ruled(census, [row])
 }
+
+test "a name ruling ignores case and punctuation, but has to have the same words" {
+  census = ["1835,Hóll,[Jon?] Páll Magnúss. (yngri),30,J"]
+  same = each("JON PÁLL MAGNÚSS YNGRI", `"Jon Páll Magnúss., yngri"`, "Jon ? Páll Magnúss. yngri")
+  expect unmatched(census, ["name,J,1835,Hóll,{same}"]) == []
+
+  other =
+    each("Jón Páll Magnúss. yngri", "Jon Magnúss. yngri", "Jon Páll Magnússon yngri", "Jon", "?")
+  expect unmatched(census, ["name,J,1835,Hóll,{other}"]) == [2]
+}
+
+test "a name ruling gives the register's name to just the lines that it matches" {
+  life = ruled(
+    ["1835,Hóll,Páll Magnússon,30,J", "1835,Hóll,Magnús,30,J"],
+    ["name,J,1835,Hóll,páll magnússon"],
+  )
+  expect life[0].name == Name { ..samples.name("Jón Jónsson"), written: "Páll Magnússon" }
+  expect life[1].name == samples.name("Magnús")
+  expect life.map(seen => (seen.has_slipped_name, seen.age == 30)) == [(true, true), (false, true)]
+}
+
+test "rulings match a line as it's written, in any order" {
+  census = ["1835,Hóll,Páll,30,J"]
+  rows = ["name,J,1835,Hóll,Páll", "age,J,1835,Hóll,30", "name,J,1835,Hóll,Jón Jónsson"]
+  expect unmatched(census, rows) == [4]
+  expect ruled(census, rows) == ruled(census, rows.reversed())
+}

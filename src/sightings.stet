@@ -17,8 +17,9 @@ pub data Sighting {
   household: Household,
   name: Name,
   age: Age?,
-  source: Text = "",         // the historian's own reference, such as a page number
+  source: Text = "",  // the historian's own reference, such as a page number
   slipped_age: Age? = none,  // the written age, if it's been ruled a slip and so isn't in `age`
+  has_slipped_name: Bool = false,  // if so, all of `name` but `written` is the register's
 }
 
 // Between sightings, a blank age stands for any age up to this.

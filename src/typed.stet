@@ -24,3 +24,10 @@ pub fn key(word: Str) -> Text {
 
   if kept.is_empty() { folded } else { kept }
 }
+
+// Returns a whole name's words, folded and with no punctuation at all.
+pub fn bare_words(name: Str) -> List<Text> {
+  words(name)
+    .map(word => unicode.split_where(key(word), unicode.is_punctuation_or_symbol).join(""))
+    .filter(word => not word.is_empty())
+}
