@@ -19,7 +19,10 @@ pub spec fn Clash.is_between(
 ) -> Bool {
   ours.has(@first) and theirs.has(@second) and match @conflict {
     :ages => ages_conflict(@first, @second, criteria.tolerance)
-    :same_census => @first.year == @second.year and @first.line != @second.line
+    :same_census => @first.year == @second.year
+      and @first.line != @second.line
+      and not @first.is_second_count
+      and not @second.is_second_count
     :names => not criteria.forms.differ_only_by_variants(@first.name, @second.name)
   }
 }

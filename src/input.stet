@@ -82,11 +82,22 @@ pub fn read_rulings(text: Str) -> List<Ruling> {
 }
 
 fn read_subject(row: Row) -> Subject {
-  word = row.filled_cell("ruling")
-  match unicode.name_key(word) {
+  written = row.filled_cell("ruling")
+  word = unicode.name_key(written)
+  match word {
     "age" => :age(read_place(row), read_ruled_age(row))
     "name" => :name(read_place(row), typed.bare_words(row.filled_cell("value")))
-    else => fail row.mistake("the ruling \"{word}\" isn't age or name")
+    "twice" => {
+      refuse_filled(row, word, ["value"])
+      :twice(read_place(row))
+    }
+    else => fail row.mistake("the ruling \"{written}\" isn't age, name or twice")
+  }
+}
+
+fn refuse_filled(row: Row, word: Str, unused: [Str]) {
+  for column in unused {
+    if row.cell(column) is not none { fail row.mistake("a {word} ruling takes no {column}") }
   }
 }
 

@@ -310,17 +310,19 @@ test "what can't be seen doesn't make another household, but punctuation does" {
   expect farm.households.values().map(residents => residents.size) == [2, 1]
 }
 
-table BadRuling | text: Str             | message: Str {
-  no_word       | ",J,1835,Hóll,30"     | "the ruling is blank"
-  unknown_word  | "Slip,J,1835,Hóll,30" | `the ruling "Slip" isn't age or name`
-  no_entry      | "age,,1835,Hóll,30"   | "the entry is blank"
-  no_year       | "age,J,,Hóll,30"      | "the year is blank"
-  short_year    | "age,J,35,Hóll,30"    | `the year "35" isn't a number from 1000 to 9999`
-  no_household  | "age,J,1835,,30"      | "the household is blank"
-  ditto         | "age,J,1835,»,30"     | "the household is a ditto mark (write out what it stands for)"
-  no_age        | "age,J,1835,Hóll,"    | "the value is blank"
-  too_old       | "age,J,1835,Hóll,151" | `the age "151" isn't a whole number from 0 to 150`
-  no_name       | "name,J,1835,Hóll,"   | "the value is blank"
+table BadRuling | text: Str              | message: Str {
+  no_word       | ",J,1835,Hóll,30"      | "the ruling is blank"
+  unknown_word  | "Slip,J,1835,Hóll,30"  | `the ruling "Slip" isn't age, name or twice`
+  no_entry      | "age,,1835,Hóll,30"    | "the entry is blank"
+  no_year       | "age,J,,Hóll,30"       | "the year is blank"
+  short_year    | "age,J,35,Hóll,30"     | `the year "35" isn't a number from 1000 to 9999`
+  no_household  | "age,J,1835,,30"       | "the household is blank"
+  ditto         | "age,J,1835,»,30"      | "the household is a ditto mark (write out what it stands for)"
+  no_age        | "age,J,1835,Hóll,"     | "the value is blank"
+  too_old       | "age,J,1835,Hóll,151"  | `the age "151" isn't a whole number from 0 to 150`
+  no_name       | "name,J,1835,Hóll,"    | "the value is blank"
+  no_place      | "twice,J,,,"           | "the year is blank"
+  twice_value   | "Twice,J,1835,Hóll,30" | "a twice ruling takes no value"
 }
 
 test "a bad ruling is refused, with its line" {

@@ -892,3 +892,86 @@ test "the rulings file has to be there, but may have no rulings" with scenarios 
     expect run_command(ruled_files) == CommandResult { exit_code: 1, stdout: printed }
   })
 }
+
+test "ruled lines are marked, and what else is wrong is still reported" with scenarios {
+  outcome = check(
+    names: farm_names,
+    register: ["A,Jón Einarsson,,", "B,Guðrún Jónsdóttir,,"],
+    census: [
+      "1835,Hóll,Jón Einarsson,35,A",
+      "1840,Hóll,Jón Einarsson,45,A",
+      "1845,Hóll,Jón Einarsson,40,A",
+      "1840,Bakki,Helga Jónsdóttir,30,B",
+      "1845,Bakki,Guðrún Jónsdóttir,35,B",
+      "1845,Nes,Guðrún Jónsdóttir,35,B",
+      "1845,Vík,Guðrún Jónsdóttir,36,B",
+    ],
+    rulings: """
+      ruling,entry,year,household,value
+      age,A,1840,Hóll,45
+      name,B,1840,Bakki,Helga Jónsdóttir
+      twice,B,1845,Nes,
+      """,
+  )
+
+  printed = """
+    Checked 2 entries against 7 census lines, with an age tolerance of 2 years.
+    Found 1 likely fused entry, 1 entry with other conflicts and 0 doubtful parents.
+    Applied 3 of 3 rulings.
+
+    LIKELY FUSED ENTRIES
+
+    Jón Einarsson (A, register line 2) is probably 2 people.
+      Person 1, born about 1800:
+        census line 2  1835  Hóll  Jón Einarsson  age 35
+        census line 3  1840  Hóll  Jón Einarsson  age 45 (slip)
+        Census line 3 could also be person 2.
+      Person 2, born about 1805:
+        census line 4  1845  Hóll  Jón Einarsson  age 40
+      Person 1 isn't person 2. Census lines 2 and 4 put the birth in 1800 and in 1805, 5 years apart.
+
+    OTHER CONFLICTS
+
+    Guðrún Jónsdóttir (B, register line 3) has sightings that don't fit.
+      census line 5  1840          Bakki  Helga Jónsdóttir (slip)  age 30
+      census line 6  1845          Bakki  Guðrún Jónsdóttir        age 35
+      census line 7  1845 (twice)  Nes    Guðrún Jónsdóttir        age 35
+      census line 8  1845          Vík    Guðrún Jónsdóttir        age 36
+      Census lines 6 and 8 are both in the census of 1845.
+    """
+  expect outcome == CommandResult { exit_code: 1, stdout: "{printed}\n" }
+}
+
+test "a second count may be a possible slip" with scenarios {
+  outcome = check(
+    names: farm_names,
+    register: ["B,Guðrún Jónsdóttir,,"],
+    census: [
+      "1835,Bakki,Guðrún Jónsdóttir,30,B",
+      "1840,Nes,Guðrún Jónsdóttir,35,B",
+      "1840,Bakki,Guðrún Jónsdóttir,30,B",
+    ],
+    rulings: """
+      ruling,entry,year,household,value
+      twice,B,1840,Bakki,
+      """,
+  )
+
+  printed = """
+    Checked 1 entry against 3 census lines, with an age tolerance of 2 years.
+    Found 0 likely fused entries, 1 possible slip, 0 entries with other conflicts and 0 doubtful parents.
+    Applied 1 of 1 ruling.
+
+    POSSIBLE SLIPS
+
+    Guðrún Jónsdóttir (B, register line 2) may be 2 people.
+      Person 1, born about 1805:
+        census line 2  1835  Bakki  Guðrún Jónsdóttir  age 30
+        census line 3  1840  Nes    Guðrún Jónsdóttir  age 35
+      Person 2, born about 1810:
+        census line 4  1840 (twice)  Bakki  Guðrún Jónsdóttir  age 30
+      Person 1 isn't person 2. Census lines 2 and 4 put the birth in 1805 and in 1810, 5 years apart.
+      Or the age on census line 4 is a slip.
+    """
+  expect outcome == CommandResult { exit_code: 1, stdout: "{printed}\n" }
+}

@@ -215,7 +215,7 @@ fn cite_sightings(cited: [Sighting]) -> Lines {
 fn cells_of(sighting: Sighting) -> List<Text> {
   [
     "census line {sighting.line}",
-    "{sighting.year}",
+    if sighting.is_second_count { "{sighting.year} (twice)" } else { "{sighting.year}" },
     sighting.household.written,
     if sighting.has_slipped_name {
       "{sighting.name.written} (slip)"

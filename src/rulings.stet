@@ -8,7 +8,7 @@ import ./typed
 pub data Place { year: Year, household: Text }
 
 // What a ruling is about, as the other files have it. A name is in `typed.bare_words`.
-pub type Subject = age(Place, Age) | name(Place, List<Text>)
+pub type Subject = age(Place, Age) | name(Place, List<Text>) | twice(Place)
 
 pub data Ruling {
   line: Size,  // in the rulings file
@@ -20,6 +20,7 @@ pub fn Ruling.word(self) -> Str {
   match @subject {
     :age(_, _) => "age"
     :name(_, _) => "name"
+    :twice(_) => "twice"
   }
 }
 
@@ -57,6 +58,7 @@ fn Subject.is_line(self, seen: Sighting) -> Bool {
   match self {
     :age(place, age) => place.has(seen) and seen.age == age
     :name(place, words) => place.has(seen) and typed.bare_words(seen.name.written) == words
+    :twice(place) => place.has(seen)
   }
 }
 
@@ -76,4 +78,6 @@ fn rule_line(edit seen: Sighting, registered: Name, own: [Ruling]) {
     seen.name = Name { ..registered, written: seen.name.written }
     seen.has_slipped_name = true
   }
+
+  if matching.any(ruling => ruling.subject is :twice(_)) { seen.is_second_count = true }
 }

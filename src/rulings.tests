@@ -81,3 +81,11 @@ test "rulings match a line as it's written, in any order" {
   expect unmatched(census, rows) == [4]
   expect ruled(census, rows) == ruled(census, rows.reversed())
 }
+
+test "a twice ruling marks each of the entry's lines in that year and household" {
+  census = ["1835,Hóll,Jón,30,J", "1835,Nes,Jón,30,J", "1840,Hóll,Jón,35,J", "1835,Hóll,Páll,,J"]
+  expect ruled(census, ["twice,J,1835,Hóll,"]).map(seen => seen.is_second_count)
+    == [true, false, false, true]
+  expect unmatched(census, ["twice,J,1840,Hóll,", "twice,J,1840,Nes,", "twice,K,1835,Nes,"])
+    == [3, 4]
+}

@@ -20,6 +20,7 @@ pub data Sighting {
   source: Text = "",  // the historian's own reference, such as a page number
   slipped_age: Age? = none,  // the written age, if it's been ruled a slip and so isn't in `age`
   has_slipped_name: Bool = false,  // if so, all of `name` but `written` is the register's
+  is_second_count: Bool = false,  // ruled to be the same person again, in one census
 }
 
 // Between sightings, a blank age stands for any age up to this.
@@ -60,7 +61,7 @@ pub fn Criteria.conflict(self, a: Sighting, b: Sighting) -> Conflict? {
 
   if @is_born_too_late(a, b) or @is_born_too_late(b, a) {
     :ages
-  } else if a.year == b.year and a.line != b.line {
+  } else if a.year == b.year and a.line != b.line and not (a.is_second_count or b.is_second_count) {
     :same_census
   } else if not @forms.agree(a.name, b.name) {
     :names
@@ -72,7 +73,7 @@ pub fn Criteria.conflict(self, a: Sighting, b: Sighting) -> Conflict? {
 // Whether both sightings can belong to one life.
 pub spec fn Criteria.allow(self, a: Sighting, b: Sighting) -> Bool {
   not ages_conflict(a, b, @tolerance)
-    and (a.year != b.year or a.line == b.line)
+    and (a.year != b.year or a.line == b.line or a.is_second_count or b.is_second_count)
     and @forms.differ_only_by_variants(a.name, b.name)
 }
 

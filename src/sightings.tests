@@ -43,3 +43,10 @@ test "names conflict unless they're listed as variants" {
 test "another conflict doesn't hide one of ages" {
   expect conflict(seen(2, 1835, 30), seen(3, 1835, 5, "Jón Magnússon")) == :ages
 }
+
+test "a second count may share its census, but may still conflict by age or name" {
+  again = Sighting { ..seen(3, 1835, 30), is_second_count: true }
+  expect conflict(seen(2, 1835, 31), again) is none
+  expect conflict(seen(2, 1835, 33), again) == :ages
+  expect conflict(seen(2, 1835, 31, "Magnús"), again) == :names
+}
