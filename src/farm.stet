@@ -21,6 +21,7 @@ pub data Entry {
   father: Text?,
   mother: Text?,
   sightings: List<Sighting> = [],
+  confirmed: List<Role> = [],  // the recorded parents that a ruling has confirmed
 }
 
 pub fn Entry.parent_id(self, role: Role) -> Text? {

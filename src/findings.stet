@@ -34,7 +34,7 @@ pub fn of(farm: Farm, criteria: Criteria) -> Findings {
   // Each doubt is about a recorded parent, and gives exactly the reasons that hold.
   claim every doubt in result.doubts { is_founded(doubt, farm, criteria) }
 
-  // A parent who isn't doubted has given no reason to be.
+  // A parent who isn't doubted has been confirmed, or has given no reason to be.
   claim every link: Link {
     if grounds.is_recorded(link, farm) { is_judged(link, result.doubts, farm, criteria) }
   }
@@ -46,7 +46,8 @@ pub fn of(farm: Farm, criteria: Criteria) -> Findings {
     }
   }
 
-  // A last name that can't be checked is never passed over in silence.
+  // A last name that can't be checked is never passed over in silence, unless the father is
+  // confirmed.
   claim every link: Link {
     result.unchecked.has(link)
       == (grounds.is_recorded(link, farm) and grounds.is_unchecked(link, farm, criteria.forms))

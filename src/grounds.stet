@@ -22,9 +22,15 @@ pub spec fn has_recorded_parent(link: Link, farm: Farm) -> Bool {
 // Whether these are the reasons to doubt the link, with none made up and none left out.
 pub spec fn are_the_reasons(reasons: [Reason], link: Link, farm: Farm, criteria: Criteria) -> Bool {
   opaque
-  (every reason in reasons { holds(reason, link, farm, criteria) })
-    and leave_out_nothing(reasons, link, farm, criteria)
+  if is_confirmed(link) {
+    every reason in reasons { reason is :own_ancestor }
+  } else {
+    (every reason in reasons { holds(reason, link, farm, criteria) })
+      and leave_out_nothing(reasons, link, farm, criteria)
+  }
 }
+
+spec fn is_confirmed(link: Link) -> Bool { link.child.confirmed.has(link.role) }
 
 pub spec fn holds(reason: Reason, link: Link, farm: Farm, criteria: Criteria) -> Bool {
   match reason {
@@ -104,8 +110,9 @@ pub spec fn cannot_be_checked(name: Name, link: Link, farm: Farm, forms: NameFor
 }
 
 pub spec fn is_unchecked(link: Link, farm: Farm, forms: NameForms) -> Bool {
-  cannot_be_checked(link.child.name, link, farm, forms)
-    or any seen in link.child.sightings { cannot_be_checked(seen.name, link, farm, forms) }
+  not is_confirmed(link)
+    and (cannot_be_checked(link.child.name, link, farm, forms)
+      or any seen in link.child.sightings { cannot_be_checked(seen.name, link, farm, forms) })
 }
 
 // Whether the reason blames the parent for a last name that comes from one of the child's parents.

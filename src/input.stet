@@ -91,7 +91,12 @@ fn read_subject(row: Row) -> Subject {
       refuse_filled(row, word, ["value"])
       :twice(read_place(row))
     }
-    else => fail row.mistake("the ruling \"{written}\" isn't age, name or twice")
+    else => {
+      role = Role.from_name(word)
+        else fail row.mistake("the ruling \"{written}\" isn't age, name, twice, father or mother")
+      refuse_filled(row, word, ["year", "household"])
+      :parent(role, row.filled_cell("value"))
+    }
   }
 }
 

@@ -312,7 +312,7 @@ test "what can't be seen doesn't make another household, but punctuation does" {
 
 table BadRuling | text: Str              | message: Str {
   no_word       | ",J,1835,Hóll,30"      | "the ruling is blank"
-  unknown_word  | "Slip,J,1835,Hóll,30"  | `the ruling "Slip" isn't age, name or twice`
+  unknown_word  | "Slip,J,1835,Hóll,30"  | `the ruling "Slip" isn't age, name, twice, father or mother`
   no_entry      | "age,,1835,Hóll,30"    | "the entry is blank"
   no_year       | "age,J,,Hóll,30"       | "the year is blank"
   short_year    | "age,J,35,Hóll,30"     | `the year "35" isn't a number from 1000 to 9999`
@@ -323,6 +323,10 @@ table BadRuling | text: Str              | message: Str {
   no_name       | "name,J,1835,Hóll,"    | "the value is blank"
   no_place      | "twice,J,,,"           | "the year is blank"
   twice_value   | "Twice,J,1835,Hóll,30" | "a twice ruling takes no value"
+  no_parent     | "father,J,,,"          | "the value is blank"
+  no_child      | "mother,,,,M"          | "the entry is blank"
+  parent_year   | "mother,J,1835,,M"     | "a mother ruling takes no year"
+  parent_home   | "FATHER,J,,Hóll,F"     | "a father ruling takes no household"
 }
 
 test "a bad ruling is refused, with its line" {

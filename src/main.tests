@@ -975,3 +975,137 @@ test "a second count may be a possible slip" with scenarios {
     """
   expect outcome == CommandResult { exit_code: 1, stdout: "{printed}\n" }
 }
+
+test "rulings of every kind may leave nothing to report" with scenarios {
+  outcome = check(
+    names: farm_names,
+    register: [
+      "A,Jón Einarsson,,",
+      "B,Guðrún Jónsdóttir,,",
+      "C,Einar Jónsson,A,B",
+      "D,Örn Jónsson,,",
+      "E,Páll Arnarson,D,",
+    ],
+    census: [
+      "1835,Hóll,Jón Einarsson,45,A",
+      "1840,Hóll,Jón Einarsson,50,A",
+      "1845,Hóll,Jón Einarsson,35,A",
+      "1840,Hóll,[Guðríður] Jónsdóttir,50,B",
+      "1845,Hóll,Guðrún Jónsdóttir,55,B",
+      "1845,Nes,Guðrún Jónsdóttir,56,B",
+      "1845,Hóll,Einar Jónsson,1,C",
+    ],
+    rulings: """
+      note;entry;ruling;year;household;value
+      church book, p. 7;A;Age;1845;hóll;35
+      ;B;name;1840;Hóll;guðríður jónsdóttir
+      ;B;twice;1845;Nes;
+      ;C;MOTHER;;;B
+      ;E;father;;;D
+      ;A;age;1845;Hóll;35
+      """,
+  )
+
+  printed = """
+    Checked 5 entries against 7 census lines, with an age tolerance of 2 years.
+    Found 0 likely fused entries, 0 entries with other conflicts and 0 doubtful parents.
+    Applied 6 of 6 rulings.
+    """
+  expect outcome == CommandResult { exit_code: 0, stdout: "{printed}\n" }
+}
+
+test "a confirmed parent is doubted only as a descendant" with scenarios {
+  outcome = check(
+    names: farm_names,
+    register: [
+      "A,Jón Einarsson,,",
+      "B,Guðrún Jónsdóttir,,",
+      "C,Einar Jónsson,A,B",
+      "D,Sigurður Jónsson,D,",
+    ],
+    census: [
+      "1850,Nes,Jón Einarsson,20,A",
+      "1850,Nes,Guðrún Jónsdóttir,22,B",
+      "1835,Hóll,Einar Jónsson,4,C",
+    ],
+    rulings: """
+      ruling,entry,year,household,value
+      father,C,,,A
+      age,C,1835,Hóll,4
+      father,D,,,D
+      """,
+  )
+
+  printed = """
+    Checked 4 entries against 3 census lines, with an age tolerance of 2 years.
+    Found 0 likely fused entries, 0 entries with other conflicts and 2 doubtful parents.
+    Applied 3 of 3 rulings.
+
+    DOUBTFUL PARENTS
+
+    Einar Jónsson (C, register line 4) has a doubtful mother, Guðrún Jónsdóttir (B, register line 3).
+      The mother can't have been 15 to 50 at the birth:
+        census line 4  1835  Hóll  Einar Jónsson      age 4 (slip)
+        census line 3  1850  Nes   Guðrún Jónsdóttir  age 22
+
+    Sigurður Jónsson (D, register line 5) has a doubtful father, Sigurður Jónsson (D, register line 5).
+      This makes the entry its own ancestor, as when two generations are fused.
+    """
+  expect outcome == CommandResult { exit_code: 1, stdout: "{printed}\n" }
+}
+
+test "rulings that match nothing are listed last" with scenarios {
+  outcome = check(
+    names: farm_names,
+    register: ["A,Jón Einarsson,,", "B,Guðrún Jónsdóttir,,", "C,Einar Jónsson,A,B"],
+    census: [
+      "1835,Hóll,Jón Einarsson,35,A",
+      "1835,Hóll,Guðrún Jónsdóttir,30,B",
+      "1835,Hóll,Einar Jónsson,4,C",
+    ],
+    rulings: """
+      ruling,entry,year,household,value
+      AGE,A,1835,Hóll,45
+      mother,C,,,B
+      father,C,,,B
+      name,A,1835,Hóll,Joen Einarsson
+      twice,Z,1835,Hóll,
+      """,
+  )
+
+  printed = """
+    Checked 3 entries against 3 census lines, with an age tolerance of 2 years.
+    Found 0 likely fused entries, 0 entries with other conflicts and 0 doubtful parents.
+    Applied 1 of 5 rulings.
+
+    RULINGS THAT MATCH NOTHING
+
+    Rulings line 2 (age, A) matches nothing.
+
+    Rulings line 4 (father, C) matches nothing.
+
+    Rulings line 5 (name, A) matches nothing.
+
+    Rulings line 6 (twice, Z) matches nothing.
+    """
+  expect outcome == CommandResult { exit_code: 1, stdout: "{printed}\n" }
+}
+
+test "a cell that a ruling doesn't use stops the run" with scenarios {
+  outcome = check(
+    names: farm_names,
+    register: ["A,Jón Einarsson,,", "B,Guðrún Jónsdóttir,,", "C,Einar Jónsson,A,B"],
+    census: [
+      "1835,Hóll,Jón Einarsson,35,A",
+      "1835,Hóll,Guðrún Jónsdóttir,30,B",
+      "1835,Hóll,Einar Jónsson,4,C",
+    ],
+    rulings: """
+      ruling,entry,year,household,value
+      age,A,1835,Hóll,35
+      father,C,1835,,A
+      """,
+  )
+
+  expect outcome == refusal("rulings:3: a father ruling takes no year")
+}

@@ -60,6 +60,11 @@ pub fn Link.doubt(self, farm: Farm, loops: Loops, criteria: Criteria) -> Doubt? 
     none => grounds.are_the_reasons([], self, farm, criteria)
   }
 
+  if @is_confirmed() {
+    if not loops.join(@child, @parent) { return none }
+    return Doubt { link: self, reasons: [:own_ancestor] }
+  }
+
   var reasons = List<Reason>()
   if @is_contradicted_by(@child.name, farm, criteria.forms) {
     reasons.push(:patronymic_in_register)
@@ -84,6 +89,8 @@ pub fn Link.doubt(self, farm: Farm, loops: Loops, criteria: Criteria) -> Doubt? 
   if reasons.is_empty() { none } else { Doubt { link: self, reasons } }
 }
 
+fn Link.is_confirmed(self) -> Bool { @child.confirmed.has(@role) }
+
 // Whether this name of the child's points to some other parent.
 pub fn Link.is_contradicted_by(self, name: Name, farm: Farm, forms: NameForms) -> Bool {
   claim if grounds.has_recorded_parent(self, farm) {
@@ -99,6 +106,7 @@ pub fn Link.needs_genitive(self, farm: Farm, forms: NameForms) -> Bool {
     result == grounds.is_unchecked(self, farm, forms)
   }
 
+  if @is_confirmed() { return false }
   @origin_of(@child.name, farm, forms) is :unlisted
     or @child.sightings.any(seen => @origin_of(seen.name, farm, forms) is :unlisted)
 }

@@ -121,3 +121,11 @@ test "a name ruling ends a doubt over that line's last name, but not over the re
     .ends_with("0 doubtful parents.\n")
   expect report_on(["F,Jón,,", "C,Páll Magnússon,F,"], census, ruled).contains("In the register")
 }
+
+test "confirming a parent settles just that child's link, in that role" {
+  register = ["P,Magnús Jónsson,,", "A,Páll Jónsson,P,P", "B,Einar Jónsson,P,"]
+  printed = report_on(register, [], ["father,A,,,P"])
+  expect printed.contains("2 doubtful parents")
+  expect printed.contains("(A, register line 3) has a doubtful mother")
+  expect printed.contains("(B, register line 4) has a doubtful father")
+}

@@ -1,5 +1,5 @@
 // Applies what the historian has settled to the farm, so that every check sees its lines as ruled.
-import ./farm { Entry, Farm }
+import ./farm { Entry, Farm, Role }
 import ./names { Name }
 import ./sightings { Age, Sighting, Year }
 import ./typed
@@ -8,7 +8,7 @@ import ./typed
 pub data Place { year: Year, household: Text }
 
 // What a ruling is about, as the other files have it. A name is in `typed.bare_words`.
-pub type Subject = age(Place, Age) | name(Place, List<Text>) | twice(Place)
+pub type Subject = age(Place, Age) | name(Place, List<Text>) | twice(Place) | parent(Role, Text)
 
 pub data Ruling {
   line: Size,  // in the rulings file
@@ -21,6 +21,7 @@ pub fn Ruling.word(self) -> Str {
     :age(_, _) => "age"
     :name(_, _) => "name"
     :twice(_) => "twice"
+    :parent(role, _) => role.name
   }
 }
 
@@ -52,6 +53,11 @@ pub fn apply(rulings: [Ruling], edit farm: Farm) -> Tally {
 fn Ruling.matches(self, farm: Farm) -> Bool {
   entry = farm.entries.get(@entry_id) else return false
   entry.sightings.any(seen => @subject.is_line(seen))
+    or Role.all.any(role => @subject.is_parent(role, entry))
+}
+
+fn Subject.is_parent(self, role: Role, child: Entry) -> Bool {
+  self is :parent(ruled, id) and ruled == role and child.parent_id(role) == id
 }
 
 fn Subject.is_line(self, seen: Sighting) -> Bool {
@@ -59,6 +65,7 @@ fn Subject.is_line(self, seen: Sighting) -> Bool {
     :age(place, age) => place.has(seen) and seen.age == age
     :name(place, words) => place.has(seen) and typed.bare_words(seen.name.written) == words
     :twice(place) => place.has(seen)
+    :parent(_, _) => false
   }
 }
 
@@ -68,6 +75,8 @@ fn Place.has(self, seen: Sighting) -> Bool {
 
 fn rule_entry(edit entry: Entry, own: [Ruling]) {
   for edit seen in entry.sightings { rule_line(edit seen, entry.name, own) }
+  entry.confirmed =
+    Role.all.filter(role => own.any(ruling => ruling.subject.is_parent(role, entry)))
 }
 
 // `registered` is the name of the line's entry, and `own` are the rulings on that entry.

@@ -89,3 +89,9 @@ test "a twice ruling marks each of the entry's lines in that year and household"
   expect unmatched(census, ["twice,J,1840,Hóll,", "twice,J,1840,Nes,", "twice,K,1835,Nes,"])
     == [3, 4]
 }
+
+test "a parent's ruling has to have the recorded id, in that role" {
+  expect unmatched([], [each("father,K,,,J", " Father , K ,,, J ")]) == []
+  wrong = each("mother,K,,,J", "father,K,,,j", "father,K,,,K", "father,J,,,K", "father,X,,,J")
+  expect unmatched([], [wrong]) == [2]
+}
