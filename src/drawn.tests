@@ -53,9 +53,34 @@ pub data FullName { first: First, last: Last }
 pub fn FullName.written(self) -> Text { "{@first.text}{@last.text}" }
 
 // Entries are referred to by their positions in the register.
-pub data Person { id: Size, line: Int = 0, name: FullName, born: Int, father: Size?, mother: Size? }
+pub data Person {
+  id: Size,
+  line: Int = 0,
+  name: FullName,
+  born: Int,
+  father: Size?,
+  mother: Size?,
+  confirmed: List<Word> = [],
+}
 
-pub data Seen { line: Int = 0, year: Int, home: Home, name: FullName, age: Int?, entry: Size? }
+pub data Seen {
+  line: Int = 0,
+  year: Int,
+  home: Home,
+  name: FullName,
+  age: Int?,
+  entry: Size?,
+
+  // The model fills these in from the rulings, as it does a person's `confirmed`.
+  slipped_age: Int? = none,
+  slipped_name: FullName? = none,
+  is_twice: Bool = false,
+}
+
+pub type Word = age | name | twice | father | mother
+
+// Only the parts that the word uses are written in the file.
+pub data Ruled { line: Int = 0, word: Word, entry: Size, about: Seen, parent: Size }
 
 pub data Sample {
   people: List<Person>,
@@ -64,6 +89,8 @@ pub data Sample {
   names_file: Text,
   register_file: Text,
   census_file: Text,
+  rulings: List<Ruled>? = none,
+  rulings_file: Text = "",
 }
 
 pub fn Sample.new(seed: u64) -> Sample {
@@ -97,7 +124,49 @@ pub fn Sample.new(seed: u64) -> Sample {
   }
 }
 
-fn pick<T: Plain>(edit rng: Rng, choices: [T]) -> T { choices[rng.below(choices.size)] }
+// Adds rulings, most of which are about a real line or parent, or miss it by one cell.
+pub fn Sample.with_rulings(self, seed: u64) -> Sample {
+  var rng = random.new(~seed), rulings = List<Ruled>()
+  for _ in 0..rng.below(10) { rulings.push(draw_ruling(edit rng, self)) }
+
+  file = lay_out(edit rng, "ruling,entry,year,household,value", rulings.map(ruling_row))
+  for at, line in file.lines { rulings[at].line = line }
+  Sample { ..self, rulings, rulings_file: file.text }
+}
+
+fn draw_ruling(edit rng: Rng, farm: Sample) -> Ruled {
+  other = draw_seen(edit rng, farm.people)
+  var about = if farm.census.is_empty() { other } else { pick(edit rng, farm.census) }
+  child = farm.people[about.entry else 0]
+  var entry = child.id
+  match rng.below(12) {
+    0 => about.year = other.year
+    1 => about.home = other.home
+    2 => about.name = other.name
+    3 => about.age = other.age
+    4 => entry = rng.below(farm.people.size + 1)
+    else => {}
+  }
+
+  if about.age is none { about.age = 0 }
+  parent = pick(edit rng, [child.father, child.mother]) else rng.below(farm.people.size + 1)
+  Ruled { word: pick(edit rng, Word.all), entry, about, parent }
+}
+
+fn ruling_row(ruling: Ruled) -> Text {
+  about = ruling.about
+  place = "{about.year},{about.home.text}"
+  cells = match ruling.word {
+    :age => "{place},{about.age else panic("a drawn ruling has an age")}"
+    :name => "{place},[{about.name.written().upper_ascii()}?]"
+    :twice => "{place},"
+    :father | :mother => ",,E{ruling.parent}"
+  }
+
+  "{ruling.word.name},E{ruling.entry},{cells}"
+}
+
+fn pick<T: Copy>(edit rng: Rng, choices: [T]) -> T { choices[rng.below(choices.size)] }
 
 fn draw_name(edit rng: Rng) -> FullName {
   FullName { first: pick(edit rng, First.all), last: pick(edit rng, Last.all) }

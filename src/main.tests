@@ -299,7 +299,9 @@ fn check_sample(farm: Sample) -> CommandResult {
   write_file("names", farm.names_file)
   write_file("register", farm.register_file)
   write_file("census", farm.census_file)
-  outcome = run_command("{files} -t {farm.tolerance}")
+  write_file("rulings", farm.rulings_file)
+  outcome =
+    run_command("{if farm.rulings is none { files } else { ruled_files }} -t {farm.tolerance}")
   expect outcome.stderr == ""
   has_findings = model.check_report(outcome.stdout, farm)
   expect outcome.exit_code == if has_findings { 1 } else { 0 }
@@ -342,6 +344,50 @@ test "the drawn farms have every kind of finding" with scenarios {
   })
 }
 
+test "a drawn farm's report is the model's, with drawn rulings" (seed: u64) with scenarios {
+  with_example(() => { _ = check_sample(Sample(seed).with_rulings(seed)) })
+}
+
+test "the drawn rulings are of every kind" with scenarios {
+  set_time_limit(120s)
+  with_example(() => {
+    var printed = ""
+    for seed in 0..500 {
+      printed.add(check_sample(Sample(u64(seed)).with_rulings(u64(seed))).stdout)
+    }
+
+    kinds = [
+      "(twice)", "(slip)  ", "(slip)\n", "is a slip", "(age, ", "(name, ", "(twice, ", "(father, ",
+      "(mother, ",
+    ]
+    expect kinds.filter(kind => not printed.contains(kind)) == []
+  })
+}
+
+test "ruling on any possible slip of a drawn entry leaves nothing to report" with scenarios {
+  with_example(() => {
+    var rng = random.new(1), tried = 0
+    for _ in 0..200 {
+      var lines = List<(Text, Int)>()
+      for _ in 0..3 + rng.below(2) {
+        year = 1840 + rng.below(12)
+        lines.push(("{year},Farm {rng.below(2)}", year - 1800 - rng.below(5)))
+      }
+
+      census = lines.map(((place, age)) => "{place},Jón,{age},J\n").join("")
+      printed = check_jon(census).stdout
+      for at, (place, age) in lines {
+        if not printed.contains("Or the age on census line {at + 2} is a slip.") { continue }
+        write_file("rulings", "{rulings_header}\nage,J,{place},{age}\n")
+        expect check_jon(census, "--rulings rulings").exit_code == 0
+        tried += 1
+      }
+    }
+
+    expect tried >= 30
+  })
+}
+
 // A bad row. The # in its message stands for the line of the file's first row.
 table Slip       | file: Str  | row: Str                   | message: Str {
   two_words      | "names"    | "Anna María,,"             | "the name must be one word"
@@ -355,13 +401,16 @@ table Slip       | file: Str  | row: Str                   | message: Str {
   short_year     | "census"   | "35,Hóll,Jón Jónsson,,"    | `the year "35" isn't a number from 1000 to 9999`
   only_entry     | "census"   | ",,,,0"                    | "the household is blank"
   unknown_entry  | "census"   | "1835,Hóll,Jón Jónsson,,Y" | `the entry "Y" isn't an id in the register`
+  only_value     | "rulings"  | ",,,,30"                   | "the ruling is blank"
+  unused_value   | "rulings"  | "twice,0,1830,Hóll,30"     | "a twice ruling takes no value"
 }
 
 // The # in a row stands for its position.
-table Input | header: Str                     | row: Str {
-  names     | "name,genitive,variants"        | "Jón#,Jóns,Joen"
-  register  | "id,name,father,mother"         | "#,Jón Jónsson,,"
-  census    | "year,household,name,age,entry" | "183#,Hóll,Jón Jónsson,3#,0"
+table Input | header: Str                         | row: Str {
+  names     | "name,genitive,variants"            | "Jón#,Jóns,Joen"
+  register  | "id,name,father,mother"             | "#,Jón Jónsson,,"
+  census    | "year,household,name,age,entry"     | "183#,Hóll,Jón Jónsson,3#,0"
+  rulings   | "ruling,entry,year,household,value" | "age,0,183#,Hóll,3#"
 }
 
 test "a mistake in any file is cited by its line, however the file is laid out" (seed: u64)
@@ -382,7 +431,8 @@ test "a mistake in any file is cited by its line, however the file is laid out" 
         }
       }
 
-      expect run_command(files) == refusal(expected)
+      expect run_command(if slip.file == "rulings" { ruled_files } else { files })
+        == refusal(expected)
     }
   })
 }

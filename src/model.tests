@@ -1,12 +1,14 @@
 // A slow model of the report, written from SPEC.md, NOTES.md and README.md. It sees only a drawn
 // farm and what was printed, and uses none of the program's code. Where the rules leave a choice,
 // as between two groupings, it checks the program's choice.
-import ./drawn { FullName, Person, Sample, Seen }
+import ./drawn { FullName, Person, Ruled, Sample, Seen }
 
 type Lines = List<Text>
 
 // Returns whether there was anything to report.
-pub fn check_report(printed: Str, farm: Sample) -> Bool {
+pub fn check_report(printed: Str, written: Sample) -> Bool {
+  has_unmatched = check_rulings(printed, written)
+  farm = as_ruled(written)
   fused = farm.people.filter(person => is_fused(person, farm) and slips(person, farm).is_empty())
   fusions = section("LIKELY FUSED ENTRIES", printed)
   expect fusions.size == fused.size
@@ -33,7 +35,62 @@ pub fn check_report(printed: Str, farm: Sample) -> Bool {
   var counts: List<Int> = [farm.people.size, farm.census.size, farm.tolerance, fused.size]
   if slipped.size > 0 { counts.push(slipped.size) }
   expect numbers == counts + [unfit.size, doubts.size]
-  fused.size + slipped.size + unfit.size + doubts.size + unchecked.size > 0
+  has_unmatched or fused.size + slipped.size + unfit.size + doubts.size + unchecked.size > 0
+}
+
+// Returns whether any ruling matches nothing.
+fn check_rulings(printed: Str, farm: Sample) -> Bool {
+  rulings = farm.rulings else []
+  unmatched = rulings.filter(ruling => {
+    not farm.census.any(seen => matches_line(ruling, seen))
+      and not farm.people.any(child => matches_parent(ruling, child))
+  })
+
+  expect section("RULINGS THAT MATCH NOTHING", printed) == unmatched.map(describe_unmatched)
+  applied = "Applied {rulings.size - unmatched.size} of {rulings.size.with_noun("ruling")}."
+  expect (printed.lines().get(2) else "") == if farm.rulings is none { "" } else { applied }
+  unmatched.size > 0
+}
+
+fn describe_unmatched(ruling: Ruled) -> Lines {
+  ["Rulings line {ruling.line} ({ruling.word.name}, E{ruling.entry}) matches nothing."]
+}
+
+fn matches_line(ruling: Ruled, seen: Seen) -> Bool {
+  about = ruling.about
+  seen.entry == ruling.entry
+    and seen.year == about.year
+    and seen.home.place == about.home.place
+    and (ruling.word is :twice
+      or (ruling.word is :age and seen.age == about.age)
+      or (ruling.word is :name and seen.name == about.name))
+}
+
+fn matches_parent(ruling: Ruled, child: Person) -> Bool {
+  child.id == ruling.entry
+    and ((ruling.word is :father and child.father == ruling.parent)
+      or (ruling.word is :mother and child.mother == ruling.parent))
+}
+
+fn as_ruled(written: Sample) -> Sample {
+  var farm = copy written
+  for ruling in written.rulings else [] {
+    for child in written.people {
+      if matches_parent(ruling, child) { farm.people[child.id].confirmed.push(ruling.word) }
+    }
+
+    for at, seen in written.census {
+      if not matches_line(ruling, seen) { continue }
+      edit ruled = farm.census[at]
+      if ruling.word is :twice { ruled.is_twice = true }
+      if ruling.word is :age { ruled = Seen { ..ruled, age: none, slipped_age: seen.age } }
+      if ruling.word is :name {
+        ruled = Seen { ..ruled, name: written.people[ruling.entry].name, slipped_name: seen.name }
+      }
+    }
+  }
+
+  farm
 }
 
 // Returns the paragraphs under a title, without their indents or the padding between columns.
@@ -55,8 +112,12 @@ fn cite_entry(person: Person) -> Text {
 }
 
 fn cite(seen: Seen) -> Text {
-  age: Text = if seen.age is some(years) { "age {years}" } else { "no age" }
-  "census line {seen.line} {seen.year} {seen.home.text} {seen.name.written()} {age}"
+  var year = "{seen.year}", name = seen.name.written(), age = "no age"
+  if seen.is_twice { year.add(" (twice)") }
+  if seen.slipped_name is some(slipped) { name = "{slipped.written()} (slip)" }
+  if seen.age is some(years) { age = "age {years}" }
+  if seen.slipped_age is some(years) { age = "age {years} (slip)" }
+  "census line {seen.line} {year} {seen.home.text} {name} {age}"
 }
 
 fn sightings(person: Person, farm: Sample) -> List<Seen> {
@@ -98,7 +159,10 @@ fn clash(a: Seen, b: Seen, farm: Sample) -> Text? {
     return "{both} put the birth {when_born(a, one)} and {when_born(b, other)}, {gap} apart."
   }
 
-  if a.year == b.year and a.line != b.line { return "{both} are both in the census of {a.year}." }
+  if a.year == b.year and a.line != b.line and not a.is_twice and not b.is_twice {
+    return "{both} are both in the census of {a.year}."
+  }
+
   if not names_agree(a.name, b.name) { return "{both} have names that aren't listed as variants." }
   none
 }
@@ -234,6 +298,8 @@ fn Tie.role(self) -> Str {
   if @is_father { "father" } else { "mother" }
 }
 
+fn Tie.is_confirmed(self) -> Bool { @child.confirmed.any(word => word.name == @role()) }
+
 fn ties(farm: Sample) -> List<Tie> {
   var found = List<Tie>()
   for child in farm.people {
@@ -253,6 +319,7 @@ fn ties(farm: Sample) -> List<Tie> {
 fn describe_doubt(tie: Tie, farm: Sample) -> Lines {
   role = tie.role()
   var lines: Lines = ["{cite_entry(tie.child)} has a doubtful {role}, {cite_entry(tie.parent)}."]
+  if tie.is_confirmed() { return lines + describe_loop(tie, farm) }
   if is_stray(tie.child.name, tie, farm) {
     lines.push("In the register, the last name isn't from a recorded parent's first name.")
   }
@@ -268,11 +335,12 @@ fn describe_doubt(tie: Tie, farm: Sample) -> Lines {
   }
 
   lines += describe_age(tie, farm) + describe_early_census(tie, farm)
-  if descends_from(tie.parent, tie.child, farm.people.size, farm) {
-    lines.push("This makes the entry its own ancestor, as when two generations are fused.")
-  }
+  lines + describe_loop(tie, farm) + describe_household(tie, farm)
+}
 
-  lines + describe_household(tie, farm)
+fn describe_loop(tie: Tie, farm: Sample) -> Lines {
+  if not descends_from(tie.parent, tie.child, farm.people.size, farm) { return [] }
+  ["This makes the entry its own ancestor, as when two generations are fused."]
 }
 
 // Nothing tells the program that Arnarson comes from Örn.
@@ -296,7 +364,8 @@ fn is_stray(name: FullName, tie: Tie, farm: Sample) -> Bool {
 
 fn is_unchecked(tie: Tie, farm: Sample) -> Bool {
   names = sightings(tie.child, farm).map(seen => seen.name) + [tie.child.name]
-  names.any(name => is_unexplained(name, tie, farm) and is_unlisted(name, tie))
+  not tie.is_confirmed()
+    and names.any(name => is_unexplained(name, tie, farm) and is_unlisted(name, tie))
 }
 
 fn describe_unchecked(tie: Tie) -> Lines {
