@@ -1,6 +1,7 @@
 // Applies what the historian has settled to the farm, so that every check sees its lines as ruled.
-import ./farm { Entry, Farm, Role }
+import ./farm { Entry, Farm, Resident, Role }
 import ./names { Name }
+import ./settled
 import ./sightings { Age, Sighting, Year }
 import ./typed
 
@@ -31,26 +32,35 @@ pub data Tally { total: Size, unmatched: List<Ruling> }
 // The farm has to be as it was read. Each line is matched against all the rulings before it's
 // changed, so that no ruling can make or spoil another's match.
 pub fn apply(rulings: [Ruling], edit farm: Farm) -> Tally {
+  // A ruling is listed just if it matches nothing.
+  claim result.total == rulings.size
+  claim every ruling: Ruling {
+    result.unmatched.has(ruling)
+      == (rulings.has(ruling) and not settled.matches_something(ruling, old farm))
+  }
+
+  // Every other ruling is applied wherever it matches, and nothing else changes.
+  claim farm.entries.keys() == (old farm).entries.keys()
+  claim every id, written in (old farm).entries {
+    farm.entries.get(id) is some(ruled)
+      and settled.is_entry_as_ruled(ruled, written, settled.on_entry(id, rulings))
+  }
+
+  claim farm.households.keys() == (old farm).households.keys()
+  claim every place, written in (old farm).households {
+    farm.households.get(place) is some(ruled)
+      and settled.is_household_as_ruled(ruled, written, (old farm).entries, rulings)
+  }
+
   unmatched = rulings.filter(ruling => not ruling.matches(farm))
-  by_entry = rulings.group_by(ruling => ruling.entry_id)
-
-  // The households have their own copies of the lines.
-  for _, edit residents in farm.households {
-    for edit resident in residents {
-      id = resident.entry_id else continue
-      own = by_entry.get(id) else continue
-      rule_line(edit resident.sighting, farm.entries[id].name, own)
-    }
-  }
-
-  for id, edit entry in farm.entries {
-    if by_entry.get(id) is some(own) { rule_entry(edit entry, own) }
-  }
-
+  rule_households(edit farm.households, farm.entries, rulings)
+  rule_entries(edit farm.entries, rulings)
   Tally { total: rulings.size, unmatched }
 }
 
 fn Ruling.matches(self, farm: Farm) -> Bool {
+  claim result == settled.matches_something(self, farm)
+
   entry = farm.entries.get(@entry_id) else return false
   entry.sightings.any(seen => @subject.is_line(seen))
     or Role.all.any(role => @subject.is_parent(role, entry))
@@ -73,14 +83,77 @@ fn Place.has(self, seen: Sighting) -> Bool {
   seen.year == @year and seen.household.key == @household
 }
 
+fn by_entry(rulings: [Ruling]) -> Map<Text, List<Ruling>> {
+  claim every id: Text { (result.get(id) else []) == settled.on_entry(id, rulings) }
+
+  rulings.group_by(ruling => ruling.entry_id)
+}
+
+// The households have their own copies of the lines.
+fn rule_households(
+  edit households: Map<(Year, Text), List<Resident>>,
+  entries: Map<Text, Entry>,
+  rulings: [Ruling],
+) {
+  claim households.keys() == (old households).keys()
+  claim every place, written in old households {
+    households.get(place) is some(ruled)
+      and settled.is_household_as_ruled(ruled, written, entries, rulings)
+  }
+
+  grouped = by_entry(rulings)
+  for _, edit residents in households {
+    invariant households.keys() == (old households).keys()
+    invariant every place, before in old households {
+      households.get(place) is some(now)
+        and if _rest.has(place) {
+          identical(now, before)
+        } else {
+          settled.is_household_as_ruled(now, before, entries, rulings)
+        }
+    }
+
+    spec written = residents
+    for done, edit resident in residents {
+      invariant residents.size == written.size
+      invariant every at in done..written.size { identical(residents[at], written[at]) }
+      invariant every at in 0..done {
+        settled.is_resident_as_ruled(residents[at], written[at], entries, rulings)
+      }
+
+      if resident.entry_id is some(id) {
+        rule_line(edit resident.sighting, entries[id].name, grouped.get(id) else [])
+      }
+    }
+
+    prove settled.is_household_as_ruled(residents, written, entries, rulings)
+  }
+}
+
+fn rule_entries(edit entries: Map<Text, Entry>, rulings: [Ruling]) {
+  claim entries.keys() == (old entries).keys()
+  claim every id, written in old entries {
+    entries.get(id) is some(ruled)
+      and settled.is_entry_as_ruled(ruled, written, settled.on_entry(id, rulings))
+  }
+
+  grouped = by_entry(rulings)
+  for id, edit entry in entries { rule_entry(edit entry, grouped.get(id) else []) }
+}
+
 fn rule_entry(edit entry: Entry, own: [Ruling]) {
+  claim settled.is_entry_as_ruled(entry, old entry, own)
+
   for edit seen in entry.sightings { rule_line(edit seen, entry.name, own) }
-  entry.confirmed =
-    Role.all.filter(role => own.any(ruling => ruling.subject.is_parent(role, entry)))
+  for role in Role.all {
+    if own.any(ruling => ruling.subject.is_parent(role, entry)) { entry.confirmed.push(role) }
+  }
 }
 
 // `registered` is the name of the line's entry, and `own` are the rulings on that entry.
 fn rule_line(edit seen: Sighting, registered: Name, own: [Ruling]) {
+  claim seen == settled.as_ruled(old seen, registered, own)
+
   matching = own.filter(ruling => ruling.subject.is_line(seen))
   if matching.any(ruling => ruling.subject is :age(_, _)) { seen.slipped_age = seen.age.take() }
   if matching.any(ruling => ruling.subject is :name(_, _)) {

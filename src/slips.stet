@@ -49,8 +49,20 @@ pub spec fn is_possible_slip(seen: Sighting, life: [Sighting], criteria: Criteri
 }
 
 // What a sighting would be if the suspect's age were blank.
-spec fn were_blank(suspect: Sighting, seen: Sighting) -> Sighting {
+pub spec fn were_blank(suspect: Sighting, seen: Sighting) -> Sighting {
   if seen == suspect { Sighting { ..seen, age: none } } else { seen }
+}
+
+// Another line with the same year and age would keep the conflict, so neither would be a slip.
+pub proof fn has_no_twin(slip: Sighting, life: [Sighting], criteria: Criteria) {
+  require is_possible_slip(slip, life, criteria)
+  claim every seen in life {
+    if seen.year == slip.year and seen.age == slip.age { seen == slip }
+  }
+
+  prove any other in life {
+    other != slip and ages_conflict(slip, other, criteria.tolerance)
+  }
 }
 
 fn first_age_conflict(life: [Sighting], criteria: Criteria) -> (Sighting, Sighting)? {
