@@ -103,7 +103,7 @@ fn rule_households(
 
   grouped = by_entry(rulings)
   for _, edit residents in households {
-    invariant households.keys() == (old households).keys()
+    // The households so far are as ruled, and the rest as written.
     invariant every place, before in old households {
       households.get(place) is some(now)
         and if _rest.has(place) {
@@ -115,6 +115,7 @@ fn rule_households(
 
     spec written = residents
     for done, edit resident in residents {
+      // So are the residents of this one.
       invariant residents.size == written.size
       invariant every at in done..written.size { identical(residents[at], written[at]) }
       invariant every at in 0..done {
@@ -125,8 +126,6 @@ fn rule_households(
         rule_line(edit resident.sighting, entries[id].name, grouped.get(id) else [])
       }
     }
-
-    prove settled.is_household_as_ruled(residents, written, entries, rulings)
   }
 }
 

@@ -127,6 +127,8 @@ pub proof fn ruling_on_a_slip_ends_the_split(
 
   slip = before.sightings[at]
   slips.has_no_twin(slip, before.sightings, criteria)
+
+  // So the new ruling matches no other line.
   prove every i, seen in before.sightings {
     is_on_age(added, written.sightings[i]) == (seen == slip)
   }

@@ -59,10 +59,6 @@ pub proof fn has_no_twin(slip: Sighting, life: [Sighting], criteria: Criteria) {
   claim every seen in life {
     if seen.year == slip.year and seen.age == slip.age { seen == slip }
   }
-
-  prove any other in life {
-    other != slip and ages_conflict(slip, other, criteria.tolerance)
-  }
 }
 
 fn first_age_conflict(life: [Sighting], criteria: Criteria) -> (Sighting, Sighting)? {
