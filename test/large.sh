@@ -2,11 +2,14 @@
 # Runs the built program on far more than one farm's records.
 set -eu
 
+# Takes a text that the report has to have, and then any options.
 check() {
+  expected=$1
+  shift
   code=0
-  "$PROGRAM" names register census > out || code=$?
+  "$PROGRAM" names register census "$@" > out || code=$?
   [ "$code" = 1 ] || { echo "expected exit code 1, but got $code"; exit 1; }
-  grep -qF -- "$1" out || { echo "expected '$1', but got: $(head -n 8 out)"; exit 1; }
+  grep -qF -- "$expected" out || { echo "expected '$expected', but got: $(head -n 8 out)"; exit 1; }
 }
 
 # Checks that the groups cite this many census lines, and none of them twice.
@@ -46,6 +49,18 @@ check 'Found 600 likely fused entries, 0 entries with other conflicts and 0 doub
 expect_grouped_once 3600
 expect_true_citations
 
+# A ruling of each kind on every son. Only those who are two people aren't 20 in 1850.
+awk 'BEGIN {
+  print "ruling,entry,year,household,value"
+  for (n = 0; n < 30000; n++) {
+    print "age,S" n ",1850,Farm " n ",20\nname,S" n ",1840,Farm " n ",jón jónsson"
+    print "twice,S" n ",1835,Farm " n ",\nfather,S" n ",,,F" n
+  }
+}' > rulings
+check 'Applied 119,400 of 120,000 rulings.' --rulings rulings
+[ "$(grep -c 'matches nothing' out)" -eq 600 ] || { echo "expected 600 stale rulings"; exit 1; }
+expect_grouped_once 3600
+
 # One entry that has fused 300 men, each of whom is in ten censuses.
 printf 'id,name,father,mother\nJ,Jón Jónsson,,\n' > register
 awk 'BEGIN {
@@ -57,6 +72,17 @@ awk 'BEGIN {
 check 'is probably 300 people.'
 expect_grouped_once 3000
 expect_true_citations
+
+# One man in 3,000 lines of one household, with a ruling on each name. Only the last age is a slip.
+awk 'BEGIN {
+  print "year,household,name,age,entry" > "census"
+  print "ruling,entry,year,household,value\ntwice,J,1835,Hóll," > "rulings"
+  for (n = 0; n < 3000; n++) {
+    print "1835,Hóll,Name" n "," (n < 2999 ? 30 : 35) ",J" > "census"
+    print "name,J,1835,Hóll,Name" n > "rulings"
+  }
+}'
+check 'Or the age on census line 3001 is a slip.' --rulings rulings
 
 # 20,000 names, each spread over five rows that are far apart. Only the first man is misnamed.
 awk 'BEGIN {
