@@ -1,7 +1,8 @@
 # Notes
 
 ## Open questions
-- **Should `twice` leave one of its lines as the first count?** We take it that it shouldn't, since a ruling applies to every line that it matches. So if an entry has two lines at Hóll in 1845 and one at Nes, ruling Hóll `twice` also ends the conflict with Nes.
+- **Do middle names that are listed as variants agree?** We take it that they do. The ticket has two middle names conflict unless one is the start of the other, but rule 3 outranks it. So with Maria listed under María, Anna Maria Jónsdóttir agrees with Anna María Jónsdóttir.
+- **Should the start of a variant agree too?** We take it that it shouldn't, since neither the ticket nor rule 3 says so. So with Thordur listed under Þórður, the middle name "Th." conflicts with Þórður until Th is listed there too.
 
 ## Rules that must always hold
 1. An entry is split when two of its sightings' ages conflict beyond my tolerance, and never otherwise.
@@ -15,6 +16,8 @@
 9. A ruling settles only what it names. Anything else that's wrong with that entry is still reported.
 10. Every ruling is either applied or listed as matching nothing.
 11. Ruling on a possible slip's age always ends that split.
+12. A middle name never conflicts with its own initial, or with a name that has none.
+13. Comparing middle names never changes which parents are doubted.
 
 These rules, and those below, hold for the census lines as I've ruled them.
 
@@ -26,7 +29,8 @@ These rules, and those below, hold for the census lines as I've ruled them.
 - Names and households are compared without regard to case. Accents count, so Arni has to be listed to match Árni. Ids must match exactly.
 - Punctuation in a name is ignored, as in "[Jónsson?]" or "Jónsson, yngri", but for a period after s or d. Unseen characters such as a soft hyphen are ignored in names and households.
 - A spelling that's listed under two names matches both, and doesn't make them one name, even if it's the `name` of one of them.
-- A name is compared by its first word and its patronymic. Middle names and family names aren't compared, and a name with no patronymic agrees with any patronymic.
+- A name is compared by its first word, its middle name and its patronymic. Family names aren't compared, and a name with no patronymic agrees with any patronymic.
+- In a middle name, even a period after s or d is ignored, also when it's looked up among the variants. A second word that's nothing but marks, as in "Jón ? Páll Einarsson", leaves the name with no middle name.
 - If several words of a name could be its patronymic, it's the first that comes from a listed name, or else the first of all. A -sen or a -d after another of them is a family name.
 - A lone s or d isn't joined to a word that's already a patronymic from a listed name, as in "Jónsdóttur d. 1850", unless that makes another. In "Jón s dóttir", both endings are joined.
 - Jónson is the same as Jónsson. Whole last names may be listed as variants too, with any ending but a -d with no period.
