@@ -8,8 +8,9 @@ import ./variants { Lookup, Variants }
 
 pub type Sex = male | female
 
-// A person's name. All but `written` is folded by `typed.key`, ready to be compared.
-pub data Name { written: Text, first: Text, patronymic: Patronymic? }
+// A person's name. All but `written` is folded by `typed.key`, ready to be compared, and
+// `middle` is also `typed.bare`.
+pub data Name { written: Text, first: Text, middle: Text?, patronymic: Patronymic? }
 
 // A last name that's made from a parent's first name, whether the father's or the mother's.
 // For Jónsdóttir, `word` is "jónsdóttir" and `stem` is "jón".
@@ -316,28 +317,35 @@ fn stem_of(key: Str) -> Text {
   key.trim_end_chars("s")
 }
 
-// Returns none if the name is blank. Middle names, family names and words like "yngri" (the
-// younger) are kept only in `written`.
+// Returns none if the name is blank. Further middle names, and all that follows the patronymic, are
+// kept only in `written`.
 pub fn NameForms.read_name(self, written: Str) -> Name? {
   keys = typed.words(written).map(typed.key)
   first = try keys.first()
-  patronymic = @find_patronymic(keys[1..], :strict)
+  found = @find_patronymic(keys[1..], :strict)
     else @find_patronymic(@join_lone_endings(keys[1..]), :loose)
-  Name { written: unicode.words(written).join(" "), first, patronymic }
+  middle = if found is some((at, _)) and at > 0 { read_middle_name(keys[1]) } else { none }
+  Name { written: unicode.words(written).join(" "), first, middle, patronymic: found?.1 }
+}
+
+// A word that's nothing but marks, such as "?", says nothing about the name.
+fn read_middle_name(key: Str) -> Text? {
+  letters = typed.bare(key)
+  if letters.is_empty() { none } else { letters }
 }
 
 // A middle name such as Samson, a family name or a title such as "cand." may end like a patronymic.
-// So this takes the first that's from a listed name, or else the first of all.
-fn NameForms.find_patronymic(self, words: [Text], reading: Reading) -> Patronymic? {
-  var first: Patronymic? = none
-  for word in words {
+// So this takes the first that's from a listed name, or else the first of all, with its position.
+fn NameForms.find_patronymic(self, words: [Text], reading: Reading) -> (Size, Patronymic)? {
+  var first: (Size, Patronymic)? = none
+  for at, word in words {
     (stem, ending) = cut_ending(word) else continue
     if ending.reading is :loose and reading is :strict { continue }
     is_listed = @stems.has(stem)
     if ending.ends_family_names and (first is not none or not is_listed) { continue }
     found = Patronymic { word, stem, sex: ending.sex }
-    if is_listed { return found }
-    if first is none { first = found }
+    if is_listed { return (at, found) }
+    if first is none { first = (at, found) }
   }
 
   first

@@ -6,6 +6,7 @@ test "a name is taken apart" {
   expect name(" Anna  María Jónsdóttir yngri ") == Name {
     written: "Anna María Jónsdóttir yngri",
     first: "anna",
+    middle: "maría",
     patronymic: Patronymic { word: "jónsdóttir", stem: "jón", sex: :female },
   }
 
@@ -188,4 +189,45 @@ test "a whole last name doesn't lend its name's genitives to another name" {
   rows = [Listing("Steinn", ["Stein", each("Steinsson", "Steinsen", "Steinarson")], ["Steins"])]
   expect fits(rows, "Steinsson", "Steinn") and fits(rows, "Steinarson", each("Steinn", "Steinar"))
   expect not fits(rows, "Steinsson", "Steinar")
+}
+
+test "the second word is the middle name, if the patronymic comes after it" {
+  last = each(["Jónsson", "Arnarson"] + Written.all.map(ending => "Jóns{ending.text}"))
+  (between, middle) = each(
+    ("", none),
+    ("María", some("maría")),
+    ("yngri", some("yngri")),
+    ("María Ósk", some("maría")),
+  )
+
+  expect name("Kim {between} {last} {each("", "yngri", "Briem")}").middle == middle
+}
+
+test "a name with no patronymic has no middle name" {
+  expect name(each("Anna", "Anna María", "Anna María Briem", "Jón S. Thorarensen")).middle is none
+}
+
+test "a middle name loses its case and all its punctuation, but not its accents" {
+  (written, middle) = each(
+    ("[A\u{301}RNI?]", some("árni")),
+    ("S.", some("s")),
+    ("D", some("d")),
+    ("Sig.", some("sig")),
+    ("?", none),
+    ("[...] Páll", none),
+  )
+
+  expect name("Kim {written} {each("Jónsson", "Jóns son", "Jónsd")}").middle == middle
+}
+
+test "a second word that ends like a patronymic is the middle name, unless it's taken for one" {
+  (written, middle) = each(("Guðmund.", "guðmund"), ("Samson", "samson"))
+  expect name("Kim {written} Jónsson").middle == middle
+
+  taken = name("Kim {written} {each("Arnarson", "Jóns son", "Jónsd")}")
+  expect taken.middle is none and taken.patronymic?.word == written.lower_ascii()
+}
+
+test "an initial after the middle name isn't part of it" {
+  expect name("Anna María {each("S.", "D")} {each("Jónsdóttir", "Jónsdóttur")}").middle == "maría"
 }

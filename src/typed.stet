@@ -25,9 +25,12 @@ pub fn key(word: Str) -> Text {
   if kept.is_empty() { folded } else { kept }
 }
 
+// Leaves out the punctuation that a key has kept.
+pub fn bare(folded: Str) -> Text {
+  unicode.split_where(folded, unicode.is_punctuation_or_symbol).join("")
+}
+
 // Returns a whole name's words, folded and with no punctuation at all.
 pub fn bare_words(name: Str) -> List<Text> {
-  words(name)
-    .map(word => unicode.split_where(key(word), unicode.is_punctuation_or_symbol).join(""))
-    .filter(word => not word.is_empty())
+  words(name).map(word => bare(key(word))).filter(word => not word.is_empty())
 }
