@@ -8,9 +8,13 @@ import ./variants { Lookup, Variants }
 
 pub type Sex = male | female
 
-// A person's name. All but `written` is folded by `typed.key`, ready to be compared, and
-// `middle` is also `typed.bare`.
-pub data Name { written: Text, first: Text, middle: Text?, patronymic: Patronymic? }
+// A person's name. All but `written` is folded by `typed.key`, ready to be compared.
+pub data Name {
+  written: Text,
+  first: Text,
+  middle: Frozen<Text>?,  // also `typed.bare`, and frozen so that a name with none stays small
+  patronymic: Patronymic?,
+}
 
 // A last name that's made from a parent's first name, whether the father's or the mother's.
 // For Jónsdóttir, `word` is "jónsdóttir" and `stem` is "jón".
@@ -39,6 +43,7 @@ type Reading = strict | loose
 // The historian's name forms: how each name is spelled, and how it begins a patronymic.
 pub type NameForms {
   pub readonly spellings: Variants,
+  pub readonly bare_spellings: Variants,  // with no punctuation, as middle names are compared
   pub readonly stems: Variants,
   stems_by_spelling: Lookup = Lookup(),
   whole_by_stem: Lookup = Lookup(),  // the stems of the last names that are listed whole
@@ -110,6 +115,7 @@ pub fn NameForms.new(rows: [Listing]) -> NameForms {
   // A last name from a listed genitive agrees with every other last name from that name.
   claim every a: Name, b: Name, name: Text, genitive: Text {
     if result.share_first_name(a, b)
+        and result.middle_names_agree(a, b)
         and has_genitive(rows, name, genitive)
         and a.patronymic is some(ours)
         and ours.stem == stem_of(genitive)
@@ -121,7 +127,7 @@ pub fn NameForms.new(rows: [Listing]) -> NameForms {
     genitives_are_stems(rows, name)
   }
 
-  var forms = NameForms { spellings: Variants(), stems: Variants() }
+  var forms = NameForms { spellings: Variants(), bare_spellings: Variants(), stems: Variants() }
   joined = listings.one_per_name(rows)
   for done, listing in joined {
     invariant every a: Text, b: Text {
@@ -261,6 +267,7 @@ fn NameForms.add(edit self, name: Listing) {
   stems = declined + whole
   prove every stem: Text { stems.has(stem) == gives_stem(name, stem) }
   @spellings.add(spellings)
+  @bare_spellings.add(spellings.map(typed.bare))
   @stems.add(stems)
   @stems_by_spelling.add(spellings, stems)
   @whole_by_stem.add(whole, whole)
@@ -329,9 +336,9 @@ pub fn NameForms.read_name(self, written: Str) -> Name? {
 }
 
 // A word that's nothing but marks, such as "?", says nothing about the name.
-fn read_middle_name(key: Str) -> Text? {
+fn read_middle_name(key: Str) -> Frozen<Text>? {
   letters = typed.bare(key)
-  if letters.is_empty() { none } else { letters }
+  if letters.is_empty() { none } else { Frozen.of(letters) }
 }
 
 // A middle name such as Samson, a family name or a title such as "cand." may end like a patronymic.
@@ -393,8 +400,16 @@ fn cut_ending(word: Str) -> (Text, Ending)? {
 }
 
 // Whether each part that both names have is spelled alike, or listed as variants of one name.
+// The start of a middle name counts as a variant of it.
 pub spec fn NameForms.differ_only_by_variants(self, a: Name, b: Name) -> Bool {
   (a.first == b.first or @spellings.are_listed_together(a.first, b.first))
+    and (if a.middle is some(ours) and b.middle is some(theirs) {
+      shared = min(ours.size, theirs.size)
+      ours.bytes[..shared] == theirs.bytes[..shared]
+        or @bare_spellings.are_listed_together(ours, theirs)
+    } else {
+      true
+    })
     and if a.patronymic is some(ours) and b.patronymic is some(theirs) {
       ours.word == theirs.word
         or ours.stem == theirs.stem
@@ -409,7 +424,7 @@ pub spec fn NameForms.differ_only_by_variants(self, a: Name, b: Name) -> Bool {
 pub fn NameForms.agree(self, a: Name, b: Name) -> Bool {
   claim result == @differ_only_by_variants(a, b)
 
-  if not @share_first_name(a, b) { return false }
+  if not (@share_first_name(a, b) and @middle_names_agree(a, b)) { return false }
   ours = a.patronymic else return true
   theirs = b.patronymic else return true
   @stems.are_one_name(ours.stem, theirs.stem) or @spellings.are_one_name(ours.word, theirs.word)
@@ -417,6 +432,13 @@ pub fn NameForms.agree(self, a: Name, b: Name) -> Bool {
 
 pub fn NameForms.share_first_name(self, a: Name, b: Name) -> Bool {
   @spellings.are_one_name(a.first, b.first)
+}
+
+// A middle name may be shortened, as to an initial, or left out.
+fn NameForms.middle_names_agree(self, a: Name, b: Name) -> Bool {
+  ours = a.middle else return true
+  theirs = b.middle else return true
+  ours.starts_with(theirs) or theirs.starts_with(ours) or @bare_spellings.are_one_name(ours, theirs)
 }
 
 // Whether a last name is made from this parent's first name.

@@ -1,3 +1,4 @@
+import unicode
 import ./samples { forms, name }
 
 fn agree(a: Str, b: Str) -> Bool { forms().agree(name(a), name(b)) }
@@ -6,7 +7,7 @@ test "a name is taken apart" {
   expect name(" Anna  María Jónsdóttir yngri ") == Name {
     written: "Anna María Jónsdóttir yngri",
     first: "anna",
-    middle: "maría",
+    middle: Frozen.of("maría"),
     patronymic: Patronymic { word: "jónsdóttir", stem: "jón", sex: :female },
   }
 
@@ -191,6 +192,8 @@ test "a whole last name doesn't lend its name's genitives to another name" {
   expect not fits(rows, "Steinsson", "Steinar")
 }
 
+fn middle_of(written: Str) -> Text? { name(written).middle?.value }
+
 test "the second word is the middle name, if the patronymic comes after it" {
   last = each(["Jónsson", "Arnarson"] + Written.all.map(ending => "Jóns{ending.text}"))
   (between, middle) = each(
@@ -200,7 +203,7 @@ test "the second word is the middle name, if the patronymic comes after it" {
     ("María Ósk", some("maría")),
   )
 
-  expect name("Kim {between} {last} {each("", "yngri", "Briem")}").middle == middle
+  expect middle_of("Kim {between} {last} {each("", "yngri", "Briem")}") == middle
 }
 
 test "a name with no patronymic has no middle name" {
@@ -217,17 +220,61 @@ test "a middle name loses its case and all its punctuation, but not its accents"
     ("[...] Páll", none),
   )
 
-  expect name("Kim {written} {each("Jónsson", "Jóns son", "Jónsd")}").middle == middle
+  expect middle_of("Kim {written} {each("Jónsson", "Jóns son", "Jónsd")}") == middle
 }
 
 test "a second word that ends like a patronymic is the middle name, unless it's taken for one" {
   (written, middle) = each(("Guðmund.", "guðmund"), ("Samson", "samson"))
-  expect name("Kim {written} Jónsson").middle == middle
+  expect middle_of("Kim {written} Jónsson") == middle
 
   taken = name("Kim {written} {each("Arnarson", "Jóns son", "Jónsd")}")
   expect taken.middle is none and taken.patronymic?.word == written.lower_ascii()
 }
 
 test "an initial after the middle name isn't part of it" {
-  expect name("Anna María {each("S.", "D")} {each("Jónsdóttir", "Jónsdóttur")}").middle == "maría"
+  expect middle_of("Anna María {each("S.", "D")} {each("Jónsdóttir", "Jónsdóttur")}") == "maría"
+}
+
+// Compares two names that differ only between the first name and the patronymic.
+fn middles_agree(ours: Str, theirs: Str, listed: NameForms = forms()) -> Bool {
+  (a, b) = (name("Jón {ours} Jónsson"), name("Jón {theirs} Jónsson"))
+  expect listed.agree(a, b) == listed.agree(b, a)
+  listed.agree(a, b)
+}
+
+test "a middle name agrees with its own start, and with none" {
+  expect middles_agree("Sigurður", each("SIGURÐUR", "[Sigurður?]", "Sig.", "S.", "s", "?", ""))
+  expect middles_agree("Sigurður Páll", "Sigurður Ari")
+  expect agree("Anna María Jónsdóttir", each("Anna", "Anna Sigríður", "Anna Sigríður Briem"))
+}
+
+test "every letter is the initial of the middle names that begin with it" {
+  letter = each("aábcdðeéfghiíjklmnoópqrstuúvwxyýzþæöø".char_list())
+  initial = each("{letter}", "{unicode.upper_char(letter)}.")
+  last = each("Jónsson", "Arnard.", "Jóns son", "Jónsd")
+  expect agree("Kim {initial} {last}", "Kim {letter}ni {last}")
+  expect not agree("Kim {initial} {last}", "Kim 1{letter} {last}")
+}
+
+test "other middle names conflict, and accents count" {
+  expect not middles_agree("Sigurður", each("Sigríður", "Sigr.", "Urður", "P.", "yngri"))
+  expect not middles_agree("Ari", each("Á.", "A\u{301}."))
+  expect not middles_agree("A.", each("Árni", "A\u{301}rni"))
+}
+
+test "middle names that are listed as variants agree, however they're listed or punctuated" {
+  listed = NameForms([
+    Listing("Þórður", [each("Thord", "Thord.")], []),
+    Listing("Pétur", ["Peder"], []),
+    Listing("þórður", ["Tordur"], []),
+  ])
+
+  expect middles_agree(each("Þórður", "Tordur"), each("Thord", "[THORD.]"), listed)
+  expect not middles_agree("Þórður", each("Peder", "Th."), listed)
+}
+
+test "middle names that share a variant stay different names" {
+  listed = NameForms([Listing("Guðrún", ["Gunna"], []), Listing("Gunnhildur", ["Gunna"], [])])
+  expect middles_agree("Gunna", each("Guðrún", "Gunnhildur"), listed)
+  expect not middles_agree("Guðrún", "Gunnhildur", listed)
 }
