@@ -1159,3 +1159,238 @@ test "a cell that a ruling doesn't use stops the run" with scenarios {
 
   expect outcome == refusal("rulings:3: a father ruling takes no year")
 }
+
+const middle_farm_names: List<Text> = [
+  "Jón,Jóns,Jon Joen",
+  "Einar,Einars,",
+  "Sigurður,Sigurðar Sigurðs,",
+  "Anna,Önnu,",
+  "Páll,Páls,",
+  "Pétur,Péturs,",
+]
+
+test "middle names tell namesakes apart" with scenarios {
+  outcome = check(
+    names: middle_farm_names,
+    register: ["A,Anna Jónsdóttir,,", "J,Jón Einarsson,,"],
+    census: [
+      "1860,Hóll,Anna María Jónsdóttir,20,A",
+      "1870,Nes,Anna Sigríður Jónsdóttir,31,A",
+      "1860,Bakki,Jón eldri Einarsson,12,J",
+      "1870,Bakki,Jón yngri Einarsson,20,J",
+    ],
+  )
+
+  printed = """
+    Checked 2 entries against 4 census lines, with an age tolerance of 2 years.
+    Found 0 likely fused entries, 2 entries with other conflicts and 0 doubtful parents.
+
+    OTHER CONFLICTS
+
+    Anna Jónsdóttir (A, register line 2) has sightings that don't fit.
+      census line 2  1860  Hóll  Anna María Jónsdóttir     age 20
+      census line 3  1870  Nes   Anna Sigríður Jónsdóttir  age 31
+      Census lines 2 and 3 have names that aren't listed as variants.
+
+    Jón Einarsson (J, register line 3) has sightings that don't fit.
+      census line 4  1860  Bakki  Jón eldri Einarsson  age 12
+      census line 5  1870  Bakki  Jón yngri Einarsson  age 20
+      Census lines 4 and 5 have names that aren't listed as variants.
+    """
+  expect outcome == CommandResult { exit_code: 1, stdout: "{printed}\n" }
+}
+
+test "a middle name may be shortened or left out, and further ones aren't compared" with scenarios {
+  outcome = check(names: middle_farm_names, register: ["J,Jón Sigurður Einarsson,,"], census: [
+    "1835,Hóll,Jón S. Einarsson,5,J",
+    "1840,Hóll,Jón Sig. Einarsson,10,J",
+    "1845,Hóll,Jón [SIGURÐUR?] Einarsson,15,J",
+    "1850,Hóll,Jón Einarsson,20,J",
+    "1855,Hóll,Jón Sigurður Páll Einarsson,25,J",
+    "1860,Hóll,Jón Sigurður Ari Einarsson,30,J",
+    "1870,Hóll,Jón ? Einarsson,40,J",
+  ])
+
+  printed = """
+    Checked 1 entry against 7 census lines, with an age tolerance of 2 years.
+    Found 0 likely fused entries, 0 entries with other conflicts and 0 doubtful parents.
+    """
+  expect outcome == CommandResult { exit_code: 0, stdout: "{printed}\n" }
+}
+
+test "only a word before the patronymic is a middle name" with scenarios {
+  outcome = check(
+    names: middle_farm_names,
+    register: [
+      "A,Anna María Briem,,",
+      "P,Páll Ari Sigurðsson,,",
+      "J,Jón Jónsson eldri,,",
+      "E,Einar Sigurðsson,,",
+    ],
+    census: [
+      "1860,Hóll,Anna Sigríður Briem,20,A",
+      "1860,Hóll,Páll Sigurðs son,30,P",
+      "1860,Hóll,Jón Jónsson yngri,12,J",
+      "1860,Nes,Einar Ari Sigurðs son,25,E",
+      "1870,Nes,Einar Páll Sigurðsson,35,E",
+    ],
+  )
+
+  printed = """
+    Checked 4 entries against 5 census lines, with an age tolerance of 2 years.
+    Found 0 likely fused entries, 1 entry with other conflicts and 0 doubtful parents.
+
+    OTHER CONFLICTS
+
+    Einar Sigurðsson (E, register line 5) has sightings that don't fit.
+      census line 5  1860  Nes  Einar Ari Sigurðs son  age 25
+      census line 6  1870  Nes  Einar Páll Sigurðsson  age 35
+      Census lines 5 and 6 have names that aren't listed as variants.
+    """
+  expect outcome == CommandResult { exit_code: 1, stdout: "{printed}\n" }
+}
+
+test "a middle name is compared with the register's" with scenarios {
+  outcome = check(
+    names: middle_farm_names,
+    register: ["J,Jón Pétur Einarsson,,", "E,Einar Ari Jónsson,,"],
+    census: [
+      "1860,Hóll,Jón Páll Einarsson,20,J",
+      "1870,Hóll,Jón P. Einarsson,30,J",
+      "1860,Nes,Einar Á. Jónsson,40,E",
+    ],
+  )
+
+  printed = """
+    Checked 2 entries against 3 census lines, with an age tolerance of 2 years.
+    Found 0 likely fused entries, 2 entries with other conflicts and 0 doubtful parents.
+
+    OTHER CONFLICTS
+
+    Jón Pétur Einarsson (J, register line 2) has sightings that don't fit.
+      census line 2  1860  Hóll  Jón Páll Einarsson  age 20
+      census line 3  1870  Hóll  Jón P. Einarsson    age 30
+      The name on census line 2 isn't listed as a variant of the register's.
+
+    Einar Ari Jónsson (E, register line 3) has sightings that don't fit.
+      census line 4  1860  Nes  Einar Á. Jónsson  age 40
+      The name on census line 4 isn't listed as a variant of the register's.
+    """
+  expect outcome == CommandResult { exit_code: 1, stdout: "{printed}\n" }
+}
+
+test "a name ruling gives the register's middle name, or none" with scenarios {
+  outcome = check(
+    names: middle_farm_names,
+    register: ["J,Jón Pétur Einarsson,,", "E,Einar Jónsson,,"],
+    census: [
+      "1860,Hóll,Jón Páll Einarsson,20,J",
+      "1870,Hóll,Jón Ari Einarsson,30,J",
+      "1860,Nes,Einar bóndi Jónsson,40,E",
+      "1870,Nes,Einar Páll Jónsson,50,E",
+    ],
+    rulings: """
+      ruling,entry,year,household,value
+      name,J,1860,Hóll,Jón Páll Einarsson
+      name,E,1860,Nes,Einar bóndi Jónsson
+      """,
+  )
+
+  printed = """
+    Checked 2 entries against 4 census lines, with an age tolerance of 2 years.
+    Found 0 likely fused entries, 1 entry with other conflicts and 0 doubtful parents.
+    Applied 2 of 2 rulings.
+
+    OTHER CONFLICTS
+
+    Jón Pétur Einarsson (J, register line 2) has sightings that don't fit.
+      census line 2  1860  Hóll  Jón Páll Einarsson (slip)  age 20
+      census line 3  1870  Hóll  Jón Ari Einarsson          age 30
+      Census lines 2 and 3 have names that aren't listed as variants.
+      The name on census line 3 isn't listed as a variant of the register's.
+    """
+  expect outcome == CommandResult { exit_code: 1, stdout: "{printed}\n" }
+}
+
+test "middle names keep two people of a split apart" with scenarios {
+  outcome = check(names: middle_farm_names, register: ["A,Anna Jónsdóttir,,"], census: [
+    "1850,Hóll,Anna María Jónsdóttir,40,A",
+    "1860,Nes,Anna Sigríður Jónsdóttir,20,A",
+    "1870,Bakki,Anna S. Jónsdóttir,,A",
+  ])
+
+  printed = """
+    Checked 1 entry against 3 census lines, with an age tolerance of 2 years.
+    Found 1 likely fused entry, 0 entries with other conflicts and 0 doubtful parents.
+
+    LIKELY FUSED ENTRIES
+
+    Anna Jónsdóttir (A, register line 2) is probably 2 people.
+      Person 1, born about 1810:
+        census line 2  1850  Hóll  Anna María Jónsdóttir  age 40
+      Person 2, born about 1840:
+        census line 3  1860  Nes    Anna Sigríður Jónsdóttir  age 20
+        census line 4  1870  Bakki  Anna S. Jónsdóttir        no age
+      Person 1 isn't person 2. Census lines 2 and 3 put the birth in 1810 and in 1840, 30 years apart.
+    """
+  expect outcome == CommandResult { exit_code: 1, stdout: "{printed}\n" }
+}
+
+test "a split is no slip if middle names would still conflict" with scenarios {
+  outcome = check(names: middle_farm_names, register: ["J,Jón Einarsson,,"], census: [
+    "1850,Hóll,Jón Pétur Einarsson,10,J",
+    "1855,Hóll,Jón Einarsson,15,J",
+    "1860,Hóll,Jón Páll Einarsson,14,J",
+  ])
+
+  printed = """
+    Checked 1 entry against 3 census lines, with an age tolerance of 2 years.
+    Found 1 likely fused entry, 0 entries with other conflicts and 0 doubtful parents.
+
+    LIKELY FUSED ENTRIES
+
+    Jón Einarsson (J, register line 2) is probably 2 people.
+      Person 1, born about 1840:
+        census line 2  1850  Hóll  Jón Pétur Einarsson  age 10
+        census line 3  1855  Hóll  Jón Einarsson        age 15
+      Person 2, born about 1846:
+        census line 4  1860  Hóll  Jón Páll Einarsson  age 14
+      Person 1 isn't person 2. Census lines 2 and 4 put the birth in 1840 and in 1846, 6 years apart.
+    """
+  expect outcome == CommandResult { exit_code: 1, stdout: "{printed}\n" }
+}
+
+test "a namesake with another middle name is still a likelier father" with scenarios {
+  outcome = check(
+    names: middle_farm_names,
+    register: ["F,Jón Pétur Einarsson,,", "C,Anna Jónsdóttir,F,"],
+    census: [
+      "1860,Hóll,Jón Pétur Einarsson,40,F",
+      "1860,Nes,Jón Páll Einarsson,35,",
+      "1860,Nes,Anna Jónsdóttir,5,C",
+    ],
+  )
+
+  printed = """
+    Checked 2 entries against 3 census lines, with an age tolerance of 2 years.
+    Found 0 likely fused entries, 0 entries with other conflicts and 1 doubtful parent.
+
+    DOUBTFUL PARENTS
+
+    Anna Jónsdóttir (C, register line 3) has a doubtful father, Jón Pétur Einarsson (F, register line 2).
+      The child is never seen with this father, but lives with a likelier one, who has no entry:
+        census line 4  1860  Nes  Anna Jónsdóttir     age 5
+        census line 3  1860  Nes  Jón Páll Einarsson  age 35
+    """
+  expect outcome == CommandResult { exit_code: 1, stdout: "{printed}\n" }
+}
+
+test "middle names that are listed as variants don't conflict" with scenarios {
+  outcome = check(
+    names: ["Jón,Jóns,", "María,,Maria", "maría,,Marie"],
+    register: ["A,Anna María Jónsdóttir,,"],
+    census: ["1860,Hóll,Anna Maria Jónsdóttir,20,A", "1870,Hóll,Anna Marie Jónsdatter,30,A"],
+  )
+
+  expect outcome.exit_code == 0
+}
