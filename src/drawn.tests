@@ -24,6 +24,20 @@ pub table First | text: Str  | root: Root {
   orn           | "Örn"      | :orn
 }
 
+// `root` is the listed name that the middle name spells in full.
+pub table Middle | text: Str      | letters: Str | root: Root? {
+  nothing        | ""             | ""           | none
+  illegible      | " ?"           | ""           | none
+  sigurdur       | " Sigurður"    | "sigurður"   | :sigurdur
+  marked         | " [SIGURÐUR?]" | "sigurður"   | :sigurdur
+  sivert         | " Sivert"      | "sivert"     | :sigurdur
+  sigridur       | " Sigríður"    | "sigríður"   | none
+  short          | " Sig."        | "sig"        | none
+  initial        | " S."          | "s"          | none
+  jon            | " Jón"         | "jón"        | :jon
+  unaccented     | " Jo."         | "jo"         | none
+}
+
 pub table Last  | text: Str        | root: Root? | is_daughter: Bool {
   nothing       | ""               | none        | false
   family        | " Thorarensen"   | none        | false
@@ -48,9 +62,9 @@ pub table Home | text: Str | place: Int {
   bakki        | "Bakki"   | 2
 }
 
-pub data FullName { first: First, last: Last }
+pub data FullName { first: First, middle: Middle = :nothing, last: Last }
 
-pub fn FullName.written(self) -> Text { "{@first.text}{@last.text}" }
+pub fn FullName.written(self) -> Text { "{@first.text}{@middle.text}{@last.text}" }
 
 // Entries are referred to by their positions in the register.
 pub data Person {
@@ -93,7 +107,8 @@ pub data Sample {
   rulings_file: Text = "",
 }
 
-pub fn Sample.new(seed: u64) -> Sample {
+// A seed gives the same farm with middle names as without.
+pub fn Sample.new(seed: u64, has_middle_names: Bool = false) -> Sample {
   var rng = random.new(seed)
   count = 1 + rng.below(5)
   var people = List<Person>(), census = List<Seen>()
@@ -108,6 +123,7 @@ pub fn Sample.new(seed: u64) -> Sample {
   }
 
   for _ in 0..rng.below(15) { census.push(draw_seen(edit rng, people)) }
+  if has_middle_names { draw_middle_names(seed, edit people, edit census) }
 
   register = lay_out(edit rng, "id,name,father,mother", people.map(register_row))
   for at, line in register.lines { people[at].line = line }
@@ -122,6 +138,12 @@ pub fn Sample.new(seed: u64) -> Sample {
     register_file: register.text,
     census_file: censuses.text,
   }
+}
+
+fn draw_middle_names(seed: u64, edit people: List<Person>, edit census: List<Seen>) {
+  var rng = random.new(seed +% 1)
+  for edit person in people { person.name.middle = pick(edit rng, Middle.all) }
+  for edit seen in census { seen.name.middle = pick(edit rng, Middle.all) }
 }
 
 // Adds rulings, most of which are about a real line or parent, or miss it by one cell.

@@ -364,6 +364,44 @@ test "the drawn rulings are of every kind" with scenarios {
   })
 }
 
+test "a drawn farm's report is the model's, with middle names" (seed: u64) with scenarios {
+  farm = Sample(seed, has_middle_names: true)
+  with_example(() => {
+    _ = check_sample(farm)
+    _ = check_sample(farm.with_rulings(seed))
+  })
+}
+
+// Returns the id of the child and of the parent in each doubt.
+fn doubted_ids(printed: Str) -> List<Text> {
+  printed.lines()
+    .filter(line => line.contains("has a doubtful"))
+    .map(
+      line => line.words()
+        .filter(word => word is "father," | "mother," or word.starts_with("(E"))
+        .join(" ")
+    )
+}
+
+test "middle names change a drawn farm's conflicts, but never which parents are doubted"
+    with scenarios {
+  set_time_limit(120s)
+  with_example(() => {
+    var changed = 0, doubts = 0
+    for seed in 0..300 {
+      plain = check_sample(Sample(u64(seed))).stdout
+      named = check_sample(Sample(u64(seed), has_middle_names: true)).stdout
+      expect doubted_ids(named) == doubted_ids(plain)
+      doubts += doubted_ids(plain).size
+      if named.count("isn't listed as a variant") > plain.count("isn't listed as a variant") {
+        changed += 1
+      }
+    }
+
+    expect changed >= 50 and doubts >= 100
+  })
+}
+
 test "ruling on any possible slip of a drawn entry leaves nothing to report" with scenarios {
   with_example(() => {
     var rng = random.new(1), tried = 0

@@ -63,7 +63,11 @@ fn matches_line(ruling: Ruled, seen: Seen) -> Bool {
     and seen.home.place == about.home.place
     and (ruling.word is :twice
       or (ruling.word is :age and seen.age == about.age)
-      or (ruling.word is :name and seen.name == about.name))
+      or (ruling.word is :name and have_same_words(seen.name, about.name)))
+}
+
+fn have_same_words(a: FullName, b: FullName) -> Bool {
+  a.first == b.first and a.middle.letters == b.middle.letters and a.last == b.last
 }
 
 fn matches_parent(ruling: Ruled, child: Person) -> Bool {
@@ -129,6 +133,15 @@ fn birth(seen: Seen) -> Int? { seen.year - (try seen.age) }
 fn names_agree(a: FullName, b: FullName) -> Bool {
   a.first.root == b.first.root
     and (a.last.root is none or b.last.root is none or a.last.root == b.last.root)
+    and middle_names_agree(a, b)
+}
+
+// A word is a middle name only before a patronymic.
+fn middle_names_agree(a: FullName, b: FullName) -> Bool {
+  if a.last.root is none or b.last.root is none { return true }
+  (ours, theirs) = (a.middle.letters.char_list(), b.middle.letters.char_list())
+  ours.first_items(theirs.size) == theirs.first_items(ours.size)
+    or (a.middle.root is not none and a.middle.root == b.middle.root)
 }
 
 // Returns the years in which a sighting allows the birth.
