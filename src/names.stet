@@ -56,7 +56,12 @@ pub fn NameForms.new(rows: [Listing]) -> NameForms {
     result.spellings.are_listed_together(a, b) == spell_one_name(rows, a, b)
   }
 
-  // The same goes for the genitives that begin its patronymics.
+  // That holds for middle names too, whose punctuation is left out.
+  claim every a: Text, b: Text {
+    result.bare_spellings.are_listed_together(a, b) == are_bare_spellings(rows, a, b)
+  }
+
+  // The genitives that begin a name's patronymics are variants in the same way.
   claim every a: Text, b: Text {
     result.stems.are_listed_together(a, b) == are_stems_of_one_name(rows, a, b)
   }
@@ -135,6 +140,11 @@ pub fn NameForms.new(rows: [Listing]) -> NameForms {
     }
 
     invariant every a: Text, b: Text {
+      forms.bare_spellings.are_listed_together(a, b)
+        == any row in joined[..done] { lists_bare(row, a) and lists_bare(row, b) }
+    }
+
+    invariant every a: Text, b: Text {
       forms.stems.are_listed_together(a, b) == are_stems_of_one_row(joined[..done], a, b)
     }
 
@@ -155,11 +165,26 @@ pub fn NameForms.new(rows: [Listing]) -> NameForms {
     forms.add(listing)
   }
 
+  proof joining_keeps_bare_spellings(joined, rows)
   proof joining_keeps_stems(joined, rows)
   proof joining_keeps_genitives(joined, rows)
   proof joining_keeps_owners(joined, rows)
   proof joining_keeps_whole_names(joined, rows)
   forms
+}
+
+// Whether two spellings of one name come to these, once their punctuation is left out.
+spec fn are_bare_spellings(rows: [Listing], a: Str, b: Str) -> Bool {
+  any row in rows { lists_bare(row, a) and is_bare_of_name(rows, row.name, b) }
+}
+
+spec fn is_bare_of_name(rows: [Listing], name: Str, letters: Str) -> Bool {
+  any row in rows { row.name == name and lists_bare(row, letters) }
+}
+
+spec fn lists_bare(row: Listing, letters: Str) -> Bool {
+  opaque
+  any spelling in row.spellings { typed.bare(spelling) == letters }
 }
 
 // Whether what's listed on this row lets a patronymic begin with the stem.
@@ -238,6 +263,12 @@ fn NameForms.add(edit self, name: Listing) {
     @spellings.are_listed_together(a, b)
       == ((old @spellings).are_listed_together(a, b)
         or (name.spellings.has(a) and name.spellings.has(b)))
+  }
+
+  claim every a: Text, b: Text {
+    @bare_spellings.are_listed_together(a, b)
+      == ((old @bare_spellings).are_listed_together(a, b)
+        or (lists_bare(name, a) and lists_bare(name, b)))
   }
 
   claim every a: Text, b: Text {
@@ -420,9 +451,19 @@ pub spec fn NameForms.differ_only_by_variants(self, a: Name, b: Name) -> Bool {
     }
 }
 
+spec fn is_short_for(short: Text?, full: Text?) -> Bool {
+  short is none or (short is some(initial) and any rest: Text { full == initial + rest })
+}
+
 // Whether one person could have been written down under both names.
 pub fn NameForms.agree(self, a: Name, b: Name) -> Bool {
   claim result == @differ_only_by_variants(a, b)
+
+  // A middle name never conflicts with its own initial, or with a name that has none.
+  claim if is_short_for(a.middle?.value, b.middle?.value)
+      or is_short_for(b.middle?.value, a.middle?.value) {
+    result == @differ_only_by_variants(Name { ..a, middle: none }, Name { ..b, middle: none })
+  }
 
   if not (@share_first_name(a, b) and @middle_names_agree(a, b)) { return false }
   ours = a.patronymic else return true
@@ -435,10 +476,26 @@ pub fn NameForms.share_first_name(self, a: Name, b: Name) -> Bool {
 }
 
 // A middle name may be shortened, as to an initial, or left out.
-fn NameForms.middle_names_agree(self, a: Name, b: Name) -> Bool {
+pub fn NameForms.middle_names_agree(self, a: Name, b: Name) -> Bool {
   ours = a.middle else return true
   theirs = b.middle else return true
   ours.starts_with(theirs) or theirs.starts_with(ours) or @bare_spellings.are_one_name(ours, theirs)
+}
+
+// Middle names that are listed for one name never conflict, however they're spread over its rows.
+pub proof fn listed_middle_names_agree(
+  rows: [Listing],
+  a: Name,
+  b: Name,
+  ours: Text,
+  theirs: Text,
+) {
+  require spell_one_name(rows, ours, theirs)
+  require a.middle is some(first) and first.value == typed.bare(ours)
+  require b.middle is some(second) and second.value == typed.bare(theirs)
+  claim NameForms(rows).middle_names_agree(a, b)
+
+  prove are_bare_spellings(rows, typed.bare(ours), typed.bare(theirs))
 }
 
 // Whether a last name is made from this parent's first name.

@@ -60,6 +60,9 @@ pub fn Link.doubt(self, farm: Farm, loops: Loops, criteria: Criteria) -> Doubt? 
     none => grounds.are_the_reasons([], self, farm, criteria)
   }
 
+  // Comparing middle names never changes which parents are doubted.
+  claim NameForms.middle_names_agree never called
+
   if @is_confirmed() {
     if not loops.join(@child, @parent) { return none }
     return Doubt { link: self, reasons: [:own_ancestor] }

@@ -78,3 +78,17 @@ proof fn joining_keeps_genitives(joined: [Listing], rows: [Listing]) {
       == any row in rows { row.name == listing.name and not row.genitives.is_empty() }
   }
 }
+
+proof fn joining_keeps_bare_spellings(joined: [Listing], rows: [Listing]) {
+  require listings.are_joined(joined, rows)
+  claim every a: Text, b: Text {
+    (any row in joined { lists_bare(row, a) and lists_bare(row, b) })
+      == are_bare_spellings(rows, a, b)
+  }
+
+  prove every listing in joined {
+    every letters: Text {
+      lists_bare(listing, letters) == is_bare_of_name(rows, listing.name, letters)
+    }
+  }
+}
