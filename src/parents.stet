@@ -162,6 +162,8 @@ pub fn unlikely_age(
     child_born = child.birth_year() else continue
     for parents_done, parent in parents {
       invariant none_is_nearer(nearest, children[..children_done], parents, role)
+
+      // Nor does this child, with any parent so far.
       invariant none_is_nearer(nearest, [child], parents[..parents_done], role)
 
       parent_born = parent.birth_year() else continue
