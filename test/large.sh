@@ -61,6 +61,20 @@ check 'Applied 119,400 of 120,000 rulings.' --rulings rulings
 [ "$(grep -c 'matches nothing' out)" -eq 600 ] || { echo "expected 600 stale rulings"; exit 1; }
 expect_grouped_once 3600
 
+# Everyone gets a middle name, spelled in several ways. One father in 50 has another in 1860.
+printf 'Pétur,Péturs,Peder\n' >> names
+awk -F, -v OFS=, '
+  BEGIN { split("Pétur P. Peder [PÉTUR?] ? Pétur", spelled, " ") }
+  NR > 1 {
+    middle = ($1 == 1860 && $5 ~ /^F([0-9]*[05])?0$/) ? "Páll" : spelled[($1 - 1830) / 5]
+    sub(" ", " " middle " ", $3)
+  }
+  { print }
+' census > with_middle_names
+mv with_middle_names census
+check 'Found 600 likely fused entries, 600 entries with other conflicts and 0 doubtful parents.'
+expect_grouped_once 3600
+
 # One entry that has fused 300 men, each of whom is in ten censuses.
 printf 'id,name,father,mother\nJ,Jón Jónsson,,\n' > register
 awk 'BEGIN {
@@ -72,6 +86,13 @@ awk 'BEGIN {
 check 'is probably 300 people.'
 expect_grouped_once 3000
 expect_true_citations
+
+# The same men, each with a middle name of his own, which keeps his ten lines together.
+awk -F, -v OFS=, 'NR > 1 { sub(" ", " M" substr($2, 6) "x ", $3) } { print }' census > with_middle_names
+mv with_middle_names census
+check 'is probably 300 people.'
+expect_grouped_once 3000
+[ "$(grep -c 'could also be' out)" -eq 0 ] || { echo "expected each line to fit one man"; exit 1; }
 
 # One man in 3,000 lines of one household, with a ruling on each name. Only the last age is a slip.
 awk 'BEGIN {
