@@ -91,3 +91,89 @@ Reported, but misleading:
 - **A period after s or d.** "Anna Jóns.dóttir" conflicts with Anna Jónsdóttir, and a mother "Anna Jóns. dóttir" is doubted for her sex.
 - **The ditto mark `-//-`** is taken as a label, with the result in bug 5.
 - **README.md's other limits** and the open question on "Th." each give the false doubt, offer or conflict that they describe.
+
+## 2027-01-08, a second look, of e39b168
+The code is the same as above, so bugs 1 to 5 still stand, and the numbers go on from them. All of this was seen in the built program, and rows are given as above.
+
+### What I tried
+- **The names file:** ditto marks, notes, placeholders, variants of two words and family names. Bug 6 is from these.
+- **Names as a transcriber types them:** titles, missing spaces, the last name first, footnotes, and words such as "his daughter". Bugs 7 and 8 are from these.
+- **The command line:** options that are repeated or malformed, files in the wrong order, a folder and a closed output. Bug 9 is from these.
+- **Who goes in which group:** 71,000 drawn splits with only ages in conflict, at tolerances of 0 to 3, against every other way to share them out. The number of people, the households kept, "born about", "could also be" and the place of a blank age were all right. Bug 10 was built by hand. In 18,000 more, each fused from two or three known lives with repeated censuses, none had too many people, and reversing the file never changed how many.
+- **Ancestors:** 30,000 entries with drawn parents, against a checker of my own. Just the 10,156 links that are on loops were doubted.
+- **Size:** 3,000 children under one household label take 2 s, and a split entry with 1,000 children 0.2 s.
+
+### Bugs, worst first
+**6. Ditto marks in the names file make two names one, and hide a conflict and a wrong father without a word.** `""""` is how a spreadsheet saves a `"`. `〃` does the same.
+
+    names      Jón,Jóns,Jon
+               """",,Joen
+               Sigurður,Sigurðar,Sigurd
+               """",,Sivert
+    register   F,Sivert Pálsson,,
+               A,Páll Joensen,F,
+    census     1850,Hóll,Joen Pálsson,30,F
+               1855,Hóll,Sivert Pálsson,35,F
+
+- Right: the run stops at line 3 of the names file, as it does for such a household. Or else the report is the one that comes with Jón and Sigurður written out: the two lines conflict, and Sivert is a doubtful father. She never listed Joen and Sivert as one name (rule 8), and README.md invites several rows for a name.
+- Got: nothing to report, and exit code 0. In turn, Joen Pálsson "isn't listed as a variant" of a register's Jón Pálsson.
+
+**7. A title before a name is taken for the first name, so a real father is doubted and two men pass as one.**
+
+    names      Jón,Jóns,
+    register   F,séra Jón Einarsson,,
+               A,Páll Jónsson,F,
+
+- Right: nothing to report. Jónsson is from the listed genitive of the father's first name (rule 6), and none of README.md's limits has a title in this place. NOTES.md does say that a name is compared by its first word.
+- Got: a doubtful father, since "the last name isn't from a recorded parent's first name".
+- Sr. Jón Briem (30 in 1850) and Sr. Páll Briem (35 in 1855) on one entry give nothing to report. And a child of Sr. Jón Einarsson who lives with Sr. Páll Pálsson "lives with a likelier" father.
+
+**8. An initial with no space after its period conflicts with its own name, and the real father is doubted.**
+
+    names      Jón,Jóns,
+    register   F,Jón Einarsson,,
+               A,Anna María Jónsdóttir,F,
+    census     1850,Hóll,Anna M.Jónsdóttir,30,A
+
+- Right: nothing to report, as with "Anna M. Jónsdóttir" (rules 6 and 12). README.md's limit is only for two initials that run together, and doesn't put a parent in doubt.
+- Got: the name isn't the register's, and Jón is a doubtful father.
+
+**9. Of two `--rulings` files, the first is dropped without a word.** The option is the usual "last one wins", but here that loses her rulings.
+
+    register   A,Jón Jónsson,,
+    census     1835,Hóll,Jón Jónsson,30,A
+    old.csv    age,A,1835,Hóll,45
+    new.csv    twice,A,1835,Hóll,
+
+- Right: `--rulings old.csv --rulings new.csv` is refused, or the ruling in old.csv is listed as matching nothing, as it is by itself (rule 10).
+- Got: "Applied 1 of 1 ruling", and exit code 0. A first file's rulings that do match aren't applied, and the file needn't even exist.
+
+**10. A household is parted though the same number of people would keep it, with only ages in conflict.** This is rare, and no drawn split had it. All six lines are Jón Jónsson's, on one entry.
+
+| Year | 1835 | 1840 | 1845 | 1850 | 1855 | 1860 |
+|-|-|-|-|-|-|-|
+| Household | Vík | Hóll | Hóll | Nes | Nes | Hóll |
+| Age | 35 | 38 | 42 | 46 | 50 | 53 |
+
+- Right: three people, of 1835-40, of 1845-55 and of 1860. That keeps Nes together, and Hóll has to be parted in any case. NOTES.md keeps a household together "unless that would take an extra person", and README.md allows for a grouping that parts fewer only when names or repeated censuses conflict too.
+- Got: three people, of 1835, of 1840-50 and of 1855-60. Both Hóll and Nes are parted.
+
+### For the owner to decide
+These follow the rules as they're written, but could hurt. I tried each.
+
+Passed over without a word:
+- **Every word in `variants` is a spelling.** `Anna,Önnu,Ane Marie` makes Marie agree with Anna, and `Jón,Jóns,Joen (not Jónas)` makes Jónas agree with Jón.
+- **A -son agrees with a -dóttir.** Sig. Jónsson and Sig. Jónsdóttir on one entry give nothing to report. Nor does one entry, Jón Briem, as both the father and the mother of a child.
+- **The last name first.** "Jónsson, Páll" agrees with "Jónsson, Einar", and the father isn't checked.
+- **A note that touches the ending.** "Anna Einarsdóttir[sic]" and "Anna Einarsdóttir¹" agree with Anna Jónsdóttir, and her father Jón passes.
+- **Meeting the wrong half of a split father counts as meeting him.** Páll, 3, is seen only with the 5-year-old of his father's two people, and lives with another Jón, 30. The split is reported, but Páll is shown under no one, and no likelier father is offered.
+- **No age, no limit.** A mother who's 70 in 1703 passes for a child with no age who's first seen in 1901. So does a mother with no age, first seen in 1901, for a child who's 70 in 1703.
+
+Reported, but misleading:
+- **A blank age takes a child to the wrong man.** Hóll has one Jón born in 1770 (seen in 1801 and 1816) and one born in 1815 (seen in 1840 and 1850). A blank age there in 1845 goes to the elder, marked as fitting both. But a baby of that census is then "probably" the 75-year-old's alone.
+- **A likelier father may be a brother or a woman.** Páll, 3, is offered Jón, 20, whom the register has as his father's son. Páll Helguson is offered Helga Briem.
+- **Words of kinship are read as last names.** The father Jón is doubted over "Anna Jónsd, dóttir hans", "Anna Jónsdóttur, dóttir bónda" and "Páll Briem fósturson".
+- **So is any last word in s. or d.** A father "Jón Briem cand." is doubted for his sex, and Jón Thorlacius over a son "Páll Thorlacius." with a final period.
+- **Listing a family name's spellings makes it a patronymic.** With `Stephensen,,Stefensen`, both parents of Magnús Stephensen, Ólafur and Sigríður Stephensen, are doubted. Without that row, neither is.
+- **A "?" or "-" counts as a genitive.** With `Örn,?,`, Örn is doubted over Páll Arnarson. With a blank, she's asked for the genitive.
+- **A hyphen joins two names.** Anna-María Jónsdóttir conflicts with Anna María Jónsdóttir.
