@@ -1432,3 +1432,73 @@ test "middle names that are listed as variants don't conflict" with scenarios {
 
   expect outcome.exit_code == 0
 }
+
+const lookalike_names: List<Text> = [
+  "Einar,Einars,",
+  "Jón,Jóns,",
+  "Halldór,Halldórs,Halld.",
+  "Jóhannes,Jóhannesar,Jóhs.",
+  "Steinn,Steins,",
+  "Samson,Samsonar,",
+  "Stefán,Stefáns,Stephen",
+  "Sigurður,Sigurðar,Sivert",
+]
+
+test "a middle name that ends like a patronymic isn't taken for it" with scenarios {
+  outcome = check(
+    names: lookalike_names,
+    register: [
+      "F,Einar Pálsson,,",
+      "A,Jón Halldór Einarsson,F,",
+      "B,Jón Jóhannes Einarsson,F,",
+      "C,Jón Steindór Einarsson,F,",
+      "D,Páll Samson Einarsson,F,",
+      "M,Guðrún Sivertsen Einarsdóttir,F,",
+      "K,Páll Briem,,M",
+      "G,Ólafur Einarss. Stephensen,F,",
+      "H,Pétur Einarsson Samson,F,",
+    ],
+    census: [
+      "1855,Hóll,Jón Halld. Einarsson,35,A",
+      "1855,Nes,Jón Jóhs. Einarsson,33,B",
+      "1855,Vík,Jón Steind. Einarss.,31,C",
+      "1855,Bakki,Páll S. Einarsson,29,D",
+      "1855,Gil,Ólafur Einarsson,27,G",
+      "1855,Hlíð,Pétur Einarsson,25,H",
+    ],
+  )
+
+  printed = """
+    Checked 9 entries against 6 census lines, with an age tolerance of 2 years.
+    Found 0 likely fused entries, 0 entries with other conflicts and 0 doubtful parents.
+    """
+  expect outcome == CommandResult { exit_code: 0, stdout: "{printed}\n" }
+}
+
+test "such a middle name hides no conflict between the real patronymics" with scenarios {
+  outcome = check(
+    names: lookalike_names,
+    register: ["F,Einar Pálsson,,", "D,Páll Samson Einarsson,F,"],
+    census: ["1850,Hóll,Páll Samson Einarsson,30,D", "1855,Hóll,Páll Samson Jónsson,35,D"],
+  )
+
+  printed = """
+    Checked 2 entries against 2 census lines, with an age tolerance of 2 years.
+    Found 0 likely fused entries, 1 entry with other conflicts and 1 doubtful parent.
+
+    OTHER CONFLICTS
+
+    Páll Samson Einarsson (D, register line 3) has sightings that don't fit.
+      census line 2  1850  Hóll  Páll Samson Einarsson  age 30
+      census line 3  1855  Hóll  Páll Samson Jónsson    age 35
+      Census lines 2 and 3 have names that aren't listed as variants.
+      The name on census line 3 isn't listed as a variant of the register's.
+
+    DOUBTFUL PARENTS
+
+    Páll Samson Einarsson (D, register line 3) has a doubtful father, Einar Pálsson (F, register line 2).
+      In the census, the last name isn't from a recorded parent's first name:
+        census line 3  1855  Hóll  Páll Samson Jónsson  age 35
+    """
+  expect outcome == CommandResult { exit_code: 1, stdout: "{printed}\n" }
+}
