@@ -278,3 +278,47 @@ test "middle names that share a variant stay different names" {
   expect middles_agree("Gunna", each("Guðrún", "Gunnhildur"), listed)
   expect not middles_agree("Guðrún", "Gunnhildur", listed)
 }
+
+// Some start of each of these ends like a patronymic, and here it seems to come from a listed name.
+const lookalikes: List<Text> = [
+  "Halldór", "Steindór", "Jónsteinn", "Samson", "Sivertsen", "Rósenberg",
+]
+
+fn lookalike_forms(middle: Str, variants: [Text]) -> NameForms {
+  others = ["Jón", "Einar", "Hallur", "Steinn", "Sam", "Sivert", "Rós"]
+  NameForms(others.map(other => Listing(other, [], [])) + [Listing(middle, variants, [])])
+}
+
+// The ways to end a patronymic that no family name shares.
+fn sure_endings() -> List<Text> {
+  endings + Written.all.filter(ending => not ending.needs_listing).map(ending => "{ending.text}")
+}
+
+test "a middle name, however it's shortened, doesn't hide a patronymic from a listed name" {
+  full = each(lookalikes)
+  letters = full.char_list()
+  short = List.filled_by(letters.size, at => letters[..=at].map(each => "{each}").join("") + ".")
+  listed = lookalike_forms(full, each(short, []))
+  for middle in short + [full] {
+    for last in sure_endings().map(ending => "Einars{ending}") {
+      plain = listed.read_name("Kim {last}") else panic("the name isn't blank")
+      written = "Kim {middle} {last}"
+      expected = Frozen.of(unicode.lower(middle.trim_suffix(".")))
+      expect listed.read_name(written) == Name { ..plain, written, middle: expected }
+    }
+  }
+}
+
+test "a patronymic stays one before any other word, even a listed name in -sen or -d" {
+  listed = lookalike_forms("Bjarnarson", [])
+  last = each("Einarss.", "Einarsd.", "Einarsen", "Bjarnarson")
+  later = each("Sivertsen", "Sivert sen", "Steind", "Arnarson", "Briem Jónsson", "cand.", "d. 1850")
+  expect listed.read_name("Kim {last} {later}")?.patronymic?.word == last.lower_ascii()
+}
+
+test "so does one that's written out and isn't listed, even before another" {
+  listed = lookalike_forms("Samson", [])
+  last = each("Einarsson", "Einarsdatter")
+  expect listed.read_name("Kim {last} {each("Jónsson", "Samson")}")?.patronymic?.word
+    == last.lower_ascii()
+}
