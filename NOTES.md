@@ -31,7 +31,7 @@ These rules, and those below, hold for the census lines as I've ruled them.
 - A spelling that's listed under two names matches both, and doesn't make them one name, even if it's the `name` of one of them.
 - A name is compared by its first word, its middle name and its patronymic. Family names aren't compared, and a name with no patronymic agrees with any patronymic.
 - In a middle name, even a period after s or d is ignored, also when it's looked up among the variants. A second word that's nothing but marks, as in "Jón ? Páll Einarsson", leaves the name with no middle name.
-- If several words of a name could be its patronymic, it's the first that comes from a listed name, or else the first of all. A -sen or a -d after another of them is a family name.
+- If several words of a name could be its patronymic, it's the first that comes from a listed name, or else the first of all. That leaves out a word that README.md says isn't the patronymic. A -sen or a -d after another of them is a family name.
 - A lone s or d isn't joined to a word that's already a patronymic from a listed name, as in "Jónsdóttur d. 1850", unless that makes another. In "Jón s dóttir", both endings are joined.
 - Jónson is the same as Jónsson. Whole last names may be listed as variants too, with any ending but a -d with no period.
 - A last name that's listed whole also fits a parent whose own regular genitive is listed with it, as Bjarnarson fits Björn when it's a variant of Björnsson.

@@ -373,12 +373,17 @@ fn read_middle_name(key: Str) -> Frozen<Text>? {
 }
 
 // A middle name such as Samson, a family name or a title such as "cand." may end like a patronymic.
-// So this takes the first that's from a listed name, or else the first of all, with its position.
+// So this passes over a likely middle name. Of the rest, it takes the first that's from a listed
+// name, or else the first of all, with its position.
 fn NameForms.find_patronymic(self, words: [Text], reading: Reading) -> (Size, Patronymic)? {
   var first: (Size, Patronymic)? = none
   for at, word in words {
     (stem, ending) = cut_ending(word) else continue
     if ending.reading is :loose and reading is :strict { continue }
+    if @begins_with_sure_patronymic(words[at + 1..]) and @may_be_middle_name(word, ending) {
+      continue
+    }
+
     is_listed = @stems.has(stem)
     if ending.ends_family_names and (first is not none or not is_listed) { continue }
     found = Patronymic { word, stem, sex: ending.sex }
@@ -387,6 +392,22 @@ fn NameForms.find_patronymic(self, words: [Text], reading: Reading) -> (Size, Pa
   }
 
   first
+}
+
+// Samson, Sivertsen and "Halld." may all seem to come from a listed name.
+fn NameForms.may_be_middle_name(self, word: Str, ending: Ending) -> Bool {
+  ending is :sen or word.ends_with(".") or @bare_spellings.has(typed.bare(word))
+}
+
+// A patronymic may be written as up to three words, as in "Jón s dóttir".
+fn NameForms.begins_with_sure_patronymic(self, words: [Text]) -> Bool {
+  first = words.first() else return false
+  @is_sure_patronymic(first) or @is_sure_patronymic(@join_lone_endings(words.first_items(3))[0])
+}
+
+// Whether the word comes from a listed name, and has an ending that no family name has.
+fn NameForms.is_sure_patronymic(self, word: Str) -> Bool {
+  cut_ending(word) is some((stem, ending)) and not ending.ends_family_names and @stems.has(stem)
 }
 
 // Makes one word of "Sigurðs son", of "Sigurðar d" and of "Jón s dóttir".

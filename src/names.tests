@@ -140,10 +140,14 @@ test "a patronymic gives the parent's name and the sex, however its ending is wr
 }
 
 test "a name that has a plain patronymic isn't read again" {
-  other = "Sigurðar{each(Written.all).text}"
+  ending = each(Written.all)
+  other = "Sigurðar{ending.text}"
   last = each("Jónsson", "Arnard.", "Joensen")
-  expect name(each("Kim {other} {last}", "Kim {last} {other}")).patronymic
-    == name("Kim {last}").patronymic
+  expect name("Kim {other} {last}").patronymic == name("Kim {last}").patronymic
+
+  // A word in -sen or a period isn't the patronymic here, unless a family name follows it.
+  real = if last == "Jónsson" or ending.needs_listing { last } else { other[..] }
+  expect name("Kim {last} {other}").patronymic == name("Kim {real}").patronymic
 }
 
 test "an ending isn't joined to the first name" {
@@ -227,8 +231,13 @@ test "a second word that ends like a patronymic is the middle name, unless it's 
   (written, middle) = each(("Guðmund.", "guðmund"), ("Samson", "samson"))
   expect middle_of("Kim {written} Jónsson") == middle
 
-  taken = name("Kim {written} {each("Arnarson", "Jóns son", "Jónsd")}")
-  expect taken.middle is none and taken.patronymic?.word == written.lower_ascii()
+  last = each("Arnarson", "Jóns son", "Jónsd")
+  found = name("Kim {written} {last}")
+  if written == "Guðmund." and last == "Jóns son" {
+    expect found.middle?.value == middle and found.patronymic?.stem == "jón"
+  } else {
+    expect found.middle is none and found.patronymic?.word == written.lower_ascii()
+  }
 }
 
 test "an initial after the middle name isn't part of it" {
