@@ -1502,3 +1502,50 @@ test "such a middle name hides no conflict between the real patronymics" with sc
     """
   expect outcome == CommandResult { exit_code: 1, stdout: "{printed}\n" }
 }
+
+test "a title isn't taken for the first name" with scenarios {
+  outcome = check(
+    names: ["Jón,Jóns,", "Einar,Einars,", "Sigurður,Sigurðar,"],
+    register: [
+      "F,séra Jón Einarsson,,",
+      "A,Páll Jónsson,F,",
+      "M,Guðrún María Sigurðardóttir,,",
+      "B,Sr. Jón Briem,,",
+    ],
+    census: [
+      "1850,Hóll,Jón Einarsson,40,F",
+      "1855,Hóll,[Hr.] SÍRA Jón Einarsson,45,F",
+      "1850,Hóll,Madama Guðrún M. Sigurðardóttir,35,M",
+      "1850,Nes,Sr. Jón Briem,30,B",
+      "1855,Nes,Sr. Páll Briem,35,B",
+    ],
+  )
+
+  printed = """
+    Checked 4 entries against 5 census lines, with an age tolerance of 2 years.
+    Found 0 likely fused entries, 1 entry with other conflicts and 0 doubtful parents.
+
+    OTHER CONFLICTS
+
+    Sr. Jón Briem (B, register line 5) has sightings that don't fit.
+      census line 5  1850  Nes  Sr. Jón Briem   age 30
+      census line 6  1855  Nes  Sr. Páll Briem  age 35
+      Census lines 5 and 6 have names that aren't listed as variants.
+      The name on census line 6 isn't listed as a variant of the register's.
+    """
+  expect outcome == CommandResult { exit_code: 1, stdout: "{printed}\n" }
+}
+
+test "a listed spelling isn't a title" with scenarios {
+  outcome = check(
+    names: ["Jón,Jóns,", "Sigurður,Sigurðar,Sr."],
+    register: ["F,Sr. Jónsson,,", "A,Páll Sigurðarson,F,"],
+    census: ["1850,Hóll,Sigurður Jónsson,40,F", "1855,Hóll,séra Sigurður Jónsson,45,F"],
+  )
+
+  printed = """
+    Checked 2 entries against 2 census lines, with an age tolerance of 2 years.
+    Found 0 likely fused entries, 0 entries with other conflicts and 0 doubtful parents.
+    """
+  expect outcome == CommandResult { exit_code: 0, stdout: "{printed}\n" }
+}
