@@ -62,9 +62,19 @@ pub table Home | text: Str | place: Int {
   bakki        | "Bakki"   | 2
 }
 
-pub data FullName { first: First, middle: Middle = :nothing, last: Last }
+// `words` are what a name ruling has to match.
+pub table Title | text: Str     | words: Str {
+  nothing       | ""            | ""
+  sera          | "séra "       | "séra"
+  short         | "Sr. "        | "sr"
+  capitals      | "SR "         | "sr"
+  madam         | "Mad. "       | "mad"
+  two           | "[Hr.] Síra " | "hr síra"
+}
 
-pub fn FullName.written(self) -> Text { "{@first.text}{@middle.text}{@last.text}" }
+pub data FullName { title: Title = :nothing, first: First, middle: Middle = :nothing, last: Last }
+
+pub fn FullName.written(self) -> Text { "{@title.text}{@first.text}{@middle.text}{@last.text}" }
 
 // Entries are referred to by their positions in the register.
 pub data Person {
@@ -107,8 +117,8 @@ pub data Sample {
   rulings_file: Text = "",
 }
 
-// A seed gives the same farm with middle names as without.
-pub fn Sample.new(seed: u64, has_middle_names: Bool = false) -> Sample {
+// A seed gives the same farm with middle names or titles as without.
+pub fn Sample.new(seed: u64, has_middle_names: Bool = false, has_titles: Bool = false) -> Sample {
   var rng = random.new(seed)
   count = 1 + rng.below(5)
   var people = List<Person>(), census = List<Seen>()
@@ -124,6 +134,7 @@ pub fn Sample.new(seed: u64, has_middle_names: Bool = false) -> Sample {
 
   for _ in 0..rng.below(15) { census.push(draw_seen(edit rng, people)) }
   if has_middle_names { draw_middle_names(seed, edit people, edit census) }
+  if has_titles { draw_titles(seed, edit people, edit census) }
 
   register = lay_out(edit rng, "id,name,father,mother", people.map(register_row))
   for at, line in register.lines { people[at].line = line }
@@ -144,6 +155,12 @@ fn draw_middle_names(seed: u64, edit people: List<Person>, edit census: List<See
   var rng = random.new(seed +% 1)
   for edit person in people { person.name.middle = pick(edit rng, Middle.all) }
   for edit seen in census { seen.name.middle = pick(edit rng, Middle.all) }
+}
+
+fn draw_titles(seed: u64, edit people: List<Person>, edit census: List<Seen>) {
+  var rng = random.new(seed +% 2)
+  for edit person in people { person.name.title = pick(edit rng, Title.all) }
+  for edit seen in census { seen.name.title = pick(edit rng, Title.all) }
 }
 
 // Adds rulings, most of which are about a real line or parent, or miss it by one cell.

@@ -372,6 +372,16 @@ test "a drawn farm's report is the model's, with middle names" (seed: u64) with 
   })
 }
 
+// The model looks at a title only to print a name, or to match a ruling on it.
+test "a drawn farm's report is the model's, with titles" (seed: u64, has_middle_names: Bool)
+    with scenarios {
+  farm = Sample(seed, has_middle_names, has_titles: true)
+  with_example(() => {
+    _ = check_sample(farm)
+    _ = check_sample(farm.with_rulings(seed))
+  })
+}
+
 // Returns the id of the child and of the parent in each doubt.
 fn doubted_ids(printed: Str) -> List<Text> {
   printed.lines()

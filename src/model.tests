@@ -67,7 +67,10 @@ fn matches_line(ruling: Ruled, seen: Seen) -> Bool {
 }
 
 fn have_same_words(a: FullName, b: FullName) -> Bool {
-  a.first == b.first and a.middle.letters == b.middle.letters and a.last == b.last
+  a.title.words == b.title.words
+    and a.first == b.first
+    and a.middle.letters == b.middle.letters
+    and a.last == b.last
 }
 
 fn matches_parent(ruling: Ruled, child: Person) -> Bool {

@@ -331,3 +331,45 @@ test "so does one that's written out and isn't listed, even before another" {
   expect listed.read_name("Kim {last} {each("Jónsson", "Samson")}")?.patronymic?.word
     == last.lower_ascii()
 }
+
+const every_title: List<Text> = [
+  "séra", "síra", "sr", "herra", "hr", "frú", "madama", "madame", "mad",
+]
+
+test "titles change nothing about a name but how it's printed" {
+  title = each(every_title)
+  marked = each(
+    title,
+    "{unicode.upper(title)}.",
+    "[{unicode.nfd(title)}.?]",
+    "{title},",
+    "Hr. {title} {title}",
+  )
+
+  plain = each(
+    "Jón",
+    "Jón Briem",
+    "Anna M. Jónsdóttir",
+    "Páll Jóns son",
+    "Jóns son",
+    "Jónsson",
+    "? Jónsson",
+    "Séra",
+  )
+  written = "{marked} {plain}"
+  expect name(written) == Name { ..name(plain), written }
+}
+
+test "a title is one only at the start of a name, and not as its last word or a listed spelling" {
+  title = each(every_title)
+  expect name(title).first == title and middle_of("Jón {title} Jónsson") == title
+
+  listed = NameForms([each(Listing(title, [], []), Listing("Sigurður", [title], []))])
+  other = if title == "hr" { "Sr." } else { "Hr." }
+  expect listed.read_name("{each("", other)} {title} Jón Jónsson")?.first == title
+}
+
+test "any other title is taken for the first name" {
+  title = each("sera", "fru", "dr", "madam", "síraj")
+  expect name("{title} Jón Jónsson").first == title
+}
