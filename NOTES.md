@@ -18,6 +18,7 @@
 11. Ruling on a possible slip's age always ends that split.
 12. A middle name never conflicts with its own initial, or with a name that has none.
 13. Comparing middle names never changes which parents are doubted.
+14. Putting one of README.md's titles before a name never changes what's found, unless I've listed it as a spelling or a name ruling names that line.
 
 These rules, and those below, hold for the census lines as I've ruled them.
 
@@ -29,7 +30,8 @@ These rules, and those below, hold for the census lines as I've ruled them.
 - Names and households are compared without regard to case. Accents count, so Arni has to be listed to match Árni. Ids must match exactly.
 - Punctuation in a name is ignored, as in "[Jónsson?]" or "Jónsson, yngri", but for a period after s or d. Unseen characters such as a soft hyphen are ignored in names and households.
 - A spelling that's listed under two names matches both, and doesn't make them one name, even if it's the `name` of one of them.
-- A name is compared by its first word, its middle name and its patronymic. Family names aren't compared, and a name with no patronymic agrees with any patronymic.
+- A title is looked up among the spellings as a first name is, so a period after s or d counts there: with only "Mad." listed, "Mad" is still a title.
+- A name is compared by its first word after any titles, its middle name and its patronymic. Family names aren't compared, and a name with no patronymic agrees with any patronymic.
 - In a middle name, even a period after s or d is ignored, also when it's looked up among the variants. A second word that's nothing but marks, as in "Jón ? Páll Einarsson", leaves the name with no middle name.
 - If several words of a name could be its patronymic, it's the first that comes from a listed name, or else the first of all. That leaves out a word that README.md says isn't the patronymic. A -sen or a -d after another of them is a family name.
 - A lone s or d isn't joined to a word that's already a patronymic from a listed name, as in "Jónsdóttur d. 1850", unless that makes another. In "Jón s dóttir", both endings are joined.

@@ -355,15 +355,29 @@ fn stem_of(key: Str) -> Text {
   key.trim_end_chars("s")
 }
 
-// Returns none if the name is blank. Further middle names, and all that follows the patronymic, are
-// kept only in `written`.
+// Returns none if the name is blank. Titles, further middle names and all that follows the
+// patronymic are kept only in `written`.
 pub fn NameForms.read_name(self, written: Str) -> Name? {
-  keys = typed.words(written).map(typed.key)
+  words = typed.words(written).map(typed.key)
+  keys = @without_titles(words)
   first = try keys.first()
   found = @find_patronymic(keys[1..], :strict)
     else @find_patronymic(@join_lone_endings(keys[1..]), :loose)
   middle = if found is some((at, _)) and at > 0 { read_middle_name(keys[1]) } else { none }
   Name { written: unicode.words(written).join(" "), first, middle, patronymic: found?.1 }
+}
+
+const titles: List<Text> = ["séra", "síra", "sr", "herra", "hr", "frú", "madama", "madame", "mad"]
+
+// A name's last word is never a title.
+fn NameForms.without_titles(self, keys: [Text]) -> [Text] {
+  var rest = keys
+  while rest.size > 1 and @is_title(rest[0]) { rest = rest[1..] }
+  rest
+}
+
+fn NameForms.is_title(self, key: Str) -> Bool {
+  not @spellings.has(key) and titles.has(typed.bare(key))
 }
 
 // A word that's nothing but marks, such as "?", says nothing about the name.
