@@ -1559,3 +1559,41 @@ test "a listed spelling isn't a title" with scenarios {
     """
   expect outcome == CommandResult { exit_code: 0, stdout: "{printed}\n" }
 }
+
+test "listing a short form hides no wrong father" with scenarios {
+  outcome = check(
+    names: ["Hallur,Halls,", "Halldór,Halldórs,Halld.", "Björn,Björns,Bjarnard."],
+    register: [
+      "F,Halldór Pálsson,,",
+      "A,Jón Hallsson,F,",
+      "B,Björn Briem,,",
+      "C,Anna Bjarnardóttir,B,",
+    ],
+    census: [
+      "1850,Hóll,Jón Hallsson,30,A",
+      "1855,Hóll,Jón Halldórsson,35,A",
+      "1850,Nes,Halld. Pálsson,60,F",
+    ],
+  )
+
+  printed = """
+    Checked 4 entries against 3 census lines, with an age tolerance of 2 years.
+    Found 0 likely fused entries, 1 entry with other conflicts and 1 doubtful parent.
+
+    OTHER CONFLICTS
+
+    Jón Hallsson (A, register line 3) has sightings that don't fit.
+      census line 2  1850  Hóll  Jón Hallsson     age 30
+      census line 3  1855  Hóll  Jón Halldórsson  age 35
+      Census lines 2 and 3 have names that aren't listed as variants.
+      The name on census line 3 isn't listed as a variant of the register's.
+
+    DOUBTFUL PARENTS
+
+    Jón Hallsson (A, register line 3) has a doubtful father, Halldór Pálsson (F, register line 2).
+      In the register, the last name isn't from a recorded parent's first name.
+      In the census, the last name isn't from a recorded parent's first name:
+        census line 2  1850  Hóll  Jón Hallsson  age 30
+    """
+  expect outcome == CommandResult { exit_code: 1, stdout: "{printed}\n" }
+}
