@@ -200,8 +200,15 @@ spec fn gives_genitive(row: Listing, stem: Str) -> Bool {
 
 spec fn lists_whole(row: Listing, stem: Str) -> Bool {
   opaque
-  (any spelling in row.spellings { has_stem(spelling, stem) })
-    or any genitive in row.genitives { has_stem(genitive, stem) }
+  (any spelling in row.spellings {
+    has_stem(spelling, stem) and not shortens(spelling, row.name)
+  }) or any genitive in row.genitives { has_stem(genitive, stem) }
+}
+
+// Whether a variant is just the start of its name, and perhaps a period.
+spec fn shortens(variant: Str, name: Str) -> Bool {
+  letters = if variant.ends_with(".") { variant.bytes[..variant.size - 1] } else { variant.bytes }
+  variant != name and name.bytes.starts_with(letters)
 }
 
 // A whole last name may be listed in place of a spelling or a genitive. Sigurd isn't one.

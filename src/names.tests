@@ -293,9 +293,16 @@ const lookalikes: List<Text> = [
   "Halldór", "Steindór", "Jónsteinn", "Samson", "Sivertsen", "Rósenberg",
 ]
 
-fn lookalike_forms(middle: Str, variants: [Text]) -> NameForms {
-  others = ["Jón", "Einar", "Hallur", "Steinn", "Sam", "Sivert", "Rós"]
-  NameForms(others.map(other => Listing(other, [], [])) + [Listing(middle, variants, [])])
+const short_names: List<Text> = ["Jón", "Einar", "Hallur", "Steinn", "Sam", "Sivert", "Rós"]
+
+fn lookalike_forms(full: Str, variants: [Text]) -> NameForms {
+  NameForms(short_names.map(other => Listing(other, [], [])) + [Listing(full, variants, [])])
+}
+
+// Returns every start of the name, with a period after it.
+fn short_forms(full: Str) -> List<Text> {
+  letters = full.char_list()
+  List.filled_by(letters.size, at => letters[..=at].map(each => "{each}").join("") + ".")
 }
 
 // The ways to end a patronymic that no family name shares.
@@ -305,8 +312,7 @@ fn sure_endings() -> List<Text> {
 
 test "a middle name, however it's shortened, doesn't hide a patronymic from a listed name" {
   full = each(lookalikes)
-  letters = full.char_list()
-  short = List.filled_by(letters.size, at => letters[..=at].map(each => "{each}").join("") + ".")
+  short = short_forms(full)
   listed = lookalike_forms(full, each(short, []))
   for middle in short + [full] {
     for last in sure_endings().map(ending => "Einars{ending}") {
@@ -372,4 +378,35 @@ test "a title is one only at the start of a name, and not as its last word or a 
 test "any other title is taken for the first name" {
   title = each("sera", "fru", "dr", "madam", "síraj")
   expect name("{title} Jón Jónsson").first == title
+}
+
+test "listing a short form that ends like a patronymic changes nothing about last names" {
+  full = each(lookalikes)
+  short = short_forms(full).filter(form => cut_ending(typed.key(form)) is not none)
+  (plain, listed) = (lookalike_forms(full, []), lookalike_forms(full, short))
+  expect short.size > 0
+  expect short.all(form => listed.agree(name(form), name(full)))
+
+  genitives = ["Jóns", "Einars", "Halls", "Steins", "Sams", "Siverts", "Rós", "{full}s"]
+  for child in genitives.map(genitive => name("Páll {genitive}son")) {
+    last = child.patronymic else panic("that's a patronymic")
+    for parent in (short_names + [full]).map(first => name(first)) {
+      expect listed.derives(last, parent) == plain.derives(last, parent)
+    }
+
+    for other in genitives.map(genitive => name("Páll {genitive}dóttir")) {
+      expect listed.agree(child, other) == plain.agree(child, other)
+    }
+  }
+}
+
+test "a shortened last name that's listed whole fits, even as the name of its row" {
+  row = each(
+    Listing("Björn", ["Bjarnard."], []),
+    Listing("Björn", ["Bjarnars."], []),
+    Listing("Bjarnard.", ["Björnsdóttir"], []),
+    Listing("Bjarnardóttir", ["Bjarnard.", "Björnsd."], []),
+  )
+
+  expect fits([row], "Bjarnardóttir", "Björn")
 }
