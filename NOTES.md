@@ -3,6 +3,7 @@
 ## Open questions
 - **Do middle names that are listed as variants agree?** We take it that they do. The ticket has two middle names conflict unless one is the start of the other, but rule 3 outranks it. So with Maria listed under María, Anna Maria Jónsdóttir agrees with Anna María Jónsdóttir.
 - **Should the start of a variant agree too?** We take it that it shouldn't, since neither the ticket nor rule 3 says so. So with Thordur listed under Þórður, the middle name "Th." conflicts with Þórður until Th is listed there too.
+- **Is the start of a variant a short form too?** We take it that only the start of the row's `name` is, as the ticket words it. So with "Thord." and Thordur listed under Þórður, "Thord." is still a whole last name, and Þórður passes as the father of Páll Thorsson.
 
 ## Rules that must always hold
 1. An entry is split when two of its sightings' ages conflict beyond my tolerance, and never otherwise.
@@ -35,7 +36,7 @@ These rules, and those below, hold for the census lines as I've ruled them.
 - In a middle name, even a period after s or d is ignored, also when it's looked up among the variants. A second word that's nothing but marks, as in "Jón ? Páll Einarsson", leaves the name with no middle name.
 - If several words of a name could be its patronymic, it's the first that comes from a listed name, or else the first of all. That leaves out a word that README.md says isn't the patronymic. A -sen or a -d after another of them is a family name.
 - A lone s or d isn't joined to a word that's already a patronymic from a listed name, as in "Jónsdóttur d. 1850", unless that makes another. In "Jón s dóttir", both endings are joined.
-- Jónson is the same as Jónsson. Whole last names may be listed as variants too, with any ending but a -d with no period.
+- Jónson is the same as Jónsson. Whole last names may be listed as variants too, with any ending but a -d with no period. Since a period counts only after s or d, "Rósen" is as much a short form of Rósenberg as "Rósen." is, and neither is a whole last name.
 - A last name that's listed whole also fits a parent whose own regular genitive is listed with it, as Bjarnarson fits Björn when it's a variant of Björnsson.
 - A last name counts only against a father. It's left unchecked if the names file has neither his genitive nor the name that it comes from.
 - A father is 15 to 80 at a birth, and a mother 15 to 50, give or take the tolerance. If both have an age on record, the parent is doubted when no pair of their ages fits.

@@ -331,7 +331,14 @@ fn genitive_stems(name: Listing) -> List<Text> {
 fn whole_stems(name: Listing) -> List<Text> {
   claim every stem: Text { result.has(stem) == lists_whole(name, stem) }
 
-  (name.spellings.keys() + name.genitives.keys()).filter_map(key => stem_if_whole(key))
+  spellings = name.spellings.keys().filter(key => not is_short_form(key, name.name))
+  (spellings + name.genitives.keys()).filter_map(key => stem_if_whole(key))
+}
+
+// Under Halldór, "Halld." isn't Hallur's daughter. A key keeps a period only after s or d, so
+// "Rósen." comes without one.
+fn is_short_form(key: Str, name: Str) -> Bool {
+  key != name and name.starts_with(key.trim_suffix("."))
 }
 
 // Returns none unless the listed word is a whole last name. Many first names end in -d.
