@@ -1597,3 +1597,30 @@ test "listing a short form hides no wrong father" with scenarios {
     """
   expect outcome == CommandResult { exit_code: 1, stdout: "{printed}\n" }
 }
+
+test "a ditto mark as a name in the names file stops the run" with scenarios {
+  outcome = check(
+    names: ["Jón,Jóns,Jon", `"""",,Joen`, "Sigurður,Sigurðar,Sigurd", `"""",,Sivert`],
+    register: ["F,Sivert Pálsson,,", "A,Páll Joensen,F,"],
+    census: ["1850,Hóll,Joen Pálsson,30,F", "1855,Hóll,Sivert Pálsson,35,F"],
+  )
+
+  expect outcome
+    == refusal("names:3: the name has no letter in it (write out what a ditto mark stands for)")
+}
+
+test "so does one in a household that's typed as two apostrophes" with scenarios {
+  outcome = check(
+    names: ["Jón,Jóns,"],
+    register: ["F,Jón Pálsson,,", "C,Páll Jónsson,F,"],
+    census: [
+      "1850,Hóll,Anna Briem,40,",
+      "1850,’’,Páll Jónsson,5,C",
+      "1850,Nes,Þóra Briem,40,",
+      "1850,’’,Jón Einarsson,40,",
+    ],
+  )
+
+  expect outcome
+    == refusal("census:3: the household is a ditto mark (write out what it stands for)")
+}
