@@ -24,6 +24,39 @@ test "a listed name is one word" {
   }
 }
 
+fn chars_that_are(property: Str) -> List<Char> {
+  ranges = unicode.property_ranges(property) else panic("that's a property")
+  var found = List<Char>()
+  for range in ranges.chunks(2) {
+    for code in range[0]..=range[1] {
+      found.push(Char.of(u32(code)) else panic("that's a character"))
+    }
+  }
+
+  found
+}
+
+// Returns the line at which a names file is refused, if two of its rows have this name.
+fn line_refused(cell: Str) -> Size? {
+  quoted = "\"{cell.replace(`"`, `""`)}\""
+  rows = "Jón,Jóns,\n{quoted},,Joen\nSigurður,,\n{quoted},,Sivert\n"
+  _ = read_name_forms("name,genitive,variants\n{rows}") catch mistake { return mistake.line }
+  none
+}
+
+// Unicode files some marks under the letters, as Lm. One is U+02BA, which looks like a quote mark.
+test "no mark of any kind, or run of marks, is a name in the names file" {
+  marks = chars_that_are(each("P", "S", "N", "M", "Lm", "Cf", "Default_Ignorable_Code_Point"))
+  shape = each("#", "##", "-#-", "— # —")
+  expect marks.filter(mark => line_refused(shape.replace("#", "{mark}")) != 3) == []
+}
+
+test "any letter is a name there, even with marks around it" {
+  letters = chars_that_are(each("Lu", "Ll"))
+  shape = each("#", "[#.?]")
+  expect letters.filter(letter => line_refused(shape.replace("#", "{letter}")) is not none) == []
+}
+
 test "a parent may come later in the register, but has to be there" {
   entries = read_register("{register_header}1,Jón,2,\n2,Magnús,,\n", forms())
   expect entries["1"].father == "2" and entries["1"].mother is none
@@ -202,7 +235,7 @@ test "a ditto mark that a spreadsheet saved isn't a household" {
 }
 
 test "a household with a quote in it is refused just if it has no letter or digit" {
-  mark = each(`"`, "''", "\u{3003}", "„", "“", "”", "»")
+  mark = each(chars_that_are("Quotation_Mark").map(quote => "{quote}") + ["''", "\u{3003}"])
   around = each("", "-", "— ")
   label = each("", "Á", "7")
   cell = "{around}{mark}{label}{around}".replace(`"`, `""`)
