@@ -20,6 +20,7 @@
 12. A middle name never conflicts with its own initial, or with a name that has none.
 13. Comparing middle names never changes which parents are doubted.
 14. Putting one of README.md's titles before a name never changes what's found, unless I've listed it as a spelling or a name ruling names that line.
+15. A mark in place of a name never joins two rows of the names file.
 
 These rules, and those below, hold for the census lines as I've ruled them.
 
@@ -47,6 +48,7 @@ These rules, and those below, hold for the census lines as I've ruled them.
 - In those two rules, a blank age is taken from that person's other sightings. There, someone with no age on record may be anyone's parent, and may be the child of anyone who was old enough by that census, but isn't taken to be under 15.
 - A year is from 1000 to 9999, and an age or a tolerance from 0 to 150. The first mistake in a file stops the run, and so do two columns of one name, even ignored ones, and an id that isn't in the register, unless it's in a ruling. Rows with nothing in them are passed over, however many cells they have.
 - Stray quotes in several columns may leave no one cell with a whole row's separators. So a row, or the header, also stops the run if two of its lines would each be exactly one whole row without the quotes.
+- In the names file's `name` column, Unicode's modifier letters count as marks, since several look like a quote mark.
 - A household that has a quote mark and no letter or digit is a ditto mark, and stops the run. One written "do." is taken as a label.
 - An age that's been ruled a slip isn't one of the three written ages that a possible slip needs. The sighting that shares a possible slip's household label may be from any census, and may have no age.
 - A `name` ruling is matched against the whole name, word by word, middle names too. It ignores all punctuation, even a period after s or d.

@@ -11,16 +11,26 @@ import ./typed
 pub fn read_name_forms(text: Str) -> NameForms {
   var rows = List<Listing>()
   sheet.each_row(text, ["name", "genitive", "variants"], row => {
-    name = typed.words(row.filled_cell("name"))
-
-    // Otherwise "Anna María" would make Anna and María one name.
-    if name.size != 1 { fail row.mistake("the name must be one word") }
+    name = read_listed_name(row)
     variants = typed.words(row.cell("variants") else "")
     genitives = typed.words(row.cell("genitive") else "")
-    rows.push(Listing(name[0], variants, genitives))
+    rows.push(Listing(name, variants, genitives))
   })
 
   NameForms(rows)
+}
+
+fn read_listed_name(row: Row) -> Text {
+  words = typed.words(row.filled_cell("name"))
+
+  // A mark would make one name of all the rows that have it.
+  if not words.any(typed.has_letter) {
+    fail row.mistake("the name has no letter in it (write out what a ditto mark stands for)")
+  }
+
+  // Otherwise "Anna María" would make Anna and María one name.
+  [name] = words else fail row.mistake("the name must be one word")
+  name
 }
 
 // Returns the entries by their ids. Every parent that they name is among them.
@@ -136,8 +146,8 @@ fn read_household(row: Row) -> Household {
 }
 
 fn is_ditto_mark(cell: Str) -> Bool {
-  cell.chars.any(each => each is '"' | '\'' | '\u{3003}' | '„' | '“' | '”' | '»')
-    and not cell.chars.any(each => unicode.is_letter(each) or unicode.is_digit(each))
+  not cell.chars.any(each => unicode.is_letter(each) or unicode.is_digit(each))
+    and cell.chars.any(each => each == '\u{3003}' or typed.is_quote_mark(each))
 }
 
 fn read_name(row: Row, forms: NameForms) -> Name {

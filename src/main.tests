@@ -439,6 +439,7 @@ test "ruling on any possible slip of a drawn entry leaves nothing to report" wit
 // A bad row. The # in its message stands for the line of the file's first row.
 table Slip       | file: Str  | row: Str                   | message: Str {
   two_words      | "names"    | "Anna María,,"             | "the name must be one word"
+  no_letter      | "names"    | "»,,Joen"                  | "the name has no letter in it (write out what a ditto mark stands for)"
   no_name        | "names"    | ",Jóns,"                   | "the name is blank"
   only_variant   | "names"    | ",,Joen"                   | "the name is blank"
   no_id          | "register" | ",Jón,,"                   | "the id is blank"
