@@ -1625,3 +1625,24 @@ test "so does one in a household that's typed as two apostrophes" with scenarios
   expect outcome
     == refusal("census:3: the household is a ditto mark (write out what it stands for)")
 }
+
+test "two rulings files stop the run" with scenarios {
+  with_example(() => {
+    write_file("old.csv", "{rulings_header}\nage,J,1835,Hóll,45\n")
+    write_file("new.csv", "{rulings_header}\ntwice,J,1835,Hóll,\n")
+    options =
+      each("--rulings old.csv --rulings new.csv", "--rulings=old.csv -t 3 --rulings old.csv")
+    outcome = check_jon("1835,Hóll,Jón Jónsson,30,J\n", options)
+    expect outcome.exit_code == 2 and outcome.stdout == ""
+    expect outcome.stderr.contains("--rulings was given twice")
+  })
+}
+
+test "so do two tolerances, by either of the option's names" with scenarios {
+  with_example(() => {
+    (first, second) = (each("-t", "--tolerance"), each("-t", "--tolerance"))
+    outcome = run_command("{first} 2 {files} {second} {each(2, 3)}")
+    expect outcome.exit_code == 2 and outcome.stdout == ""
+    expect outcome.stderr.contains("{second} was given twice")
+  })
+}
