@@ -15,7 +15,7 @@
 7. Every census line that's cited is the line of that number in my file, and no row is skipped silently, wherever I've typed a quote mark.
 8. A last name never fits a parent by a genitive that only another name has.
 9. A ruling settles only what it names. Anything else that's wrong with that entry is still reported.
-10. Every ruling is either applied or listed as matching nothing.
+10. Every ruling in every file that I name is either applied or listed as matching nothing, or else the run stops.
 11. Ruling on a possible slip's age always ends that split.
 12. A middle name never conflicts with its own initial, or with a name that has none.
 13. Comparing middle names never changes which parents are doubted.

@@ -69,7 +69,7 @@ fn run(options: Options) -> Exit {
 }
 
 fn main() -> u8 {
-  options = cli.read<Options>("namesakes") catch e { return cli.report(e) }
+  options = cli.read<Options>("namesakes", reject_repeats: true) catch e { return cli.report(e) }
   exit = run(options) catch failure {
     return io.report(failure.exit.code, "namesakes: {system.unquoted_line(failure.message)}")
   }

@@ -1632,17 +1632,15 @@ test "two rulings files stop the run" with scenarios {
     write_file("new.csv", "{rulings_header}\ntwice,J,1835,Hóll,\n")
     options =
       each("--rulings old.csv --rulings new.csv", "--rulings=old.csv -t 3 --rulings old.csv")
-    outcome = check_jon("1835,Hóll,Jón Jónsson,30,J\n", options)
-    expect outcome.exit_code == 2 and outcome.stdout == ""
-    expect outcome.stderr.contains("--rulings was given twice")
+    expect check_jon("1835,Hóll,Jón Jónsson,30,J\n", options)
+      == refusal("--rulings was given twice (see --help)")
   })
 }
 
 test "so do two tolerances, by either of the option's names" with scenarios {
   with_example(() => {
     (first, second) = (each("-t", "--tolerance"), each("-t", "--tolerance"))
-    outcome = run_command("{first} 2 {files} {second} {each(2, 3)}")
-    expect outcome.exit_code == 2 and outcome.stdout == ""
-    expect outcome.stderr.contains("{second} was given twice")
+    expect run_command("{first} 2 {files} {second} {each(2, 3)}")
+      == refusal("--tolerance was given twice (see --help)")
   })
 }
