@@ -1,8 +1,6 @@
 # Notes
 
 ## Open questions
-- **Do middle names that are listed as variants agree?** We take it that they do. The ticket has two middle names conflict unless one is the start of the other, but rule 3 outranks it. So with Maria listed under María, Anna Maria Jónsdóttir agrees with Anna María Jónsdóttir.
-- **Should the start of a variant agree too?** We take it that it shouldn't, since neither the ticket nor rule 3 says so. So with Thordur listed under Þórður, the middle name "Th." conflicts with Þórður until Th is listed there too.
 - **Is the start of a variant a short form too?** We take it that only the start of the row's `name` is, as the ticket words it. So with "Thord." and Thordur listed under Þórður, "Thord." is still a whole last name, and Þórður passes as the father of Páll Thorsson.
 
 ## Rules that must always hold

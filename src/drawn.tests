@@ -12,6 +12,16 @@ const name_rows: List<Text> = [
   "Björnar,Björnars,",
 ]
 
+// The spellings that those rows list for a name.
+pub table spellings_of(root: Root) -> Str {
+  :jon      => "jón joen"
+  :sigurdur => "sigurður sivert"
+  :bjorn    => "björn biørn"
+  :bjornar  => "björnar"
+  :gudrun   => "guðrún"
+  :orn      => ""
+}
+
 pub table First | text: Str  | root: Root {
   jon           | "Jón"      | :jon
   joen          | "JOEN"     | :jon

@@ -1644,3 +1644,33 @@ test "so do two tolerances, by either of the option's names" with scenarios {
       == refusal("--tolerance was given twice (see --help)")
   })
 }
+
+test "a listed middle name doesn't conflict with the start of another spelling" with scenarios {
+  outcome = check(
+    names: ["Jón,Jóns,", "Þórður,Þórðar,Thordur", "Kristín,Kristínar,Christine"],
+    register: [
+      "A,Jón Þórður Jónsson,,",
+      "B,Páll Þ. Jónsson,,",
+      "C,Anna Kristín Jónsdóttir,,",
+      "D,Einar Th. Jónsson,,",
+    ],
+    census: [
+      "1850,Hóll,Jón Th. Jónsson,30,A",
+      "1850,Nes,Páll Thordur Jónsson,28,B",
+      "1850,Vík,Anna Chr. Jónsdóttir,26,C",
+      "1850,Gil,Einar Þorkell Jónsson,24,D",
+    ],
+  )
+
+  printed = """
+    Checked 4 entries against 4 census lines, with an age tolerance of 2 years.
+    Found 0 likely fused entries, 1 entry with other conflicts and 0 doubtful parents.
+
+    OTHER CONFLICTS
+
+    Einar Th. Jónsson (D, register line 5) has sightings that don't fit.
+      census line 5  1850  Gil  Einar Þorkell Jónsson  age 24
+      The name on census line 5 isn't listed as a variant of the register's.
+    """
+  expect outcome == CommandResult { exit_code: 1, stdout: "{printed}\n" }
+}

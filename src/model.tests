@@ -1,7 +1,7 @@
 // A slow model of the report, written from SPEC.md, NOTES.md and README.md. It sees only a drawn
 // farm and what was printed, and uses none of the program's code. Where the rules leave a choice,
 // as between two groupings, it checks the program's choice.
-import ./drawn { FullName, Person, Ruled, Sample, Seen }
+import ./drawn { FullName, Middle, Person, Ruled, Sample, Seen }
 
 type Lines = List<Text>
 
@@ -144,7 +144,13 @@ fn middle_names_agree(a: FullName, b: FullName) -> Bool {
   if a.last.root is none or b.last.root is none { return true }
   (ours, theirs) = (a.middle.letters.char_list(), b.middle.letters.char_list())
   ours.first_items(theirs.size) == theirs.first_items(ours.size)
-    or (a.middle.root is not none and a.middle.root == b.middle.root)
+    or starts_a_spelling(a.middle, b.middle)
+    or starts_a_spelling(b.middle, a.middle)
+}
+
+fn starts_a_spelling(short: Middle, full: Middle) -> Bool {
+  root = full.root else return false
+  drawn.spellings_of(root).words().any(spelling => spelling.starts_with(short.letters))
 }
 
 // Returns the years in which a sighting allows the birth.

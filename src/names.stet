@@ -480,13 +480,15 @@ fn cut_ending(word: Str) -> (Text, Ending)? {
 }
 
 // Whether each part that both names have is spelled alike, or listed as variants of one name.
-// The start of a middle name counts as a variant of it.
+// The start of a middle name, or of a spelling that it's listed with, counts as a variant of it.
 pub spec fn NameForms.differ_only_by_variants(self, a: Name, b: Name) -> Bool {
   (a.first == b.first or @spellings.are_listed_together(a.first, b.first))
     and (if a.middle is some(ours) and b.middle is some(theirs) {
       shared = min(ours.size, theirs.size)
       ours.bytes[..shared] == theirs.bytes[..shared]
         or @bare_spellings.are_listed_together(ours, theirs)
+        or @bare_spellings.is_listed_with_start(ours, theirs)
+        or @bare_spellings.is_listed_with_start(theirs, ours)
     } else {
       true
     })
@@ -524,14 +526,19 @@ pub fn NameForms.share_first_name(self, a: Name, b: Name) -> Bool {
   @spellings.are_one_name(a.first, b.first)
 }
 
-// A middle name may be shortened, as to an initial, or left out.
+// A middle name may be left out, or be in any listed spelling, whole or shortened as to an initial.
 pub fn NameForms.middle_names_agree(self, a: Name, b: Name) -> Bool {
   ours = a.middle else return true
   theirs = b.middle else return true
-  ours.starts_with(theirs) or theirs.starts_with(ours) or @bare_spellings.are_one_name(ours, theirs)
+  @can_shorten(ours, theirs) or @can_shorten(theirs, ours)
 }
 
-// Middle names that are listed for one name never conflict, however they're spread over its rows.
+fn NameForms.can_shorten(self, middle: Str, short: Str) -> Bool {
+  middle.starts_with(short) or @bare_spellings.has_start(middle, short)
+}
+
+// A middle name that's listed never conflicts with another spelling of that name, or with the start
+// of one, however they're spread over its rows.
 pub proof fn listed_middle_names_agree(
   rows: [Listing],
   a: Name,
@@ -541,8 +548,8 @@ pub proof fn listed_middle_names_agree(
 ) {
   require spell_one_name(rows, ours, theirs)
   require a.middle is some(first) and first.value == typed.bare(ours)
-  require b.middle is some(second) and second.value == typed.bare(theirs)
-  claim NameForms(rows).middle_names_agree(a, b)
+  require b.middle is some(second) and typed.bare(theirs).starts_with(second.value)
+  claim NameForms(rows).middle_names_agree(a, b) and NameForms(rows).middle_names_agree(b, a)
 
   prove are_bare_spellings(rows, typed.bare(ours), typed.bare(theirs))
 }

@@ -279,13 +279,29 @@ test "middle names that are listed as variants agree, however they're listed or 
   ])
 
   expect middles_agree(each("Þórður", "Tordur"), each("Thord", "[THORD.]"), listed)
-  expect not middles_agree("Þórður", each("Peder", "Th."), listed)
+  expect not middles_agree("Þórður", each("Peder", "Ped."), listed)
+}
+
+test "a listed middle name agrees with the start of any other spelling of that name" {
+  listed = NameForms([
+    Listing("Þórður", ["Thordur"], []),
+    Listing("Þorkell", each(["Torkel"], []), []),
+    Listing("þórður", ["Tordur"], []),
+  ])
+
+  expect middles_agree(
+    each("Þórður", "Thordur", "Tordur"),
+    each("Þ.", "Th.", "Thord.", "TOR"),
+    listed,
+  )
+  expect not middles_agree("Þorkell", each("Th.", "Thordur", "Tord."), listed)
+  expect not middles_agree(each("Þ.", "Þórð."), each("Th.", "Thordurr"), listed)
 }
 
 test "middle names that share a variant stay different names" {
   listed = NameForms([Listing("Guðrún", ["Gunna"], []), Listing("Gunnhildur", ["Gunna"], [])])
   expect middles_agree("Gunna", each("Guðrún", "Gunnhildur"), listed)
-  expect not middles_agree("Guðrún", "Gunnhildur", listed)
+  expect not middles_agree("Guðrún", each("Gunnhildur", "Gunnh."), listed)
 }
 
 // Some start of each of these ends like a patronymic, and here it seems to come from a listed name.

@@ -71,6 +71,20 @@ pub fn Variants.are_one_name(self, a: Str, b: Str) -> Bool {
   found.any(at => @lists[at].has(b))
 }
 
+pub spec fn Variants.is_listed_with_start(self, spelling: Str, start: Str) -> Bool {
+  any other: Text {
+    @are_listed_together(spelling, other) and other.starts_with(start)
+  }
+}
+
+// Whether one of the lists that this spelling is in has a spelling with that start.
+pub fn Variants.has_start(self, spelling: Str, start: Str) -> Bool {
+  claim result == @is_listed_with_start(spelling, start)
+
+  found = @lists_by_spelling.get(spelling) else return false
+  found.any(at => @lists[at].any(other => other.starts_with(start)))
+}
+
 // Lists of words that are filed under keys. A key finds its lists' words, but not the other way.
 pub type Lookup { lists: List<List<Text>> = [], lists_by_key: Index = Map() }
   claim every key: Text, at: Size {
