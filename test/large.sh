@@ -75,6 +75,20 @@ mv with_middle_names census
 check 'Found 600 likely fused entries, 600 entries with other conflicts and 0 doubtful parents.'
 expect_grouped_once 3600
 
+# Titles change none of that, and nor does the start of a variant that ends like a patronymic.
+awk -F, -v OFS=, '
+  BEGIN { split("séra |[Hr.] Sr. |", title, "|") }
+  NR > 1 {
+    sub(" P[.] ", " Pétur ", $3)
+    sub(" Peder Jónsson", " Ped. Jóns son", $3)
+    $3 = title[NR % 3 + 1] $3
+  }
+  { print }
+' census > with_titles
+mv with_titles census
+check 'Found 600 likely fused entries, 600 entries with other conflicts and 0 doubtful parents.'
+expect_grouped_once 3600
+
 # One entry that has fused 300 men, each of whom is in ten censuses.
 printf 'id,name,father,mother\nJ,Jón Jónsson,,\n' > register
 awk 'BEGIN {

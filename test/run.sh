@@ -33,6 +33,9 @@ if [ -w /dev/full ]; then
   expect_text err 'the report is incomplete'
 fi
 
+expect_exit 2 "$PROGRAM" names register census --rulings old --rulings new
+expect_text err '--rulings was given twice'
+
 expect_exit 2 "$PROGRAM" names register missing
 expect_text err 'no such file or folder'
 
