@@ -99,7 +99,7 @@ pub spec fn points_elsewhere(name: Name, link: Link, farm: Farm, forms: NameForm
   link.role is :father
     and name.patronymic is some(last)
     and not is_named_for_parent(name, link.child, farm, forms)
-    and (forms.has_genitive(link.parent.name) or forms.stems.has(last.stem))
+    and (forms.knows_a_genitive_of(link.parent.name) or forms.stems.has(last.stem))
 }
 
 pub spec fn cannot_be_checked(name: Name, link: Link, farm: Farm, forms: NameForms) -> Bool {

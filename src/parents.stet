@@ -138,7 +138,11 @@ fn origin(child: Name, father: Name, mother: Name?, forms: NameForms) -> Origin?
   last = try child.patronymic
   if forms.derives(last, father) { return :a_parent }
   if mother is some(her) and forms.derives(last, her) { return :a_parent }
-  if forms.has_genitive(father) or forms.stems.has(last.stem) { :someone_else } else { :unlisted }
+  if forms.knows_a_genitive_of(father) or forms.stems.has(last.stem) {
+    :someone_else
+  } else {
+    :unlisted
+  }
 }
 
 // If every age on record makes the parent too young or too old, returns the nearest miss.

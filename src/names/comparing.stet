@@ -6,8 +6,8 @@ pub fn NameForms.agree(self, a: Name, b: Name) -> Bool {
   claim result == @differ_only_by_variants(a, b)
 
   // A middle name never conflicts with its own initial, or with a name that has none.
-  claim if is_short_for(a.middle?.value, b.middle?.value)
-      or is_short_for(b.middle?.value, a.middle?.value) {
+  claim if is_absent_or_start_of(a.middle?.value, b.middle?.value)
+      or is_absent_or_start_of(b.middle?.value, a.middle?.value) {
     result == @differ_only_by_variants(Name { ..a, middle: none }, Name { ..b, middle: none })
   }
 
@@ -25,11 +25,12 @@ pub fn NameForms.share_first_name(self, a: Name, b: Name) -> Bool {
 pub fn NameForms.middle_names_agree(self, a: Name, b: Name) -> Bool {
   ours = a.middle else return true
   theirs = b.middle else return true
-  @can_shorten(ours, theirs) or @can_shorten(theirs, ours)
+  @middle_name_starts_with(ours, theirs) or @middle_name_starts_with(theirs, ours)
 }
 
-fn NameForms.can_shorten(self, middle: Str, short: Str) -> Bool {
-  middle.starts_with(short) or @bare_spellings.has_start(middle, short)
+// Whether the middle name has this start, as it's written or in a spelling that it's listed with.
+fn NameForms.middle_name_starts_with(self, middle: Str, start: Str) -> Bool {
+  middle.starts_with(start) or @bare_spellings.has_start(middle, start)
 }
 
 // A middle name that's listed never conflicts with another spelling of that name, or with the start
@@ -62,4 +63,5 @@ pub fn NameForms.derives(self, last: Patronymic, parent: Name) -> Bool {
       .any(own => own == last.stem or @whole_by_stem.has(own, last.stem))
 }
 
-pub fn NameForms.has_genitive(self, name: Name) -> Bool { @with_genitive.has(name.first) }
+// Whether any genitive is listed for this person's first name.
+pub fn NameForms.knows_a_genitive_of(self, name: Name) -> Bool { @with_genitive.has(name.first) }

@@ -63,7 +63,7 @@ pub fn NameForms.new(rows: [Listing]) -> NameForms {
 
   // A genitive that's listed for a name counts for all of its spellings, and for no others.
   claim every person: Name {
-    result.has_genitive(person) == any row in rows {
+    result.knows_a_genitive_of(person) == any row in rows {
       not row.genitives.is_empty() and has_spelling(rows, row.name, person.first)
     }
   }
@@ -190,13 +190,13 @@ fn genitive_stems(name: Listing) -> List<Text> {
 fn whole_stems(name: Listing) -> List<Text> {
   claim every stem: Text { result.has(stem) == lists_whole(name, stem) }
 
-  spellings = name.spellings.keys().filter(key => not is_short_form(key, name.name))
+  spellings = name.spellings.keys().filter(key => not is_short_variant(key, name.name))
   (spellings + name.genitives.keys()).filter_map(key => stem_if_whole(key))
 }
 
 // Under Halldór, "Halld." isn't Hallur's daughter. A key keeps a period only after s or d, so
 // "Rósen." comes without one.
-fn is_short_form(key: Str, name: Str) -> Bool {
+fn is_short_variant(key: Str, name: Str) -> Bool {
   key != name and name.starts_with(key.trim_suffix("."))
 }
 

@@ -25,8 +25,9 @@ pub spec fn NameForms.differ_only_by_variants(self, a: Name, b: Name) -> Bool {
     }
 }
 
-spec fn is_short_for(short: Text?, full: Text?) -> Bool {
-  short is none or (short is some(initial) and any rest: Text { full == initial + rest })
+// Whether one middle name is left out, or is the start of the other.
+spec fn is_absent_or_start_of(middle: Text?, other: Text?) -> Bool {
+  middle is none or (middle is some(start) and any rest: Text { other == start + rest })
 }
 
 // Whether two spellings of one name come to these, once their punctuation is left out.
@@ -57,12 +58,12 @@ spec fn gives_genitive(row: Listing, stem: Str) -> Bool {
 spec fn lists_whole(row: Listing, stem: Str) -> Bool {
   opaque
   (any spelling in row.spellings {
-    has_stem(spelling, stem) and not shortens(spelling, row.name)
+    has_stem(spelling, stem) and not is_variant_shortened_from(spelling, row.name)
   }) or any genitive in row.genitives { has_stem(genitive, stem) }
 }
 
 // Whether a variant is just the start of its name, and perhaps a period.
-spec fn shortens(variant: Str, name: Str) -> Bool {
+spec fn is_variant_shortened_from(variant: Str, name: Str) -> Bool {
   letters = if variant.ends_with(".") { variant.bytes[..variant.size - 1] } else { variant.bytes }
   variant != name and name.bytes.starts_with(letters)
 }
