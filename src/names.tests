@@ -3,6 +3,44 @@ import ./samples { forms, name }
 
 fn agree(a: Str, b: Str) -> Bool { forms().agree(name(a), name(b)) }
 
+// How a clerk may end a patronymic. A plain ending is found on the first reading, and the others on
+// the second. One that `needs_listing` counts only after a listed name, since family names have it.
+table Written            | text: Str   | sex: Sex | is_plain: Bool | needs_listing: Bool {
+  son                    | "son"       | :male    | true           | false
+  sen                    | "sen"       | :male    | true           | true
+  short_son              | "s."        | :male    | true           | false
+  dottir                 | "dóttir"    | :female  | true           | false
+  unaccented_dottir      | "dottir"    | :female  | true           | false
+  dotter                 | "dotter"    | :female  | true           | false
+  datter                 | "datter"    | :female  | true           | false
+  short_dottir           | "d."        | :female  | true           | false
+  dottur                 | "dóttur"    | :female  | false          | false
+  unaccented_dottur      | "dottur"    | :female  | false          | false
+  d                      | "d"         | :female  | false          | true
+  lone_son               | " son"      | :male    | false          | false
+  lone_sen               | " sen"      | :male    | false          | true
+  lone_s                 | " s"        | :male    | false          | false
+  lone_short_son         | " S."       | :male    | false          | false
+  lone_dottir            | " Dóttir"   | :female  | false          | false
+  lone_unaccented_dottir | " dottir"   | :female  | false          | false
+  lone_dottur            | " dóttur"   | :female  | false          | false
+  lone_unaccented_dottur | " dottur"   | :female  | false          | false
+  lone_dotter            | " dotter"   | :female  | false          | false
+  lone_datter            | " datter"   | :female  | false          | false
+  lone_d                 | " d"        | :female  | false          | false
+  lone_short_dottir      | " d."       | :female  | false          | false
+  twice_parted           | " s dóttir" | :female  | false          | false
+}
+
+fn plain_endings() -> List<Written> { Written.all.filter(ending => ending.is_plain) }
+
+fn loose_endings() -> List<Written> { Written.all.filter(ending => not ending.is_plain) }
+
+// Returns the last names that a genitive makes with those endings that no family name shares.
+fn sure_last_names(genitive: Str, endings: [Written]) -> List<Text> {
+  endings.filter(ending => not ending.needs_listing).map(ending => "{genitive}{ending.text}")
+}
+
 test "a name is taken apart" {
   expect name(" Anna  María Jónsdóttir yngri ") == Name {
     written: "Anna María Jónsdóttir yngri",
@@ -14,25 +52,13 @@ test "a name is taken apart" {
   expect forms().read_name(" \u{a0}") is none
 }
 
-test "each ending gives the sex, and all but -sen do so after a name that isn't listed" {
-  (ending, sex) = each(
-    ("son", Sex.male),
-    ("sen", Sex.male),
-    ("s.", Sex.male),
-    ("dóttir", Sex.female),
-    ("dottir", Sex.female),
-    ("dotter", Sex.female),
-    ("datter", Sex.female),
-    ("d.", Sex.female),
-  )
-
-  expect name("Kristín Jóns{ending}").patronymic
-    == Patronymic { word: "jóns{ending}", stem: "jón", sex }
-  expect name("Kristín Helga{ending}").patronymic?.sex
-    == if ending == "sen" { none } else { some(sex) }
+test "each plain ending gives the sex, and all but -sen do so after a name that isn't listed" {
+  ending = each(plain_endings())
+  expect name("Kristín Jóns{ending.text}").patronymic
+    == Patronymic { word: "jóns{ending.text}", stem: "jón", sex: ending.sex }
+  expect name("Kristín Helga{ending.text}").patronymic?.sex
+    == if ending.needs_listing { none } else { some(ending.sex) }
 }
-
-const endings: List<Text> = ["son", "s.", "dóttir", "dottir", "dotter", "datter", "d."]
 
 // Sivert is listed, and the others aren't.
 const later_words: List<Text> = [
@@ -40,12 +66,14 @@ const later_words: List<Text> = [
 ]
 
 test "no family name or title after a patronymic is taken for it" {
-  last = each(endings.flat_map(ending => ["Jóns{ending}", "Arnar{ending}"]) + ["Joensen"])
+  plain = plain_endings()
+  last = each(sure_last_names("Jóns", plain) + sure_last_names("Arnar", plain) + ["Joensen"])
   expect name("Kristín {last} {each(later_words)}").patronymic?.word == last.lower_ascii()
 }
 
-test "nor is a middle name, before the patronymic of a listed name" {
-  written = "Páll {each("Samson", "Guðmund.", "Örn")} Jóns{each(endings)} {each(later_words)}"
+test "no middle name is taken for the patronymic of a listed name that follows it" {
+  last = each(sure_last_names("Jóns", plain_endings()))
+  written = "Páll {each("Samson", "Guðmund.", "Örn")} {last} {each(later_words)}"
   expect name(written).patronymic?.stem == "jón"
 }
 
@@ -107,26 +135,6 @@ test "a whole last name that's listed comes from the parent's name" {
   expect as_variant.derives(last, name("Björn")) and as_genitive.derives(last, name("Björn"))
 }
 
-// How a clerk may end a patronymic, and whether it counts after a name that isn't listed.
-table Written  | text: Str   | sex: Sex | needs_listing: Bool {
-  dottur       | "dóttur"    | :female  | false
-  plain_dottur | "dottur"    | :female  | false
-  d            | "d"         | :female  | true
-  lone_son     | " son"      | :male    | false
-  lone_sen     | " sen"      | :male    | true
-  lone_s       | " s"        | :male    | false
-  short_son    | " S."       | :male    | false
-  lone_dottir  | " Dóttir"   | :female  | false
-  lone_plain   | " dottir"   | :female  | false
-  lone_dottur  | " dóttur"   | :female  | false
-  lone_both    | " dottur"   | :female  | false
-  lone_dotter  | " dotter"   | :female  | false
-  lone_datter  | " datter"   | :female  | false
-  lone_d       | " d"        | :female  | false
-  short_dottir | " d."       | :female  | false
-  twice_parted | " s dóttir" | :female  | false
-}
-
 test "a patronymic gives the parent's name and the sex, however its ending is written" {
   ending = each(Written.all)
   (genitive, stem, is_listed) =
@@ -140,14 +148,22 @@ test "a patronymic gives the parent's name and the sex, however its ending is wr
 }
 
 test "a name that has a plain patronymic isn't read again" {
-  ending = each(Written.all)
-  other = "Sigurðar{ending.text}"
-  last = each("Jónsson", "Arnard.", "Joensen")
-  expect name("Kim {other} {last}").patronymic == name("Kim {last}").patronymic
+  loose = "Sigurðar{each(loose_endings()).text}"
+  plain = each("Jónsson", "Arnard.", "Joensen")
+  expect name("Kim {loose} {plain}").patronymic == name("Kim {plain}").patronymic
+  expect name("Kim Jónsson {loose}").patronymic == name("Kim Jónsson").patronymic
+}
 
-  // A word in -sen or a period isn't the patronymic here, unless a family name follows it.
-  real = if last == "Jónsson" or ending.needs_listing { last } else { other[..] }
-  expect name("Kim {last} {other}").patronymic == name("Kim {real}").patronymic
+test "a word in -sen or a period gives way to a patronymic that only the second reading finds" {
+  loose = each(sure_last_names("Sigurðar", loose_endings()))
+  expect name("Kim {each("Arnard.", "Joensen")} {loose}").patronymic
+    == name("Kim {loose}").patronymic
+}
+
+test "a word in -sen or a period doesn't give way to what may be a family name" {
+  family = "Sigurðar{each(Written.all.filter(ending => ending.needs_listing)).text}"
+  last = each("Arnard.", "Joensen")
+  expect name("Kim {last} {family}").patronymic == name("Kim {last}").patronymic
 }
 
 test "an ending isn't joined to the first name" {
@@ -321,17 +337,12 @@ fn short_forms(full: Str) -> List<Text> {
   List.filled_by(letters.size, at => letters[..=at].map(each => "{each}").join("") + ".")
 }
 
-// The ways to end a patronymic that no family name shares.
-fn sure_endings() -> List<Text> {
-  endings + Written.all.filter(ending => not ending.needs_listing).map(ending => "{ending.text}")
-}
-
 test "a middle name, however it's shortened, doesn't hide a patronymic from a listed name" {
   full = each(lookalikes)
   short = short_forms(full)
   listed = lookalike_forms(full, each(short, []))
   for middle in short + [full] {
-    for last in sure_endings().map(ending => "Einars{ending}") {
+    for last in sure_last_names("Einars", Written.all) {
       plain = listed.read_name("Kim {last}") else panic("the name isn't blank")
       written = "Kim {middle} {last}"
       expected = Frozen.of(unicode.lower(middle.trim_suffix(".")))
@@ -347,7 +358,7 @@ test "a patronymic stays one before any other word, even a listed name in -sen o
   expect listed.read_name("Kim {last} {later}")?.patronymic?.word == last.lower_ascii()
 }
 
-test "so does one that's written out and isn't listed, even before another" {
+test "a patronymic that's written out and isn't listed whole stays one, even before another" {
   listed = lookalike_forms("Samson", [])
   last = each("Einarsson", "Einarsdatter")
   expect listed.read_name("Kim {last} {each("Jónsson", "Samson")}")?.patronymic?.word
