@@ -7,9 +7,9 @@ pub fn NameForms.read_name(self, written: Str) -> Name? {
   words = typed.words(written).map(typed.key)
   keys = @without_titles(words)
   first = try keys.first()
-  found = @find_patronymic(keys[1..], :strict)
-    else @find_patronymic(@join_lone_endings(keys[1..]), :loose)
-  middle = if found is some((at, _)) and at > 0 { read_middle_name(keys[1]) } else { none }
+  later = keys[1..]
+  found = @find_patronymic(later, :strict) else @find_patronymic(@join_lone_endings(later), :loose)
+  middle = if found is some((at, _)) and at > 0 { read_middle_name(later[0]) } else { none }
   Name { written: unicode.words(written).join(" "), first, middle, patronymic: found?.1 }
 }
 
@@ -32,26 +32,55 @@ fn read_middle_name(key: Str) -> Frozen<Text>? {
   if letters.is_empty() { none } else { Frozen.of(letters) }
 }
 
-// A middle name such as Samson, a family name or a title such as "cand." may end like a patronymic.
-// So this passes over a likely middle name. Of the rest, it takes the first that's from a listed
-// name, or else the first of all, with its position.
+// What a word that ends like a patronymic may be, going by that word alone. The examples have Jón
+// and Sivert listed.
+table Kind       | is_from_listed_name: Bool {
+  sure           | true   // Jónsson
+  perhaps_family | true   // Sivertsen
+  unlisted       | false  // Arnarson, or "cand."
+  family         | false  // Thorarensen
+}
+
+type LastName { stem: Text, ending: Ending, kind: Kind }
+
+// Returns none unless the word ends like a patronymic.
+fn NameForms.as_last_name(self, word: Str) -> LastName? {
+  (stem, ending) = try cut_ending(word)
+  kind: Kind = match (@stems.has(stem), ending.ends_family_names) {
+    (true, false) => :sure
+    (true, true) => :perhaps_family
+    (false, false) => :unlisted
+    (false, true) => :family
+  }
+
+  LastName { stem, ending, kind }
+}
+
+// Returns the patronymic and its position among the words. Middle names aside, it's the earliest
+// that's from a listed name, or else the earliest of all. After another such word, one in -sen
+// or -d is a family name.
 fn NameForms.find_patronymic(self, words: [Text], reading: Reading) -> (Size, Patronymic)? {
-  var first: (Size, Patronymic)? = none
+  var earliest_unlisted: (Size, Patronymic)? = none
   for at, word in words {
-    (stem, ending) = cut_ending(word) else continue
+    LastName { stem, ending, kind } = @as_last_name(word) else continue
     if ending.reading is :loose and reading is :strict { continue }
     if @begins_with_sure_patronymic(words[at + 1..]) and @may_be_middle_name(word, ending) {
       continue
     }
 
-    is_listed = @stems.has(stem)
-    if ending.ends_family_names and (first is not none or not is_listed) { continue }
-    found = Patronymic { word, stem, sex: ending.sex }
-    if is_listed { return (at, found) }
-    if first is none { first = (at, found) }
+    counts = match kind {
+      :sure => true
+      :perhaps_family | :unlisted => earliest_unlisted is none
+      :family => false
+    }
+
+    if not counts { continue }
+    found = (at, Patronymic { word, stem, sex: ending.sex })
+    if kind.is_from_listed_name { return found }
+    earliest_unlisted = found
   }
 
-  first
+  earliest_unlisted
 }
 
 // Samson, Sivertsen and "Halld." may all seem to come from a listed name.
@@ -59,15 +88,15 @@ fn NameForms.may_be_middle_name(self, word: Str, ending: Ending) -> Bool {
   ending is :sen or word.ends_with(".") or @bare_spellings.has(typed.bare(word))
 }
 
-// A patronymic may be written as up to three words, as in "Jón s dóttir".
+// This reads loosely even for a strict reading. Otherwise that would settle for "Halld." in "Jón
+// Halld. Einars son", and the loose reading that finds Einar would never be tried.
 fn NameForms.begins_with_sure_patronymic(self, words: [Text]) -> Bool {
-  first = words.first() else return false
-  @is_sure_patronymic(first) or @is_sure_patronymic(@join_lone_endings(words.first_items(3))[0])
-}
+  next = words.first() else return false
+  if @as_last_name(next)?.kind == :sure { return true }
 
-// Whether the word comes from a listed name, and has an ending that no family name has.
-fn NameForms.is_sure_patronymic(self, word: Str) -> Bool {
-  cut_ending(word) is some((stem, ending)) and not ending.ends_family_names and @stems.has(stem)
+  // A patronymic may be written as up to three words, as in "Jón s dóttir".
+  joined = @join_lone_endings(words.first_items(3))
+  @as_last_name(joined[0])?.kind == :sure
 }
 
 // Makes one word of "Sigurðs son", of "Sigurðar d" and of "Jón s dóttir".
@@ -95,5 +124,5 @@ fn NameForms.join_lone_endings(self, words: [Text]) -> List<Text> {
 }
 
 fn NameForms.is_from_listed_name(self, word: Str) -> Bool {
-  cut_ending(word) is some((stem, _)) and @stems.has(stem)
+  @as_last_name(word) is some(last) and last.kind.is_from_listed_name
 }
