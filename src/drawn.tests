@@ -1,7 +1,8 @@
 // Small farms that are drawn at random, and the files that a historian would write for them. Most
 // rows are nearly right, so that the drawn farms fall on both sides of each rule.
 import random { Rng }
-import ./layouts { lay_out }
+import ./headers
+import ./layouts { lay_out, pick }
 
 // Örn isn't in the names file, and his genitive is irregular. Björn and Björnar share the regular
 // genitive Björnar, and no other.
@@ -146,16 +147,16 @@ pub fn Sample.new(seed: u64, has_middle_names: Bool = false, has_titles: Bool = 
   if has_middle_names { draw_middle_names(seed, edit people, edit census) }
   if has_titles { draw_titles(seed, edit people, edit census) }
 
-  register = lay_out(edit rng, "id,name,father,mother", people.map(register_row))
+  register = lay_out(edit rng, headers.register, people.map(register_row))
   for at, line in register.lines { people[at].line = line }
-  censuses = lay_out(edit rng, "year,household,name,age,entry", census.map(census_row))
+  censuses = lay_out(edit rng, headers.census, census.map(census_row))
   for at, line in censuses.lines { census[at].line = line }
 
   Sample {
     people,
     census,
     tolerance: rng.below(4),
-    names_file: lay_out(edit rng, "name,genitive,variants", name_rows).text,
+    names_file: lay_out(edit rng, headers.names, name_rows).text,
     register_file: register.text,
     census_file: censuses.text,
   }
@@ -178,7 +179,7 @@ pub fn Sample.with_rulings(self, seed: u64) -> Sample {
   var rng = random.new(~seed), rulings = List<Ruled>()
   for _ in 0..rng.below(10) { rulings.push(draw_ruling(edit rng, self)) }
 
-  file = lay_out(edit rng, "ruling,entry,year,household,value", rulings.map(ruling_row))
+  file = lay_out(edit rng, headers.rulings, rulings.map(ruling_row))
   for at, line in file.lines { rulings[at].line = line }
   Sample { ..self, rulings, rulings_file: file.text }
 }
@@ -214,8 +215,6 @@ fn ruling_row(ruling: Ruled) -> Text {
 
   "{ruling.word.name},E{ruling.entry},{cells}"
 }
-
-fn pick<T: Copy>(edit rng: Rng, choices: [T]) -> T { choices[rng.below(choices.size)] }
 
 fn draw_name(edit rng: Rng) -> FullName {
   FullName { first: pick(edit rng, First.all), last: pick(edit rng, Last.all) }

@@ -1,24 +1,21 @@
 import random
+import ./headers
 import ./samples { forms, name }
 
-const register_header = "id,name,father,mother\n"
-const census_header = "year,household,name,age,entry\n"
-
 fn census(text: Str) -> Farm {
-  read_census(text, read_register("{register_header}J,Jón Jónsson,,\n", forms()), forms())
+  read_census(text, read_register("{headers.register}\nJ,Jón Jónsson,,\n", forms()), forms())
 }
 
 fn sightings_of_jon(text: Str) -> List<Sighting> { census(text).entries["J"].sightings }
 
 test "variants and genitives may be separated in any of the usual ways" {
   gap = each(" ", ", ", ";", "/", " | ")
-  listed =
-    read_name_forms("name,genitive,variants\nBjörn,\"Björns{gap}Bjarnar\",\"Biörn{gap}Bjørn\"\n")
+  listed = read_name_forms("{headers.names}\nBjörn,\"Björns{gap}Bjarnar\",\"Biörn{gap}Bjørn\"\n")
   expect listed.agree(name("Biörn Björnsson"), name("Bjørn Bjarnarson"))
 }
 
 test "a listed name is one word" {
-  expect read_name_forms("name,genitive,variants\nAnna María,,\n") fails Mistake {
+  expect read_name_forms("{headers.names}\nAnna María,,\n") fails Mistake {
     line: 2,
     message: "the name must be one word",
   }
@@ -40,7 +37,7 @@ fn chars_that_are(property: Str) -> List<Char> {
 fn line_refused(cell: Str) -> Size? {
   quoted = "\"{cell.replace(`"`, `""`)}\""
   rows = "Jón,Jóns,\n{quoted},,Joen\nSigurður,,\n{quoted},,Sivert\n"
-  _ = read_name_forms("name,genitive,variants\n{rows}") catch mistake { return mistake.line }
+  _ = read_name_forms("{headers.names}\n{rows}") catch mistake { return mistake.line }
   none
 }
 
@@ -58,16 +55,16 @@ test "any letter is a name there, even with marks around it" {
 }
 
 test "a parent may come later in the register, but has to be there" {
-  entries = read_register("{register_header}1,Jón,2,\n2,Magnús,,\n", forms())
+  entries = read_register("{headers.register}\n1,Jón,2,\n2,Magnús,,\n", forms())
   expect entries["1"].father == "2" and entries["1"].mother is none
-  expect read_register("{register_header}1,Jón,,3\n2,Magnús,,\n", forms()) fails Mistake {
+  expect read_register("{headers.register}\n1,Jón,,3\n2,Magnús,,\n", forms()) fails Mistake {
     line: 2,
     message: `the mother "3" isn't an id in the register`,
   }
 }
 
 test "an id can't be used twice" {
-  expect read_register("{register_header}1,Jón,,\n1,Magnús,,\n", forms()) fails Mistake {
+  expect read_register("{headers.register}\n1,Jón,,\n1,Magnús,,\n", forms()) fails Mistake {
     line: 3,
     message: `the id "1" is already used on line 2`,
   }
@@ -89,13 +86,13 @@ test "a spreadsheet's file is read, with its columns in any order" {
 }
 
 test "lines are counted as an editor counts them" {
-  text = "{census_header}\n1835,Hóll,\"Jón\nJónsson\",30,J\n,,,,\n1845,Hóll,Jón,,J\n"
+  text = "{headers.census}\n\n1835,Hóll,\"Jón\nJónsson\",30,J\n,,,,\n1845,Hóll,Jón,,J\n"
   expect sightings_of_jon(text).map(each => each.line) == [3, 6]
 }
 
 test "a row with nothing in it is passed over, whatever its length and wherever it is" {
   blank = each(" ", ",", " , ", ",,,,,,,", "\u{a0}")
-  text = "{blank}\n{census_header}{blank}\n1835,Hóll,Jón,30,J\n{blank}"
+  text = "{blank}\n{headers.census}\n{blank}\n1835,Hóll,Jón,30,J\n{blank}"
   expect sightings_of_jon(text.replace(",", each(",", ";", "\t"))).map(each => each.line) == [4]
 }
 
@@ -105,17 +102,17 @@ test "commas in an ignored column don't hide the separator" {
 }
 
 test "a row of the wrong length, or a column that's named twice, is refused" {
-  expect census("{census_header}\n1835,Hóll,Jón,30{each("", ",J,", ",J,x")}\n") fails Mistake {
+  expect census("{headers.census}\n\n1835,Hóll,Jón,30{each("", ",J,", ",J,x")}\n") fails Mistake {
     line: 3,
     message: "a row has a different number of cells than the header",
   }
 
-  expect census("\n{each("age", " AGE")},{census_header}") fails Mistake {
+  expect census("\n{each("age", " AGE")},{headers.census}\n") fails Mistake {
     line: 2,
     message: "two columns have the same name",
   }
 
-  expect sightings_of_jon(",,{census_header},,1835,Hóll,Jón,30,J\n").size == 1
+  expect sightings_of_jon(",,{headers.census}\n,,1835,Hóll,Jón,30,J\n").size == 1
 }
 
 test "ditto marks can't swallow a row, in any column" {
@@ -123,7 +120,7 @@ test "ditto marks can't swallow a row, in any column" {
   cells[each(0..6)] = "\""
   dittoed = cells.join(",")
   between = each("", "1835,Hóll,Páll,9,,\n")
-  text = "year,household,name,age,entry,source\n\n{dittoed}\n{between}{dittoed}\n"
+  text = "{headers.census},source\n\n{dittoed}\n{between}{dittoed}\n"
   expect census(text.replace(",", each(",", ";")).replace("\n", each("\n", "\r\n"))) fails Mistake {
     line: 3,
     message: `a lone " joins this row to a later one (write out what a ditto mark stands for), or a note is too long (put a note on one line)`,
@@ -131,17 +128,17 @@ test "ditto marks can't swallow a row, in any column" {
 }
 
 test "a ditto mark with a space after it can't swallow a row" {
-  text = "year,household,name,age,entry,source\n1830,Hóll,Jón,30,J,\" \n1840,Hóll,Jón,4,J,\"\n"
+  text = "{headers.census},source\n1830,Hóll,Jón,30,J,\" \n1840,Hóll,Jón,4,J,\"\n"
   expect census(text) fails Mistake { line: 2, .. }
 }
 
 test "a quote mark in the header can't swallow the first row" {
-  text = "year,household,name,age,entry,\"source\n1830,Hóll,Jón,30,J,\"\n"
+  text = "{headers.census},\"source\n1830,Hóll,Jón,30,J,\"\n"
   expect census(text) fails Mistake { line: 1, .. }
 }
 
 test "ditto marks in neighboring columns can't swallow a row" {
-  text = "name,genitive,variants,book,page,hand\nJón,,,A,\",B\nPáll,,,\",\",\"\n"
+  text = "{headers.names},book,page,hand\nJón,,,A,\",B\nPáll,,,\",\",\"\n"
   expect read_name_forms(text) fails Mistake { line: 2, .. }
 }
 
@@ -223,12 +220,12 @@ test "a header may have a cell of two lines, even in its very middle" {
 
 test "a note of two lines, or a ditto mark that a spreadsheet saved, is read as it is" {
   source = each("a, b, c, d, e\nf", "\na, b, c, d, e", "\"")
-  text = "source,{census_header}\"{source.replace("\"", "\"\"")}\",1835,Hóll,Jón,30,J\n"
+  text = "source,{headers.census}\n\"{source.replace("\"", "\"\"")}\",1835,Hóll,Jón,30,J\n"
   expect sightings_of_jon(text).map(each => each.source) == [source.trim()]
 }
 
 test "a ditto mark that a spreadsheet saved isn't a household" {
-  expect census("{census_header}1850,Hóll,Anna,45,\n1850,\"\"\"\",Jón,4,J\n") fails Mistake {
+  expect census("{headers.census}\n1850,Hóll,Anna,45,\n1850,\"\"\"\",Jón,4,J\n") fails Mistake {
     line: 3,
     message: "the household is a ditto mark (write out what it stands for)",
   }
@@ -239,7 +236,7 @@ test "a household with a quote in it is refused just if it has no letter or digi
   around = each("", "-", "— ")
   label = each("", "Á", "7")
   cell = "{around}{mark}{label}{around}".replace(`"`, `""`)
-  text = "{census_header}1850,\"{cell}\",Jón,4,J\n"
+  text = "{headers.census}\n1850,\"{cell}\",Jón,4,J\n"
   if label.is_empty() {
     expect census(text) fails Mistake { line: 2, .. }
   } else {
@@ -248,7 +245,8 @@ test "a household with a quote in it is refused just if it has no letter or digi
 }
 
 test "a household has those of one census, whether or not they're in the register" {
-  farm = census("{census_header}1835,Hóll 1,Jón,30,J\n1835,HÓLL  1,Páll,9,\n1845,Hóll 1,Jón,40,J\n")
+  farm =
+    census("{headers.census}\n1835,Hóll 1,Jón,30,J\n1835,HÓLL  1,Páll,9,\n1845,Hóll 1,Jón,40,J\n")
   expect farm.households.values().map(residents => residents.size) == [2, 1]
   expect farm.census_line_count() == 3
 }
@@ -264,7 +262,7 @@ table BadRow    | text: Str              | message: Str {
 
 test "a bad census row is refused, with its line" {
   bad = each(BadRow.all)
-  _ = census("{census_header}1830,Hóll,Jón,25,J\n{bad.text}\n") catch mistake {
+  _ = census("{headers.census}\n1830,Hóll,Jón,25,J\n{bad.text}\n") catch mistake {
     expect mistake == Mistake { line: 3, message: bad.message }
     return
   }
@@ -274,13 +272,13 @@ test "a bad census row is refused, with its line" {
 
 test "an age is a whole number in range" {
   expect census(
-    "{census_header}1835,Hóll,Jón,{each("-1", "151", "3.5", "?", "99999999999999999999")},J\n"
+    "{headers.census}\n1835,Hóll,Jón,{each("-1", "151", "3.5", "?", "99999999999999999999")},J\n"
   ) fails Mistake { line: 2, .. }
 }
 
 test "a missing column or cell is refused" {
   expect census(each("", "year,household,name,entry\n")) fails Mistake { line: 1, .. }
-  expect census("{census_header}1835,Hóll,Jón,30\n") fails Mistake { line: 2, .. }
+  expect census("{headers.census}\n1835,Hóll,Jón,30\n") fails Mistake { line: 2, .. }
 }
 
 // What an editor, or a web page that was copied, may leave in a word. The # stands for its letters.
@@ -313,11 +311,11 @@ test "marks change nothing about a name but how it's printed, in any file" {
   written = words.join(" ")
   expected = Name { ..name(plain.join(" ")), written }
 
-  expect read_register("{register_header}J,\"{written}\",,\n", forms())["J"].name == expected
-  expect sightings_of_jon("{census_header}1835,Hóll,\"{written}\",30,J\n")[0].name == expected
+  expect read_register("{headers.register}\nJ,\"{written}\",,\n", forms())["J"].name == expected
+  expect sightings_of_jon("{headers.census}\n1835,Hóll,\"{written}\",30,J\n")[0].name == expected
 
   row = ["Björn", "Bjarnar", "Biørn"].map(word => "\"{marking.replace("#", word)}\"").join(",")
-  listed = read_name_forms("name,genitive,variants\n{row}\n")
+  listed = read_name_forms("{headers.names}\n{row}\n")
   expect listed.agree(name("Björn Bjarnarson"), name("Biørn Björnsson"))
 }
 
@@ -328,7 +326,7 @@ test "a patronymic is found with a mark inside it, or right after it" {
 
 test "a listed abbreviation still begins a patronymic" {
   short = each("Guðm.", "Guðmund.")
-  listed = read_name_forms("name,genitive,variants\nGuðmundur,,{short}\n")
+  listed = read_name_forms("{headers.names}\nGuðmundur,,{short}\n")
   expect listed.agree(name("Guðmundur Guðmundsson"), name("{short} {short}son"))
 }
 
@@ -339,7 +337,7 @@ test "a mark in place of a first name is no other name" {
 
 test "what can't be seen doesn't make another household, but punctuation does" {
   homes = ["Hólskot 12", "Hóls\u{ad}kot \u{200b} 12", "Hólskot 1-2"]
-  farm = census(census_header + homes.map(home => "1835,{home},Páll,30,\n").join(""))
+  farm = census("{headers.census}\n" + homes.map(home => "1835,{home},Páll,30,\n").join(""))
   expect farm.households.values().map(residents => residents.size) == [2, 1]
 }
 

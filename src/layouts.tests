@@ -13,7 +13,7 @@ pub fn lay_out(edit rng: Rng, header: Str, rows: [Text]) -> File {
   var order = List.filled_by(columns.size, at => at)
   rng.shuffle(edit order)
 
-  var text = pick(edit rng, ["", "\u{feff}"])
+  var text: Text = pick(edit rng, ["", "\u{feff}"])
   for _ in 0..rng.below(3) { text.add(blank_row(edit rng, separator) + line_end) }
   text.add(order.map(at => quoted(columns[at], separator, is_forced: false)).join(separator))
 
@@ -46,4 +46,4 @@ fn quoted(cell: Str, separator: Str, is_forced: Bool) -> Text {
   if is_needed or is_forced { "\"{cell.replace("\"", "\"\"")}\"" } else { cell }
 }
 
-fn pick(edit rng: Rng, choices: [Str]) -> Text { choices[rng.below(choices.size)] }
+pub fn pick<T: Copy>(edit rng: Rng, choices: [T]) -> T { choices[rng.below(choices.size)] }

@@ -2,6 +2,7 @@
 import random
 import server/scenarios { CommandResult, run_command, start_command, write_file }
 import ./drawn { Sample }
+import ./headers
 import ./layouts
 import ./model
 
@@ -12,7 +13,6 @@ const example_report: [u8] = embed "../example/report.txt"
 
 const files = "names register census"
 const ruled_files = "names register census --rulings rulings"
-const rulings_header = "ruling,entry,year,household,value"
 
 fn with_example(scene: fn()) {
   scenarios.run(
@@ -25,8 +25,8 @@ fn with_example(scene: fn()) {
 
 // Runs the tool on a register that has only the entry J.
 fn check_jon(census_rows: Str, options: Str = "") -> CommandResult {
-  write_file("register", "id,name,father,mother\nJ,Jón Jónsson,,\n")
-  write_file("census", "year,household,name,age,entry\n{census_rows}")
+  write_file("register", "{headers.register}\nJ,Jón Jónsson,,\n")
+  write_file("census", "{headers.census}\n{census_rows}")
   run_command("{files} {options}")
 }
 
@@ -34,9 +34,9 @@ fn check_jon(census_rows: Str, options: Str = "") -> CommandResult {
 fn check(names: [Text], register: [Text], census: [Text], rulings: Str? = none) -> CommandResult {
   var outcome = CommandResult {}
   with_example(() => {
-    write_file("names", "name,genitive,variants\n{names.join("\n")}")
-    write_file("register", "id,name,father,mother\n{register.join("\n")}")
-    write_file("census", "year,household,name,age,entry\n{census.join("\n")}")
+    write_file("names", "{headers.names}\n{names.join("\n")}")
+    write_file("register", "{headers.register}\n{register.join("\n")}")
+    write_file("census", "{headers.census}\n{census.join("\n")}")
     if rulings is some(text) { write_file("rulings", text) }
     outcome = run_command(if rulings is none { files } else { ruled_files })
   })
@@ -426,7 +426,7 @@ test "ruling on any possible slip of a drawn entry leaves nothing to report" wit
       printed = check_jon(census).stdout
       for at, (place, age) in lines {
         if not printed.contains("Or the age on census line {at + 2} is a slip.") { continue }
-        write_file("rulings", "{rulings_header}\nage,J,{place},{age}\n")
+        write_file("rulings", "{headers.rulings}\nage,J,{place},{age}\n")
         expect check_jon(census, "--rulings rulings").exit_code == 0
         tried += 1
       }
@@ -455,11 +455,11 @@ table Slip       | file: Str  | row: Str                   | message: Str {
 }
 
 // The # in a row stands for its position.
-table Input | header: Str                         | row: Str {
-  names     | "name,genitive,variants"            | "Jón#,Jóns,Joen"
-  register  | "id,name,father,mother"             | "#,Jón Jónsson,,"
-  census    | "year,household,name,age,entry"     | "183#,Hóll,Jón Jónsson,3#,0"
-  rulings   | "ruling,entry,year,household,value" | "age,0,183#,Hóll,3#"
+table Input | header: Str      | row: Str {
+  names     | headers.names    | "Jón#,Jóns,Joen"
+  register  | headers.register | "#,Jón Jónsson,,"
+  census    | headers.census   | "183#,Hóll,Jón Jónsson,3#,0"
+  rulings   | headers.rulings  | "age,0,183#,Hóll,3#"
 }
 
 test "a mistake in any file is cited by its line, however the file is laid out" (seed: u64)
@@ -710,11 +710,8 @@ test "two quote marks can't swallow a row that has a space, or follows a bare CR
   )
 
   with_example(() => {
-    write_file("register", "id,name,father,mother\nA,Jón Jónsson,,\n")
-    write_file(
-      "census",
-      "year,household,name,age,entry,source\n1835,Hóll,Jón Jónsson,45,A,p. 3\n{rows}",
-    )
+    write_file("register", "{headers.register}\nA,Jón Jónsson,,\n")
+    write_file("census", "{headers.census},source\n1835,Hóll,Jón Jónsson,45,A,p. 3\n{rows}")
 
     outcome = run_command(files)
     expect outcome.exit_code == 2 and outcome.stdout == ""
@@ -762,7 +759,7 @@ test "a blank age doesn't let a man live for 258 years" with scenarios {
 
 test "two blank ages conflict beyond 110 years and the tolerance" with scenarios {
   census = """
-    year,household,name,age,entry,note
+    {headers.census},note
     1801,Hóll,Jón Jónsson,33,A,
     1880,Hóll,Jón Jónsson,,A,
     1703,Nes,Páll Jónsson,,B,
@@ -784,10 +781,10 @@ test "two blank ages conflict beyond 110 years and the tolerance" with scenarios
       Person 1 isn't person 2. Census lines 4 and 5 put the birth by 1703 and in 1706 or later, 3 years apart.
     """
   with_example(() => {
-    write_file("names", "name,genitive,variants\n{common_names.join("\n")}")
+    write_file("names", "{headers.names}\n{common_names.join("\n")}")
     write_file(
       "register",
-      "id,name,father,mother\nA,Jón Jónsson,,\nB,Páll Jónsson,,\nC,Anna Jónsdóttir,,\n",
+      "{headers.register}\nA,Jón Jónsson,,\nB,Páll Jónsson,,\nC,Anna Jónsdóttir,,\n",
     )
     write_file("census", census)
     expect run_command(files) == CommandResult { exit_code: 1, stdout: "{printed}\n" }
@@ -958,7 +955,7 @@ test "a split is no slip after a move, or if a blank age would leave a conflict"
 
 test "ruling on a slip ends the split, until the age is changed" with scenarios {
   with_example(() => {
-    write_file("rulings", "{rulings_header}\nage,J,1845,Hóll,35\n")
+    write_file("rulings", "{headers.rulings}\nage,J,1845,Hóll,35\n")
     steady = "1835,Hóll,Jón,35,J\n1840,Hóll,Jón,40,J\n"
     expect check_jon("{steady}1845,Hóll,Jón,35,J").stdout.contains("1 possible slip,")
 
@@ -985,7 +982,7 @@ test "the rulings file has to be there, but may have no rulings" with scenarios 
   with_example(() => {
     expect run_command(ruled_files) == refusal("rulings: no such file or folder")
 
-    write_file("rulings", rulings_header)
+    write_file("rulings", headers.rulings)
     printed =
       example_report.utf8_lossy().replace(" parents.\n", " parents.\nApplied 0 of 0 rulings.\n")
     expect run_command(ruled_files) == CommandResult { exit_code: 1, stdout: printed }
@@ -1006,7 +1003,7 @@ test "ruled lines are marked, and what else is wrong is still reported" with sce
       "1845,Vík,Guðrún Jónsdóttir,36,B",
     ],
     rulings: """
-      ruling,entry,year,household,value
+      {headers.rulings}
       age,A,1840,Hóll,45
       name,B,1840,Bakki,Helga Jónsdóttir
       twice,B,1845,Nes,
@@ -1051,7 +1048,7 @@ test "a second count may be a possible slip" with scenarios {
       "1840,Bakki,Guðrún Jónsdóttir,30,B",
     ],
     rulings: """
-      ruling,entry,year,household,value
+      {headers.rulings}
       twice,B,1840,Bakki,
       """,
   )
@@ -1128,7 +1125,7 @@ test "a confirmed parent is doubted only as a descendant" with scenarios {
       "1835,Hóll,Einar Jónsson,4,C",
     ],
     rulings: """
-      ruling,entry,year,household,value
+      {headers.rulings}
       father,C,,,A
       age,C,1835,Hóll,4
       father,D,,,D
@@ -1163,7 +1160,7 @@ test "rulings that match nothing are listed last" with scenarios {
       "1835,Hóll,Einar Jónsson,4,C",
     ],
     rulings: """
-      ruling,entry,year,household,value
+      {headers.rulings}
       AGE,A,1835,Hóll,45
       mother,C,,,B
       father,C,,,B
@@ -1200,7 +1197,7 @@ test "a cell that a ruling doesn't use stops the run" with scenarios {
       "1835,Hóll,Einar Jónsson,4,C",
     ],
     rulings: """
-      ruling,entry,year,household,value
+      {headers.rulings}
       age,A,1835,Hóll,35
       father,C,1835,,A
       """,
@@ -1339,7 +1336,7 @@ test "a name ruling gives the register's middle name, or none" with scenarios {
       "1870,Nes,Einar Páll Jónsson,50,E",
     ],
     rulings: """
-      ruling,entry,year,household,value
+      {headers.rulings}
       name,J,1860,Hóll,Jón Páll Einarsson
       name,E,1860,Nes,Einar bóndi Jónsson
       """,
@@ -1628,8 +1625,8 @@ test "so does one in a household that's typed as two apostrophes" with scenarios
 
 test "two rulings files stop the run" with scenarios {
   with_example(() => {
-    write_file("old.csv", "{rulings_header}\nage,J,1835,Hóll,45\n")
-    write_file("new.csv", "{rulings_header}\ntwice,J,1835,Hóll,\n")
+    write_file("old.csv", "{headers.rulings}\nage,J,1835,Hóll,45\n")
+    write_file("new.csv", "{headers.rulings}\ntwice,J,1835,Hóll,\n")
     options =
       each("--rulings old.csv --rulings new.csv", "--rulings=old.csv -t 3 --rulings old.csv")
     expect check_jon("1835,Hóll,Jón Jónsson,30,J\n", options)

@@ -1,5 +1,6 @@
 // Values that the tests of several modules share.
 import ./farm { Farm }
+import ./headers
 import ./input
 import ./listings { Listing }
 import ./names { Name, NameForms }
@@ -31,13 +32,13 @@ pub fn seen(
   Sighting { line, year, household: Household { written: at, key: at }, name: name(called), age }
 }
 
-// The rows are "id,name,father,mother" and "year,household,name,age,entry", from line 2 on.
+// Each file's rows are from line 2 on.
 pub fn farm_of(register: [Str], census: [Str]) -> Farm {
-  entries = input.read_register("id,name,father,mother\n{register.join("\n")}", forms())
-  input.read_census("year,household,name,age,entry\n{census.join("\n")}", entries, forms())
+  entries = input.read_register("{headers.register}\n{register.join("\n")}", forms())
+  input.read_census("{headers.census}\n{census.join("\n")}", entries, forms())
 }
 
-// The rows are "ruling,entry,year,household,value", from line 2 on.
+// The rows are from line 2 on.
 pub fn rulings_of(rows: [Str]) -> List<Ruling> {
-  input.read_rulings("ruling,entry,year,household,value\n{rows.join("\n")}")
+  input.read_rulings("{headers.rulings}\n{rows.join("\n")}")
 }
