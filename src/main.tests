@@ -44,6 +44,11 @@ fn check(names: [Text], register: [Text], census: [Text], rulings: Str? = none) 
   outcome
 }
 
+// These are the three ways that a run ends. A report is given without its last line break.
+fn all_clear(report: Str) -> CommandResult { CommandResult { exit_code: 0, stdout: "{report}\n" } }
+
+fn reported(report: Str) -> CommandResult { CommandResult { exit_code: 1, stdout: "{report}\n" } }
+
 fn refusal(message: Str) -> CommandResult {
   CommandResult { exit_code: 2, stderr: "namesakes: {message}\n" }
 }
@@ -90,11 +95,10 @@ test "spellings on two rows of one name don't conflict" with scenarios {
     "1840,Hóll,Joen Joensen,35,A",
   ])
 
-  printed = """
+  expect outcome == all_clear("""
     Checked 1 entry against 2 census lines, with an age tolerance of 2 years.
     Found 0 likely fused entries, 0 entries with other conflicts and 0 doubtful parents.
-    """
-  expect outcome == CommandResult { exit_code: 0, stdout: "{printed}\n" }
+    """)
 }
 
 test "a name's rows are one name, in any case and in any place" with scenarios {
@@ -108,7 +112,7 @@ test "a name's rows are one name, in any case and in any place" with scenarios {
     ],
   )
 
-  printed = """
+  expect outcome == reported("""
     Checked 1 entry against 3 census lines, with an age tolerance of 2 years.
     Found 1 likely fused entry, 0 entries with other conflicts and 0 doubtful parents.
 
@@ -121,8 +125,7 @@ test "a name's rows are one name, in any case and in any place" with scenarios {
       Person 2, born about 1820:
         census line 4  1845  Bakki  Jón Bjarnarson  age 25
       Person 1 isn't person 2. Census lines 2 and 4 put the birth in 1790 and in 1820, 30 years apart.
-    """
-  expect outcome == CommandResult { exit_code: 1, stdout: "{printed}\n" }
+    """)
 }
 
 test "names that share a variant stay different names" with scenarios {
@@ -136,7 +139,7 @@ test "names that share a variant stay different names" with scenarios {
     ],
   )
 
-  printed = """
+  expect outcome == reported("""
     Checked 2 entries against 3 census lines, with an age tolerance of 2 years.
     Found 0 likely fused entries, 1 entry with other conflicts and 0 doubtful parents.
 
@@ -145,8 +148,7 @@ test "names that share a variant stay different names" with scenarios {
     Guðrún Jónsdóttir (B, register line 3) has sightings that don't fit.
       census line 4  1840  Bakki  Gunnhildur Jónsdóttir  age 20
       The name on census line 4 isn't listed as a variant of the register's.
-    """
-  expect outcome == CommandResult { exit_code: 1, stdout: "{printed}\n" }
+    """)
 }
 
 test "a listed spelling in -nn may lose a letter in a patronymic" with scenarios {
@@ -160,11 +162,10 @@ test "a listed spelling in -nn may lose a letter in a patronymic" with scenarios
     ],
   )
 
-  printed = """
+  expect outcome == all_clear("""
     Checked 2 entries against 3 census lines, with an age tolerance of 2 years.
     Found 0 likely fused entries, 0 entries with other conflicts and 0 doubtful parents.
-    """
-  expect outcome == CommandResult { exit_code: 0, stdout: "{printed}\n" }
+    """)
 }
 
 test "listed spellings in -ll and -e bring their patronymics" with scenarios {
@@ -178,11 +179,10 @@ test "listed spellings in -ll and -e bring their patronymics" with scenarios {
     ],
   )
 
-  printed = """
+  expect outcome == all_clear("""
     Checked 2 entries against 3 census lines, with an age tolerance of 2 years.
     Found 0 likely fused entries, 0 entries with other conflicts and 0 doubtful parents.
-    """
-  expect outcome == CommandResult { exit_code: 0, stdout: "{printed}\n" }
+    """)
 }
 
 test "a father who isn't listed has the regular genitives, and no others" with scenarios {
@@ -197,15 +197,14 @@ test "a father who isn't listed has the regular genitives, and no others" with s
     census: [],
   )
 
-  printed = """
+  expect outcome == reported("""
     Checked 4 entries against 0 census lines, with an age tolerance of 2 years.
     Found 0 likely fused entries, 0 entries with other conflicts and 0 doubtful parents.
 
     PATRONYMICS THAT COULDN'T BE CHECKED
 
     Helga Bjarnardóttir (C, register line 5): list the genitive of the father's name, Björn Jóhannsson.
-    """
-  expect outcome == CommandResult { exit_code: 1, stdout: "{printed}\n" }
+    """)
 }
 
 test "a listed spelling's patronymic points to a likelier father" with scenarios {
@@ -215,7 +214,7 @@ test "a listed spelling's patronymic points to a likelier father" with scenarios
     census: ["1845,Hóll,Thorsteinn Jónsson,40,", "1845,Hóll,Jón Thorsteinsson,10,C"],
   )
 
-  printed = """
+  expect outcome == reported("""
     Checked 2 entries against 2 census lines, with an age tolerance of 2 years.
     Found 0 likely fused entries, 0 entries with other conflicts and 1 doubtful parent.
 
@@ -228,8 +227,7 @@ test "a listed spelling's patronymic points to a likelier father" with scenarios
       The child is never seen with this father, but lives with a likelier one, who has no entry:
         census line 3  1845  Hóll  Jón Thorsteinsson   age 10
         census line 2  1845  Hóll  Thorsteinn Jónsson  age 40
-    """
-  expect outcome == CommandResult { exit_code: 1, stdout: "{printed}\n" }
+    """)
 }
 
 // The model below is written from the spec, and sees only the files and the printed report.
@@ -585,7 +583,7 @@ test "a mark beside a name hides no wrong father, and makes no conflict" with sc
     census: ["1835,Hóll,Joen?,30,F"],
   )
 
-  printed = """
+  expect outcome == reported("""
     Checked 3 entries against 1 census line, with an age tolerance of 2 years.
     Found 0 likely fused entries, 0 entries with other conflicts and 1 doubtful parent.
 
@@ -593,8 +591,7 @@ test "a mark beside a name hides no wrong father, and makes no conflict" with sc
 
     Páll Sigurðsson, yngri (C, register line 3) has a doubtful father, Jón (F, register line 2).
       In the register, the last name isn't from a recorded parent's first name.
-    """
-  expect outcome == CommandResult { exit_code: 1, stdout: "{printed}\n" }
+    """)
 }
 
 const common_names: List<Text> = ["Jón,Jóns,Jon", "Sigurður,Sigurðar Sigurðs,", "Guðrún,Guðrúnar,"]
@@ -612,7 +609,7 @@ test "a last name in -d or -dóttur, or in two words, hides no wrong father" wit
     census: [],
   )
 
-  printed = """
+  expect outcome == reported("""
     Checked 5 entries against 0 census lines, with an age tolerance of 2 years.
     Found 0 likely fused entries, 0 entries with other conflicts and 4 doubtful parents.
 
@@ -629,8 +626,7 @@ test "a last name in -d or -dóttur, or in two words, hides no wrong father" wit
 
     Guðrún Sigurðar d (D, register line 6) has a doubtful father, Jón Jónsson (F, register line 2).
       In the register, the last name isn't from a recorded parent's first name.
-    """
-  expect outcome == CommandResult { exit_code: 1, stdout: "{printed}\n" }
+    """)
 }
 
 test "such last names are compared in the census, but not initials or family names" with scenarios {
@@ -646,7 +642,7 @@ test "such last names are compared in the census, but not initials or family nam
     census: ["1835,Hóll,Anna Jon d,20,A", "1840,Hóll,Anna Sigurðs Dóttir,25,A"],
   )
 
-  printed = """
+  expect outcome == reported("""
     Checked 5 entries against 2 census lines, with an age tolerance of 2 years.
     Found 0 likely fused entries, 1 entry with other conflicts and 1 doubtful parent.
 
@@ -663,8 +659,7 @@ test "such last names are compared in the census, but not initials or family nam
     Anna Jónsd (A, register line 3) has a doubtful father, Jón Jónsson (F, register line 2).
       In the census, the last name isn't from a recorded parent's first name:
         census line 3  1840  Hóll  Anna Sigurðs Dóttir  age 25
-    """
-  expect outcome == CommandResult { exit_code: 1, stdout: "{printed}\n" }
+    """)
 }
 
 test "a genitive that two names share hides no wrong father" with scenarios {
@@ -688,7 +683,7 @@ test "a genitive that two names share hides no wrong father" with scenarios {
     census: [],
   )
 
-  printed = """
+  expect outcome == reported("""
     Checked 10 entries against 0 census lines, with an age tolerance of 2 years.
     Found 0 likely fused entries, 0 entries with other conflicts and 2 doubtful parents.
 
@@ -699,8 +694,7 @@ test "a genitive that two names share hides no wrong father" with scenarios {
 
     Páll Helguson (B, register line 7) has a doubtful father, Helgi Jónsson (G, register line 3).
       In the register, the last name isn't from a recorded parent's first name.
-    """
-  expect outcome == CommandResult { exit_code: 1, stdout: "{printed}\n" }
+    """)
 }
 
 test "two quote marks can't swallow a row that has a space, or follows a bare CR" with scenarios {
@@ -733,7 +727,7 @@ test "a blank age doesn't let a man live for 258 years" with scenarios {
     ],
   )
 
-  printed = """
+  expect outcome == reported("""
     Checked 2 entries against 5 census lines, with an age tolerance of 2 years.
     Found 2 likely fused entries, 0 entries with other conflicts and 0 doubtful parents.
 
@@ -753,8 +747,7 @@ test "a blank age doesn't let a man live for 258 years" with scenarios {
         census line 5  1845  Bakki  Sigurður Jónsson  age 20
         census line 6  1880  Nes    Sigurður Jónsson  no age
       Person 1 isn't person 2. Census lines 4 and 5 put the birth in 1741 and in 1825, 84 years apart.
-    """
-  expect outcome == CommandResult { exit_code: 1, stdout: "{printed}\n" }
+    """)
 }
 
 test "two blank ages conflict beyond 110 years and the tolerance" with scenarios {
@@ -787,7 +780,7 @@ test "two blank ages conflict beyond 110 years and the tolerance" with scenarios
       "{headers.register}\nA,Jón Jónsson,,\nB,Páll Jónsson,,\nC,Anna Jónsdóttir,,\n",
     )
     write_file("census", census)
-    expect run_command(files) == CommandResult { exit_code: 1, stdout: "{printed}\n" }
+    expect run_command(files) == reported(printed)
   })
 }
 
@@ -814,7 +807,7 @@ test "a parent's age is checked when only one of the two has an age on record" w
     ],
   )
 
-  printed = """
+  expect outcome == reported("""
     Checked 6 entries against 8 census lines, with an age tolerance of 2 years.
     Found 0 likely fused entries, 0 entries with other conflicts and 2 doubtful parents.
 
@@ -829,8 +822,7 @@ test "a parent's age is checked when only one of the two has an age on record" w
       The mother can't have been 15 to 50 at the birth:
         census line 8  1860  Foss  Anna Pálsdóttir    age 6
         census line 4  1801  Nes   Guðrún Jónsdóttir  no age
-    """
-  expect outcome == CommandResult { exit_code: 1, stdout: "{printed}\n" }
+    """)
 }
 
 test "a father born in 1845 is doubted over a child seen in 1835" with scenarios {
@@ -864,7 +856,7 @@ test "a split that one age explains is a possible slip" with scenarios {
     ],
   )
 
-  printed = """
+  expect outcome == reported("""
     Checked 3 entries against 9 census lines, with an age tolerance of 2 years.
     Found 1 likely fused entry, 2 possible slips, 0 entries with other conflicts and 0 doubtful parents.
 
@@ -899,8 +891,7 @@ test "a split that one age explains is a possible slip" with scenarios {
       Person 1 isn't person 2. Census lines 10 and 8 put the birth in 1820 and in 1823, 3 years apart.
       Or the age on census line 8 is a slip.
       Or the age on census line 10 is a slip.
-    """
-  expect outcome == CommandResult { exit_code: 1, stdout: "{printed}\n" }
+    """)
 }
 
 test "a split is no slip after a move, or if a blank age would leave a conflict" with scenarios {
@@ -920,7 +911,7 @@ test "a split is no slip after a move, or if a blank age would leave a conflict"
     ],
   )
 
-  printed = """
+  expect outcome == reported("""
     Checked 3 entries against 9 census lines, with an age tolerance of 2 years.
     Found 3 likely fused entries, 0 entries with other conflicts and 0 doubtful parents.
 
@@ -949,8 +940,7 @@ test "a split is no slip after a move, or if a blank age would leave a conflict"
         census line 9   1845  Nes  Einar Jónsson  age 5
         census line 10  1850  Nes  Einar Jónsson  age 10
       Person 1 isn't person 2. Census lines 8 and 9 put the birth in 1833 and in 1840, 7 years apart.
-    """
-  expect outcome == CommandResult { exit_code: 1, stdout: "{printed}\n" }
+    """)
 }
 
 test "ruling on a slip ends the split, until the age is changed" with scenarios {
@@ -964,7 +954,7 @@ test "ruling on a slip ends the split, until the age is changed" with scenarios 
       Found 0 likely fused entries, 0 entries with other conflicts and 0 doubtful parents.
       """
     expect check_jon("{steady}1845,Hóll,Jón,35,J", "--rulings rulings")
-      == CommandResult { exit_code: 0, stdout: "{summary}\nApplied 1 of 1 ruling.\n" }
+      == all_clear("{summary}\nApplied 1 of 1 ruling.")
 
     stale = """
       Applied 0 of 1 ruling.
@@ -974,7 +964,7 @@ test "ruling on a slip ends the split, until the age is changed" with scenarios 
       Rulings line 2 (age, J) matches nothing.
       """
     expect check_jon("{steady}1845,Hóll,Jón,45,J", "--rulings rulings")
-      == CommandResult { exit_code: 1, stdout: "{summary}\n{stale}\n" }
+      == reported("{summary}\n{stale}")
   })
 }
 
@@ -1010,7 +1000,7 @@ test "ruled lines are marked, and what else is wrong is still reported" with sce
       """,
   )
 
-  printed = """
+  expect outcome == reported("""
     Checked 2 entries against 7 census lines, with an age tolerance of 2 years.
     Found 1 likely fused entry, 1 entry with other conflicts and 0 doubtful parents.
     Applied 3 of 3 rulings.
@@ -1034,8 +1024,7 @@ test "ruled lines are marked, and what else is wrong is still reported" with sce
       census line 7  1845 (twice)  Nes    Guðrún Jónsdóttir        age 35
       census line 8  1845          Vík    Guðrún Jónsdóttir        age 36
       Census lines 6 and 8 are both in the census of 1845.
-    """
-  expect outcome == CommandResult { exit_code: 1, stdout: "{printed}\n" }
+    """)
 }
 
 test "a second count may be a possible slip" with scenarios {
@@ -1053,7 +1042,7 @@ test "a second count may be a possible slip" with scenarios {
       """,
   )
 
-  printed = """
+  expect outcome == reported("""
     Checked 1 entry against 3 census lines, with an age tolerance of 2 years.
     Found 0 likely fused entries, 1 possible slip, 0 entries with other conflicts and 0 doubtful parents.
     Applied 1 of 1 ruling.
@@ -1068,8 +1057,7 @@ test "a second count may be a possible slip" with scenarios {
         census line 4  1840 (twice)  Bakki  Guðrún Jónsdóttir  age 30
       Person 1 isn't person 2. Census lines 2 and 4 put the birth in 1805 and in 1810, 5 years apart.
       Or the age on census line 4 is a slip.
-    """
-  expect outcome == CommandResult { exit_code: 1, stdout: "{printed}\n" }
+    """)
 }
 
 test "rulings of every kind may leave nothing to report" with scenarios {
@@ -1102,12 +1090,11 @@ test "rulings of every kind may leave nothing to report" with scenarios {
       """,
   )
 
-  printed = """
+  expect outcome == all_clear("""
     Checked 5 entries against 7 census lines, with an age tolerance of 2 years.
     Found 0 likely fused entries, 0 entries with other conflicts and 0 doubtful parents.
     Applied 6 of 6 rulings.
-    """
-  expect outcome == CommandResult { exit_code: 0, stdout: "{printed}\n" }
+    """)
 }
 
 test "a confirmed parent is doubted only as a descendant" with scenarios {
@@ -1132,7 +1119,7 @@ test "a confirmed parent is doubted only as a descendant" with scenarios {
       """,
   )
 
-  printed = """
+  expect outcome == reported("""
     Checked 4 entries against 3 census lines, with an age tolerance of 2 years.
     Found 0 likely fused entries, 0 entries with other conflicts and 2 doubtful parents.
     Applied 3 of 3 rulings.
@@ -1146,8 +1133,7 @@ test "a confirmed parent is doubted only as a descendant" with scenarios {
 
     Sigurður Jónsson (D, register line 5) has a doubtful father, Sigurður Jónsson (D, register line 5).
       This makes the entry its own ancestor, as when two generations are fused.
-    """
-  expect outcome == CommandResult { exit_code: 1, stdout: "{printed}\n" }
+    """)
 }
 
 test "rulings that match nothing are listed last" with scenarios {
@@ -1169,7 +1155,7 @@ test "rulings that match nothing are listed last" with scenarios {
       """,
   )
 
-  printed = """
+  expect outcome == reported("""
     Checked 3 entries against 3 census lines, with an age tolerance of 2 years.
     Found 0 likely fused entries, 0 entries with other conflicts and 0 doubtful parents.
     Applied 1 of 5 rulings.
@@ -1183,8 +1169,7 @@ test "rulings that match nothing are listed last" with scenarios {
     Rulings line 5 (name, A) matches nothing.
 
     Rulings line 6 (twice, Z) matches nothing.
-    """
-  expect outcome == CommandResult { exit_code: 1, stdout: "{printed}\n" }
+    """)
 }
 
 test "a cell that a ruling doesn't use stops the run" with scenarios {
@@ -1227,7 +1212,7 @@ test "middle names tell namesakes apart" with scenarios {
     ],
   )
 
-  printed = """
+  expect outcome == reported("""
     Checked 2 entries against 4 census lines, with an age tolerance of 2 years.
     Found 0 likely fused entries, 2 entries with other conflicts and 0 doubtful parents.
 
@@ -1242,8 +1227,7 @@ test "middle names tell namesakes apart" with scenarios {
       census line 4  1860  Bakki  Jón eldri Einarsson  age 12
       census line 5  1870  Bakki  Jón yngri Einarsson  age 20
       Census lines 4 and 5 have names that aren't listed as variants.
-    """
-  expect outcome == CommandResult { exit_code: 1, stdout: "{printed}\n" }
+    """)
 }
 
 test "a middle name may be shortened or left out, and further ones aren't compared" with scenarios {
@@ -1257,11 +1241,10 @@ test "a middle name may be shortened or left out, and further ones aren't compar
     "1870,Hóll,Jón ? Einarsson,40,J",
   ])
 
-  printed = """
+  expect outcome == all_clear("""
     Checked 1 entry against 7 census lines, with an age tolerance of 2 years.
     Found 0 likely fused entries, 0 entries with other conflicts and 0 doubtful parents.
-    """
-  expect outcome == CommandResult { exit_code: 0, stdout: "{printed}\n" }
+    """)
 }
 
 test "only a word before the patronymic is a middle name" with scenarios {
@@ -1282,7 +1265,7 @@ test "only a word before the patronymic is a middle name" with scenarios {
     ],
   )
 
-  printed = """
+  expect outcome == reported("""
     Checked 4 entries against 5 census lines, with an age tolerance of 2 years.
     Found 0 likely fused entries, 1 entry with other conflicts and 0 doubtful parents.
 
@@ -1292,8 +1275,7 @@ test "only a word before the patronymic is a middle name" with scenarios {
       census line 5  1860  Nes  Einar Ari Sigurðs son  age 25
       census line 6  1870  Nes  Einar Páll Sigurðsson  age 35
       Census lines 5 and 6 have names that aren't listed as variants.
-    """
-  expect outcome == CommandResult { exit_code: 1, stdout: "{printed}\n" }
+    """)
 }
 
 test "a middle name is compared with the register's" with scenarios {
@@ -1307,7 +1289,7 @@ test "a middle name is compared with the register's" with scenarios {
     ],
   )
 
-  printed = """
+  expect outcome == reported("""
     Checked 2 entries against 3 census lines, with an age tolerance of 2 years.
     Found 0 likely fused entries, 2 entries with other conflicts and 0 doubtful parents.
 
@@ -1321,8 +1303,7 @@ test "a middle name is compared with the register's" with scenarios {
     Einar Ari Jónsson (E, register line 3) has sightings that don't fit.
       census line 4  1860  Nes  Einar Á. Jónsson  age 40
       The name on census line 4 isn't listed as a variant of the register's.
-    """
-  expect outcome == CommandResult { exit_code: 1, stdout: "{printed}\n" }
+    """)
 }
 
 test "a name ruling gives the register's middle name, or none" with scenarios {
@@ -1342,7 +1323,7 @@ test "a name ruling gives the register's middle name, or none" with scenarios {
       """,
   )
 
-  printed = """
+  expect outcome == reported("""
     Checked 2 entries against 4 census lines, with an age tolerance of 2 years.
     Found 0 likely fused entries, 1 entry with other conflicts and 0 doubtful parents.
     Applied 2 of 2 rulings.
@@ -1354,8 +1335,7 @@ test "a name ruling gives the register's middle name, or none" with scenarios {
       census line 3  1870  Hóll  Jón Ari Einarsson          age 30
       Census lines 2 and 3 have names that aren't listed as variants.
       The name on census line 3 isn't listed as a variant of the register's.
-    """
-  expect outcome == CommandResult { exit_code: 1, stdout: "{printed}\n" }
+    """)
 }
 
 test "middle names keep two people of a split apart" with scenarios {
@@ -1365,7 +1345,7 @@ test "middle names keep two people of a split apart" with scenarios {
     "1870,Bakki,Anna S. Jónsdóttir,,A",
   ])
 
-  printed = """
+  expect outcome == reported("""
     Checked 1 entry against 3 census lines, with an age tolerance of 2 years.
     Found 1 likely fused entry, 0 entries with other conflicts and 0 doubtful parents.
 
@@ -1378,8 +1358,7 @@ test "middle names keep two people of a split apart" with scenarios {
         census line 3  1860  Nes    Anna Sigríður Jónsdóttir  age 20
         census line 4  1870  Bakki  Anna S. Jónsdóttir        no age
       Person 1 isn't person 2. Census lines 2 and 3 put the birth in 1810 and in 1840, 30 years apart.
-    """
-  expect outcome == CommandResult { exit_code: 1, stdout: "{printed}\n" }
+    """)
 }
 
 test "a split is no slip if middle names would still conflict" with scenarios {
@@ -1389,7 +1368,7 @@ test "a split is no slip if middle names would still conflict" with scenarios {
     "1860,Hóll,Jón Páll Einarsson,14,J",
   ])
 
-  printed = """
+  expect outcome == reported("""
     Checked 1 entry against 3 census lines, with an age tolerance of 2 years.
     Found 1 likely fused entry, 0 entries with other conflicts and 0 doubtful parents.
 
@@ -1402,8 +1381,7 @@ test "a split is no slip if middle names would still conflict" with scenarios {
       Person 2, born about 1846:
         census line 4  1860  Hóll  Jón Páll Einarsson  age 14
       Person 1 isn't person 2. Census lines 2 and 4 put the birth in 1840 and in 1846, 6 years apart.
-    """
-  expect outcome == CommandResult { exit_code: 1, stdout: "{printed}\n" }
+    """)
 }
 
 test "a namesake with another middle name is still a likelier father" with scenarios {
@@ -1417,7 +1395,7 @@ test "a namesake with another middle name is still a likelier father" with scena
     ],
   )
 
-  printed = """
+  expect outcome == reported("""
     Checked 2 entries against 3 census lines, with an age tolerance of 2 years.
     Found 0 likely fused entries, 0 entries with other conflicts and 1 doubtful parent.
 
@@ -1427,8 +1405,7 @@ test "a namesake with another middle name is still a likelier father" with scena
       The child is never seen with this father, but lives with a likelier one, who has no entry:
         census line 4  1860  Nes  Anna Jónsdóttir     age 5
         census line 3  1860  Nes  Jón Páll Einarsson  age 35
-    """
-  expect outcome == CommandResult { exit_code: 1, stdout: "{printed}\n" }
+    """)
 }
 
 test "middle names that are listed as variants don't conflict" with scenarios {
@@ -1476,11 +1453,10 @@ test "a middle name that ends like a patronymic isn't taken for it" with scenari
     ],
   )
 
-  printed = """
+  expect outcome == all_clear("""
     Checked 9 entries against 6 census lines, with an age tolerance of 2 years.
     Found 0 likely fused entries, 0 entries with other conflicts and 0 doubtful parents.
-    """
-  expect outcome == CommandResult { exit_code: 0, stdout: "{printed}\n" }
+    """)
 }
 
 test "such a middle name hides no conflict between the real patronymics" with scenarios {
@@ -1490,7 +1466,7 @@ test "such a middle name hides no conflict between the real patronymics" with sc
     census: ["1850,Hóll,Páll Samson Einarsson,30,D", "1855,Hóll,Páll Samson Jónsson,35,D"],
   )
 
-  printed = """
+  expect outcome == reported("""
     Checked 2 entries against 2 census lines, with an age tolerance of 2 years.
     Found 0 likely fused entries, 1 entry with other conflicts and 1 doubtful parent.
 
@@ -1507,8 +1483,7 @@ test "such a middle name hides no conflict between the real patronymics" with sc
     Páll Samson Einarsson (D, register line 3) has a doubtful father, Einar Pálsson (F, register line 2).
       In the census, the last name isn't from a recorded parent's first name:
         census line 3  1855  Hóll  Páll Samson Jónsson  age 35
-    """
-  expect outcome == CommandResult { exit_code: 1, stdout: "{printed}\n" }
+    """)
 }
 
 test "a title isn't taken for the first name" with scenarios {
@@ -1529,7 +1504,7 @@ test "a title isn't taken for the first name" with scenarios {
     ],
   )
 
-  printed = """
+  expect outcome == reported("""
     Checked 4 entries against 5 census lines, with an age tolerance of 2 years.
     Found 0 likely fused entries, 1 entry with other conflicts and 0 doubtful parents.
 
@@ -1540,8 +1515,7 @@ test "a title isn't taken for the first name" with scenarios {
       census line 6  1855  Nes  Sr. Páll Briem  age 35
       Census lines 5 and 6 have names that aren't listed as variants.
       The name on census line 6 isn't listed as a variant of the register's.
-    """
-  expect outcome == CommandResult { exit_code: 1, stdout: "{printed}\n" }
+    """)
 }
 
 test "a listed spelling isn't a title" with scenarios {
@@ -1551,11 +1525,10 @@ test "a listed spelling isn't a title" with scenarios {
     census: ["1850,Hóll,Sigurður Jónsson,40,F", "1855,Hóll,séra Sigurður Jónsson,45,F"],
   )
 
-  printed = """
+  expect outcome == all_clear("""
     Checked 2 entries against 2 census lines, with an age tolerance of 2 years.
     Found 0 likely fused entries, 0 entries with other conflicts and 0 doubtful parents.
-    """
-  expect outcome == CommandResult { exit_code: 0, stdout: "{printed}\n" }
+    """)
 }
 
 test "listing a short form hides no wrong father" with scenarios {
@@ -1574,7 +1547,7 @@ test "listing a short form hides no wrong father" with scenarios {
     ],
   )
 
-  printed = """
+  expect outcome == reported("""
     Checked 4 entries against 3 census lines, with an age tolerance of 2 years.
     Found 0 likely fused entries, 1 entry with other conflicts and 1 doubtful parent.
 
@@ -1592,8 +1565,7 @@ test "listing a short form hides no wrong father" with scenarios {
       In the register, the last name isn't from a recorded parent's first name.
       In the census, the last name isn't from a recorded parent's first name:
         census line 2  1850  Hóll  Jón Hallsson  age 30
-    """
-  expect outcome == CommandResult { exit_code: 1, stdout: "{printed}\n" }
+    """)
 }
 
 test "a ditto mark as a name in the names file stops the run" with scenarios {
@@ -1659,7 +1631,7 @@ test "a listed middle name doesn't conflict with the start of another spelling" 
     ],
   )
 
-  printed = """
+  expect outcome == reported("""
     Checked 4 entries against 4 census lines, with an age tolerance of 2 years.
     Found 0 likely fused entries, 1 entry with other conflicts and 0 doubtful parents.
 
@@ -1668,6 +1640,5 @@ test "a listed middle name doesn't conflict with the start of another spelling" 
     Einar Th. Jónsson (D, register line 5) has sightings that don't fit.
       census line 5  1850  Gil  Einar Þorkell Jónsson  age 24
       The name on census line 5 isn't listed as a variant of the register's.
-    """
-  expect outcome == CommandResult { exit_code: 1, stdout: "{printed}\n" }
+    """)
 }
