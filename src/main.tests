@@ -14,6 +14,18 @@ const example_report: [u8] = embed "../example/report.txt"
 const files = "names register census"
 const ruled_files = "names register census --rulings rulings"
 
+// The rows of a names file, for the tests that don't need one of their own.
+const common_names: List<Text> = [
+  "Anna,Önnu,",
+  "Einar,Einars,",
+  "Guðrún,Guðrúnar,Gudrun",
+  "Helga,Helgu,",
+  "Jón,Jóns,Jon Joen",
+  "Páll,Páls,",
+  "Pétur,Péturs,",
+  "Sigurður,Sigurðar Sigurðs,Sivert",
+]
+
 fn with_example(scene: fn()) {
   scenarios.run(
     main,
@@ -53,7 +65,7 @@ fn refusal(message: Str) -> CommandResult {
   CommandResult { exit_code: 2, stderr: "namesakes: {message}\n" }
 }
 
-test "the example's report" with scenarios {
+test "the example's files give the example's report" with scenarios {
   with_example(() => {
     expect run_command(files) == CommandResult { exit_code: 1, stdout: example_report.utf8_lossy() }
   })
@@ -434,8 +446,8 @@ test "ruling on any possible slip of a drawn entry leaves nothing to report" wit
   })
 }
 
-// A bad row. The # in its message stands for the line of the file's first row.
-table Slip       | file: Str  | row: Str                   | message: Str {
+// The # in a message stands for the line of the file's first row.
+table BadRow     | file: Str  | row: Str                   | message: Str {
   two_words      | "names"    | "Anna María,,"             | "the name must be one word"
   no_letter      | "names"    | "»,,Joen"                  | "the name has no letter in it (write out what a ditto mark stands for)"
   no_name        | "names"    | ",Jóns,"                   | "the name is blank"
@@ -464,21 +476,20 @@ test "a mistake in any file is cited by its line, however the file is laid out" 
     with scenarios {
   var rng = random.new(seed)
   with_example(() => {
-    for slip in Slip.all {
+    for bad_row in BadRow.all {
       var expected = ""
       for file in Input.all {
         var rows = List.filled_by(4, at => file.row.replace("#", "{at}"))
-        bad = 1 + rng.below(rows.size)
-        if file.name == slip.file { rows.insert(bad, slip.row) }
+        bad_at = 1 + rng.below(rows.size)
+        if file.name == bad_row.file { rows.insert(bad_at, bad_row.row) }
         written = layouts.lay_out(edit rng, file.header, rows)
         write_file("./{file.name}", written.text)
-        if file.name == slip.file {
-          expected =
-            "{file.name}:{written.lines[bad]}: {slip.message.replace("#", "{written.lines[0]}")}"
+        if file.name == bad_row.file {
+          expected = "{file.name}:{written.lines[bad_at]}: {bad_row.message.replace("#", "{written.lines[0]}")}"
         }
       }
 
-      expect run_command(if slip.file == "rulings" { ruled_files } else { files })
+      expect run_command(if bad_row.file == "rulings" { ruled_files } else { files })
         == refusal(expected)
     }
   })
@@ -594,8 +605,6 @@ test "a mark beside a name hides no wrong father, and makes no conflict" with sc
     """)
 }
 
-const common_names: List<Text> = ["Jón,Jóns,Jon", "Sigurður,Sigurðar Sigurðs,", "Guðrún,Guðrúnar,"]
-
 test "a last name in -d or -dóttur, or in two words, hides no wrong father" with scenarios {
   outcome = check(
     names: common_names,
@@ -629,7 +638,8 @@ test "a last name in -d or -dóttur, or in two words, hides no wrong father" wit
     """)
 }
 
-test "such last names are compared in the census, but not initials or family names" with scenarios {
+test "a last name in -d or in two words is compared, but not an initial or a family name"
+    with scenarios {
   outcome = check(
     names: common_names,
     register: [
@@ -831,17 +841,9 @@ test "a father born in 1845 is doubted over a child seen in 1835" with scenarios
   expect outcome.stdout.contains("The father can't have been 15 to 80 at the birth:")
 }
 
-const farm_names: List<Text> = [
-  "Jón,Jóns,Jon Joen",
-  "Einar,Einars,",
-  "Guðrún,Guðrúnar,Gudrun",
-  "Sigurður,Sigurðar Sigurðs,",
-  "Helga,Helgu,",
-]
-
 test "a split that one age explains is a possible slip" with scenarios {
   outcome = check(
-    names: farm_names,
+    names: common_names,
     register: ["A,Jón Einarsson,,", "B,Guðrún Jónsdóttir,,", "C,Einar Jónsson,,"],
     census: [
       "1835,Hóll,Jón Einarsson,35,A",
@@ -896,7 +898,7 @@ test "a split that one age explains is a possible slip" with scenarios {
 
 test "a split is no slip after a move, or if a blank age would leave a conflict" with scenarios {
   outcome = check(
-    names: farm_names,
+    names: common_names,
     register: ["A,Jón Einarsson,,", "B,Guðrún Jónsdóttir,,", "C,Einar Jónsson,,"],
     census: [
       "1835,Hóll,Jón Einarsson,35,A",
@@ -981,7 +983,7 @@ test "the rulings file has to be there, but may have no rulings" with scenarios 
 
 test "ruled lines are marked, and what else is wrong is still reported" with scenarios {
   outcome = check(
-    names: farm_names,
+    names: common_names,
     register: ["A,Jón Einarsson,,", "B,Guðrún Jónsdóttir,,"],
     census: [
       "1835,Hóll,Jón Einarsson,35,A",
@@ -1029,7 +1031,7 @@ test "ruled lines are marked, and what else is wrong is still reported" with sce
 
 test "a second count may be a possible slip" with scenarios {
   outcome = check(
-    names: farm_names,
+    names: common_names,
     register: ["B,Guðrún Jónsdóttir,,"],
     census: [
       "1835,Bakki,Guðrún Jónsdóttir,30,B",
@@ -1062,7 +1064,7 @@ test "a second count may be a possible slip" with scenarios {
 
 test "rulings of every kind may leave nothing to report" with scenarios {
   outcome = check(
-    names: farm_names,
+    names: common_names,
     register: [
       "A,Jón Einarsson,,",
       "B,Guðrún Jónsdóttir,,",
@@ -1099,7 +1101,7 @@ test "rulings of every kind may leave nothing to report" with scenarios {
 
 test "a confirmed parent is doubted only as a descendant" with scenarios {
   outcome = check(
-    names: farm_names,
+    names: common_names,
     register: [
       "A,Jón Einarsson,,",
       "B,Guðrún Jónsdóttir,,",
@@ -1138,7 +1140,7 @@ test "a confirmed parent is doubted only as a descendant" with scenarios {
 
 test "rulings that match nothing are listed last" with scenarios {
   outcome = check(
-    names: farm_names,
+    names: common_names,
     register: ["A,Jón Einarsson,,", "B,Guðrún Jónsdóttir,,", "C,Einar Jónsson,A,B"],
     census: [
       "1835,Hóll,Jón Einarsson,35,A",
@@ -1174,7 +1176,7 @@ test "rulings that match nothing are listed last" with scenarios {
 
 test "a cell that a ruling doesn't use stops the run" with scenarios {
   outcome = check(
-    names: farm_names,
+    names: common_names,
     register: ["A,Jón Einarsson,,", "B,Guðrún Jónsdóttir,,", "C,Einar Jónsson,A,B"],
     census: [
       "1835,Hóll,Jón Einarsson,35,A",
@@ -1191,18 +1193,9 @@ test "a cell that a ruling doesn't use stops the run" with scenarios {
   expect outcome == refusal("rulings:3: a father ruling takes no year")
 }
 
-const middle_farm_names: List<Text> = [
-  "Jón,Jóns,Jon Joen",
-  "Einar,Einars,",
-  "Sigurður,Sigurðar Sigurðs,",
-  "Anna,Önnu,",
-  "Páll,Páls,",
-  "Pétur,Péturs,",
-]
-
 test "middle names tell namesakes apart" with scenarios {
   outcome = check(
-    names: middle_farm_names,
+    names: common_names,
     register: ["A,Anna Jónsdóttir,,", "J,Jón Einarsson,,"],
     census: [
       "1860,Hóll,Anna María Jónsdóttir,20,A",
@@ -1231,7 +1224,7 @@ test "middle names tell namesakes apart" with scenarios {
 }
 
 test "a middle name may be shortened or left out, and further ones aren't compared" with scenarios {
-  outcome = check(names: middle_farm_names, register: ["J,Jón Sigurður Einarsson,,"], census: [
+  outcome = check(names: common_names, register: ["J,Jón Sigurður Einarsson,,"], census: [
     "1835,Hóll,Jón S. Einarsson,5,J",
     "1840,Hóll,Jón Sig. Einarsson,10,J",
     "1845,Hóll,Jón [SIGURÐUR?] Einarsson,15,J",
@@ -1249,7 +1242,7 @@ test "a middle name may be shortened or left out, and further ones aren't compar
 
 test "only a word before the patronymic is a middle name" with scenarios {
   outcome = check(
-    names: middle_farm_names,
+    names: common_names,
     register: [
       "A,Anna María Briem,,",
       "P,Páll Ari Sigurðsson,,",
@@ -1280,7 +1273,7 @@ test "only a word before the patronymic is a middle name" with scenarios {
 
 test "a middle name is compared with the register's" with scenarios {
   outcome = check(
-    names: middle_farm_names,
+    names: common_names,
     register: ["J,Jón Pétur Einarsson,,", "E,Einar Ari Jónsson,,"],
     census: [
       "1860,Hóll,Jón Páll Einarsson,20,J",
@@ -1308,7 +1301,7 @@ test "a middle name is compared with the register's" with scenarios {
 
 test "a name ruling gives the register's middle name, or none" with scenarios {
   outcome = check(
-    names: middle_farm_names,
+    names: common_names,
     register: ["J,Jón Pétur Einarsson,,", "E,Einar Jónsson,,"],
     census: [
       "1860,Hóll,Jón Páll Einarsson,20,J",
@@ -1339,7 +1332,7 @@ test "a name ruling gives the register's middle name, or none" with scenarios {
 }
 
 test "middle names keep two people of a split apart" with scenarios {
-  outcome = check(names: middle_farm_names, register: ["A,Anna Jónsdóttir,,"], census: [
+  outcome = check(names: common_names, register: ["A,Anna Jónsdóttir,,"], census: [
     "1850,Hóll,Anna María Jónsdóttir,40,A",
     "1860,Nes,Anna Sigríður Jónsdóttir,20,A",
     "1870,Bakki,Anna S. Jónsdóttir,,A",
@@ -1362,7 +1355,7 @@ test "middle names keep two people of a split apart" with scenarios {
 }
 
 test "a split is no slip if middle names would still conflict" with scenarios {
-  outcome = check(names: middle_farm_names, register: ["J,Jón Einarsson,,"], census: [
+  outcome = check(names: common_names, register: ["J,Jón Einarsson,,"], census: [
     "1850,Hóll,Jón Pétur Einarsson,10,J",
     "1855,Hóll,Jón Einarsson,15,J",
     "1860,Hóll,Jón Páll Einarsson,14,J",
@@ -1386,7 +1379,7 @@ test "a split is no slip if middle names would still conflict" with scenarios {
 
 test "a namesake with another middle name is still a likelier father" with scenarios {
   outcome = check(
-    names: middle_farm_names,
+    names: common_names,
     register: ["F,Jón Pétur Einarsson,,", "C,Anna Jónsdóttir,F,"],
     census: [
       "1860,Hóll,Jón Pétur Einarsson,40,F",
@@ -1418,15 +1411,13 @@ test "middle names that are listed as variants don't conflict" with scenarios {
   expect outcome.exit_code == 0
 }
 
-const lookalike_names: List<Text> = [
-  "Einar,Einars,",
-  "Jón,Jóns,",
+// With these, or with Sivert, a middle name may seem to be a patronymic from a listed name.
+const lookalike_names: List<Text> = common_names + [
   "Halldór,Halldórs,Halld.",
   "Jóhannes,Jóhannesar,Jóhs.",
   "Steinn,Steins,",
   "Samson,Samsonar,",
   "Stefán,Stefáns,Stephen",
-  "Sigurður,Sigurðar,Sivert",
 ]
 
 test "a middle name that ends like a patronymic isn't taken for it" with scenarios {
@@ -1459,7 +1450,8 @@ test "a middle name that ends like a patronymic isn't taken for it" with scenari
     """)
 }
 
-test "such a middle name hides no conflict between the real patronymics" with scenarios {
+test "a middle name that ends like a patronymic hides no conflict between the real ones"
+    with scenarios {
   outcome = check(
     names: lookalike_names,
     register: ["F,Einar Pálsson,,", "D,Páll Samson Einarsson,F,"],
@@ -1579,7 +1571,7 @@ test "a ditto mark as a name in the names file stops the run" with scenarios {
     == refusal("names:3: the name has no letter in it (write out what a ditto mark stands for)")
 }
 
-test "so does one in a household that's typed as two apostrophes" with scenarios {
+test "a ditto mark that's typed as two apostrophes in a household stops the run" with scenarios {
   outcome = check(
     names: ["Jón,Jóns,"],
     register: ["F,Jón Pálsson,,", "C,Páll Jónsson,F,"],
@@ -1606,7 +1598,7 @@ test "two rulings files stop the run" with scenarios {
   })
 }
 
-test "so do two tolerances, by either of the option's names" with scenarios {
+test "two tolerances stop the run, by either of the option's names" with scenarios {
   with_example(() => {
     (first, second) = (each("-t", "--tolerance"), each("-t", "--tolerance"))
     expect run_command("{first} 2 {files} {second} {each(2, 3)}")
