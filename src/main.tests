@@ -1,68 +1,13 @@
-// These tests run the real main on a simulated machine.
+// Tests the command line. The tests in scenes/ run the same main, with a file for each topic.
 import random
 import server/scenarios { CommandResult, run_command, start_command, write_file }
 import ./drawn { Sample }
 import ./headers
 import ./layouts
 import ./model
-
-const example_names: [u8] = embed "../example/names.csv"
-const example_register: [u8] = embed "../example/register.csv"
-const example_census: [u8] = embed "../example/census.csv"
-const example_report: [u8] = embed "../example/report.txt"
-
-const files = "names register census"
-const ruled_files = "names register census --rulings rulings"
-
-// The rows of a names file, for the tests that don't need one of their own.
-const common_names: List<Text> = [
-  "Anna,Önnu,",
-  "Einar,Einars,",
-  "Guðrún,Guðrúnar,Gudrun",
-  "Helga,Helgu,",
-  "Jón,Jóns,Jon Joen",
-  "Páll,Páls,",
-  "Pétur,Péturs,",
-  "Sigurður,Sigurðar Sigurðs,Sivert",
-]
-
-fn with_example(scene: fn()) {
-  scenarios.run(
-    main,
-    autostart: false,
-    files: [("names", example_names), ("register", example_register), ("census", example_census)],
-    scene,
-  )
-}
-
-// Runs the tool on a register that has only the entry J.
-fn check_jon(census_rows: Str, options: Str = "") -> CommandResult {
-  write_file("register", "{headers.register}\nJ,Jón Jónsson,,\n")
-  write_file("census", "{headers.census}\n{census_rows}")
-  run_command("{files} {options}")
-}
-
-// Runs the tool on these rows, each file's from line 2 on. `rulings` is a whole file.
-fn check(names: [Text], register: [Text], census: [Text], rulings: Str? = none) -> CommandResult {
-  var outcome = CommandResult {}
-  with_example(() => {
-    write_file("names", "{headers.names}\n{names.join("\n")}")
-    write_file("register", "{headers.register}\n{register.join("\n")}")
-    write_file("census", "{headers.census}\n{census.join("\n")}")
-    if rulings is some(text) { write_file("rulings", text) }
-    outcome = run_command(if rulings is none { files } else { ruled_files })
-  })
-
-  outcome
-}
-
-// These are the three ways that a run ends. A report is given without its last line break.
-fn all_clear(report: Str) -> CommandResult { CommandResult { exit_code: 0, stdout: "{report}\n" } }
-
-fn reported(report: Str) -> CommandResult { CommandResult { exit_code: 1, stdout: "{report}\n" } }
-
-fn refusal(message: Str) -> CommandResult {
-  CommandResult { exit_code: 2, stderr: "namesakes: {message}\n" }
+import ./scenes/runs {
+  all_clear, check, check_jon, common_names, example_report, files, refusal, reported, ruled_files,
+  with_example,
 }
 
 test "the example's files give the example's report" with scenarios {
