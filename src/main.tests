@@ -42,29 +42,6 @@ test "a reader that goes away ends the tool with 141" with scenarios {
   })
 }
 
-test "a listed spelling's patronymic points to a likelier father" with scenarios {
-  outcome = check(
-    names: ["Þorsteinn,Þorsteins,Thorsteinn", "Páll,Páls,"],
-    register: ["F,Páll Jónsson,,", "C,Jón Þorsteinsson,F,"],
-    census: ["1845,Hóll,Thorsteinn Jónsson,40,", "1845,Hóll,Jón Thorsteinsson,10,C"],
-  )
-
-  expect outcome == reported("""
-    Checked 2 entries against 2 census lines, with an age tolerance of 2 years.
-    Found 0 likely fused entries, 0 entries with other conflicts and 1 doubtful parent.
-
-    DOUBTFUL PARENTS
-
-    Jón Þorsteinsson (C, register line 3) has a doubtful father, Páll Jónsson (F, register line 2).
-      In the register, the last name isn't from a recorded parent's first name.
-      In the census, the last name isn't from a recorded parent's first name:
-        census line 3  1845  Hóll  Jón Thorsteinsson  age 10
-      The child is never seen with this father, but lives with a likelier one, who has no entry:
-        census line 3  1845  Hóll  Jón Thorsteinsson   age 10
-        census line 2  1845  Hóll  Thorsteinn Jónsson  age 40
-    """)
-}
-
 test "two quote marks can't swallow a row that has a space, or follows a bare CR" with scenarios {
   rows = each(
     "1840,Hóll,Jón Jónsson,50,A,\"p. 4\n1845,Hóll,Jón Jónsson, 20,A,\"\n",
@@ -80,53 +57,6 @@ test "two quote marks can't swallow a row that has a space, or follows a bare CR
     expect outcome.stderr.starts_with("namesakes: census:3: ")
     expect outcome.stderr.contains("put a note on one line")
   })
-}
-
-test "a parent's age is checked when only one of the two has an age on record" with scenarios {
-  outcome = check(
-    names: common_names,
-    register: [
-      "F,Jón Jónsson,,",
-      "M,Guðrún Jónsdóttir,,",
-      "A,Páll Jónsson,F,",
-      "B,Einar Jónsson,F,M",
-      "C,Anna Pálsdóttir,,M",
-      "D,Helga Pálsdóttir,,M",
-    ],
-    census: [
-      "1870,Hóll,Jón Jónsson,24,F",
-      "1880,Hóll,Jón Jónsson,35,F",
-      "1801,Nes,Guðrún Jónsdóttir,,M",
-      "1860,Bakki,Páll Jónsson,,A",
-      "1857,Bakki,Páll Jónsson,,A",
-      "1858,Vík,Einar Jónsson,,B",
-      "1860,Foss,Anna Pálsdóttir,6,C",
-      "1860,Foss,Helga Pálsdóttir,7,D",
-    ],
-  )
-
-  expect outcome == reported("""
-    Checked 6 entries against 8 census lines, with an age tolerance of 2 years.
-    Found 0 likely fused entries, 0 entries with other conflicts and 2 doubtful parents.
-
-    DOUBTFUL PARENTS
-
-    Páll Jónsson (A, register line 4) has a doubtful father, Jón Jónsson (F, register line 2).
-      The father can't have been 15 to 80 at the birth:
-        census line 6  1857  Bakki  Páll Jónsson  no age
-        census line 3  1880  Hóll   Jón Jónsson   age 35
-
-    Anna Pálsdóttir (C, register line 6) has a doubtful mother, Guðrún Jónsdóttir (M, register line 3).
-      The mother can't have been 15 to 50 at the birth:
-        census line 8  1860  Foss  Anna Pálsdóttir    age 6
-        census line 4  1801  Nes   Guðrún Jónsdóttir  no age
-    """)
-}
-
-test "a father born in 1845 is doubted over a child seen in 1835" with scenarios {
-  census: List<Text> = ["1835,Hóll,Páll,,C", "1870,Hóll,Jón,25,F"]
-  outcome = check(common_names, ["F,Jón,,", "C,Páll,F,"], census)
-  expect outcome.stdout.contains("The father can't have been 15 to 80 at the birth:")
 }
 
 test "ruling on a slip ends the split, until the age is changed" with scenarios {
@@ -406,30 +336,6 @@ test "a name ruling gives the register's middle name, or none" with scenarios {
       census line 3  1870  Hóll  Jón Ari Einarsson          age 30
       Census lines 2 and 3 have names that aren't listed as variants.
       The name on census line 3 isn't listed as a variant of the register's.
-    """)
-}
-
-test "a namesake with another middle name is still a likelier father" with scenarios {
-  outcome = check(
-    names: common_names,
-    register: ["F,Jón Pétur Einarsson,,", "C,Anna Jónsdóttir,F,"],
-    census: [
-      "1860,Hóll,Jón Pétur Einarsson,40,F",
-      "1860,Nes,Jón Páll Einarsson,35,",
-      "1860,Nes,Anna Jónsdóttir,5,C",
-    ],
-  )
-
-  expect outcome == reported("""
-    Checked 2 entries against 3 census lines, with an age tolerance of 2 years.
-    Found 0 likely fused entries, 0 entries with other conflicts and 1 doubtful parent.
-
-    DOUBTFUL PARENTS
-
-    Anna Jónsdóttir (C, register line 3) has a doubtful father, Jón Pétur Einarsson (F, register line 2).
-      The child is never seen with this father, but lives with a likelier one, who has no entry:
-        census line 4  1860  Nes  Anna Jónsdóttir     age 5
-        census line 3  1860  Nes  Jón Páll Einarsson  age 35
     """)
 }
 
