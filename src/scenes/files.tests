@@ -1,7 +1,7 @@
 // How the files are read, and the mistakes in them that stop the run.
 import server/scenarios { run_command, write_file }
 import ../headers
-import ./runs { check, check_jon, files, refusal, with_example }
+import ./runs { check, check_jon, common_names, files, refusal, reported, with_example }
 
 test "bad input is refused, with its file and line" with scenarios {
   with_example(() => {
@@ -58,4 +58,51 @@ test "a ditto mark that's typed as two apostrophes in a household stops the run"
 
   expect outcome
     == refusal("census:3: the household is a ditto mark (write out what it stands for)")
+}
+
+test "each file may have its own separator, order of columns and blank rows" with scenarios {
+  census: List<Text> = [
+    "\u{feff}entry\tAge\tnote\tname\thousehold\tyear",
+    "J\t40\t\"torn,\r\nfaded\"\tJón Einarsson\tHóll\t1840",
+    "\t\t",
+    "J\t 41 \t\tJoen Einarsson\tNes\t1840",
+  ]
+
+  with_example(() => {
+    write_file("register", "\nMother;Father;Name;ID\n;;Jón Einarsson;J\n")
+    write_file("census", "{census.join("\r\n")}\r\n")
+    expect run_command(files) == reported("""
+      Checked 1 entry against 2 census lines, with an age tolerance of 2 years.
+      Found 0 likely fused entries, 1 entry with other conflicts and 0 doubtful parents.
+
+      OTHER CONFLICTS
+
+      Jón Einarsson (J, register line 3) has sightings that don't fit.
+        census line 2  1840  Hóll  Jón Einarsson   age 40
+        census line 5  1840  Nes   Joen Einarsson  age 41
+        Census lines 2 and 5 are both in the census of 1840.
+      """)
+  })
+}
+
+test "a household may have quotes in its label, but Unicode's ditto mark stops the run"
+    with scenarios {
+  outcome = check(names: common_names, register: ["J,Jón Einarsson,,"], census: [
+    "1850,Hóll „efri“,Jón Einarsson,40,J",
+    "1850,\u{3003},Anna Jónsdóttir,5,",
+  ])
+
+  expect outcome
+    == refusal("census:3: the household is a ditto mark (write out what it stands for)")
+}
+
+test "a parent may come later in the register, but their id has to match in case too"
+    with scenarios {
+  outcome = check(
+    names: common_names,
+    register: ["A,Páll Jónsson,J,", "J,Jón Einarsson,,", "B,Anna Jónsdóttir,j,"],
+    census: [],
+  )
+
+  expect outcome == refusal(`register:4: the father "j" isn't an id in the register`)
 }

@@ -264,3 +264,29 @@ test "a last name in -d or in two words is compared, but not an initial or a fam
         census line 3  1840  Hóll  Anna Sigurðs Dóttir  age 25
     """)
 }
+
+test "the patronymic is found among other words that end like one" with scenarios {
+  outcome = check(
+    names: common_names + ["Hallur,Halls,", "Halldór,Halldórs,Halld."],
+    register: [
+      "F,Einar Briem,,",
+      "A,Jón Halldór Einarsson,F,",
+      "B,Anna Sivertsen Einarsdóttur,F,",
+      "C,Helga Einarsdóttur d. 1850,F,",
+      "D,Þóra Einar s dóttir,F,",
+      "E,Páll Einarss. Sivertsen,F,",
+      "G,Ari Halld. Jóns son,F,",
+    ],
+    census: ["1850,Hóll,Jón Halld. Einars son,30,A"],
+  )
+
+  expect outcome == reported("""
+    Checked 7 entries against 1 census line, with an age tolerance of 2 years.
+    Found 0 likely fused entries, 0 entries with other conflicts and 1 doubtful parent.
+
+    DOUBTFUL PARENTS
+
+    Ari Halld. Jóns son (G, register line 8) has a doubtful father, Einar Briem (F, register line 2).
+      In the register, the last name isn't from a recorded parent's first name.
+    """)
+}

@@ -1,4 +1,4 @@
-// When a parent is doubted for their age, or for a likelier one in the child's household.
+// When a parent is doubted for their age or sex, or for a likelier one in the child's household.
 import server/scenarios
 import ./runs { check, common_names, reported }
 
@@ -93,5 +93,80 @@ test "a namesake with another middle name is still a likelier father" with scena
       The child is never seen with this father, but lives with a likelier one, who has no entry:
         census line 4  1860  Nes  Anna Jónsdóttir     age 5
         census line 3  1860  Nes  Jón Páll Einarsson  age 35
+    """)
+}
+
+test "a parent is doubted who is too old, of the other sex or younger than the child"
+    with scenarios {
+  outcome = check(
+    names: common_names,
+    register: [
+      "F,Jón Einarsson,,",
+      "M,Guðrún Einarsdóttir,,",
+      "A,Einar Jónsson,F,M",
+      "B,Anna Jónsdóttir,F,M",
+      "C,Páll Jónsson,M,F",
+      "D,Helga Jónsdóttir,F,",
+    ],
+    census: [
+      "1850,Hóll,Jón Einarsson,45,F",
+      "1850,Hóll,Guðrún Einarsdóttir,54,M",
+      "1850,Hóll,Einar Jónsson,2,A",
+      "1850,Hóll,Anna Jónsdóttir,1,B",
+      "1850,Nes,Helga Jónsdóttir,50,D",
+    ],
+  )
+
+  expect outcome == reported("""
+    Checked 6 entries against 5 census lines, with an age tolerance of 2 years.
+    Found 0 likely fused entries, 0 entries with other conflicts and 4 doubtful parents.
+
+    DOUBTFUL PARENTS
+
+    Anna Jónsdóttir (B, register line 5) has a doubtful mother, Guðrún Einarsdóttir (M, register line 3).
+      The mother would have been 53 at the birth:
+        census line 5  1850  Hóll  Anna Jónsdóttir      age 1
+        census line 3  1850  Hóll  Guðrún Einarsdóttir  age 54
+
+    Páll Jónsson (C, register line 6) has a doubtful father, Guðrún Einarsdóttir (M, register line 3).
+      The father's own last name is one of the other sex.
+
+    Páll Jónsson (C, register line 6) has a doubtful mother, Jón Einarsson (F, register line 2).
+      The mother's own last name is one of the other sex.
+
+    Helga Jónsdóttir (D, register line 7) has a doubtful father, Jón Einarsson (F, register line 2).
+      The father would have been born 5 years after the child:
+        census line 6  1850  Nes   Helga Jónsdóttir  age 50
+        census line 2  1850  Hóll  Jón Einarsson     age 45
+    """)
+}
+
+test "a likelier mother is offered only for a child under 15" with scenarios {
+  outcome = check(
+    names: common_names,
+    register: [
+      "M,Guðrún Einarsdóttir,,",
+      "G,Guðrún Sigurðardóttir,,",
+      "A,Anna Jónsdóttir,,M",
+      "B,Páll Jónsson,,M",
+    ],
+    census: [
+      "1850,Hóll,Guðrún Einarsdóttir,40,M",
+      "1850,Nes,Gudrun Sivertsdatter,38,G",
+      "1850,Nes,Anna Jónsdóttir,14,A",
+      "1850,Nes,Páll Jónsson,15,B",
+    ],
+  )
+
+  expect outcome == reported("""
+    Checked 4 entries against 4 census lines, with an age tolerance of 2 years.
+    Found 0 likely fused entries, 0 entries with other conflicts and 1 doubtful parent.
+
+    DOUBTFUL PARENTS
+
+    Anna Jónsdóttir (A, register line 4) has a doubtful mother, Guðrún Einarsdóttir (M, register line 2).
+      The child is never seen with this mother, but lives with a likelier one, entry G:
+        census line 4  1850  Nes  Anna Jónsdóttir       age 14
+        census line 3  1850  Nes  Gudrun Sivertsdatter  age 38
     """)
 }

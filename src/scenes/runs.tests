@@ -46,6 +46,7 @@ pub fn check(
   register: [Text],
   census: [Text],
   rulings: Str? = none,
+  options: Str = "",
 ) -> CommandResult {
   var outcome = CommandResult {}
   with_example(() => {
@@ -53,7 +54,7 @@ pub fn check(
     write_file("register", "{headers.register}\n{register.join("\n")}")
     write_file("census", "{headers.census}\n{census.join("\n")}")
     if rulings is some(text) { write_file("rulings", text) }
-    outcome = run_command(if rulings is none { files } else { ruled_files })
+    outcome = run_command("{if rulings is none { files } else { ruled_files }} {options}")
   })
 
   outcome

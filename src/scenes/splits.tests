@@ -1,4 +1,4 @@
-// When ages split an entry, and when the split is only a possible slip.
+// When ages split an entry, who gets each sighting and child, and when it's only a possible slip.
 import server/scenarios { run_command, write_file }
 import ../headers
 import ./runs { check, common_names, files, reported, with_example }
@@ -197,5 +197,77 @@ test "a split is no slip if middle names would still conflict" with scenarios {
       Person 2, born about 1846:
         census line 4  1860  Hóll  Jón Páll Einarsson  age 14
       Person 1 isn't person 2. Census lines 2 and 4 put the birth in 1840 and in 1846, 6 years apart.
+    """)
+}
+
+test "each person of a split is shown with the child who shared their household" with scenarios {
+  register = """
+    {headers.register}
+    J,Jón Einarsson,,
+    S,Sigurður Jónsson,J,
+    H,Helga Jónsdóttir,J,
+    """
+  census = """
+    {headers.census},source
+    1816,Hóll,Jón Einarsson,40,J,p. 3
+    1816,Hóll,Sivert Joensen,10,S,p. 3
+    1845,Hóll,Sigurður Jónsson,39,S,p. 14
+    1845,Hóll,Jón Einarsson,12,J,p. 14
+    1860,Nes,Joen Einarsson,27,J,
+    1860,Nes,Helga Jónsdóttir,2,H,p. 9
+    """
+  with_example(() => {
+    write_file("register", register)
+    write_file("census", census)
+    expect run_command(files) == reported("""
+      Checked 3 entries against 6 census lines, with an age tolerance of 2 years.
+      Found 1 likely fused entry, 0 entries with other conflicts and 0 doubtful parents.
+
+      LIKELY FUSED ENTRIES
+
+      Jón Einarsson (J, register line 2) is probably 2 people.
+        Person 1, born about 1776:
+          census line 2  1816  Hóll  Jón Einarsson  age 40  p. 3
+          Probably the parent of Sigurður Jónsson (S, register line 3), who shared a household.
+        Person 2, born about 1833:
+          census line 5  1845  Hóll  Jón Einarsson   age 12  p. 14
+          census line 6  1860  Nes   Joen Einarsson  age 27
+          Probably the parent of Helga Jónsdóttir (H, register line 4), who shared a household.
+        Person 1 isn't person 2. Census lines 2 and 5 put the birth in 1776 and in 1833, 57 years apart.
+      """)
+  })
+}
+
+test "a blank age in a new household goes to the eldest person that it fits" with scenarios {
+  outcome = check(
+    names: common_names,
+    register: ["J,Jón Einarsson,,"],
+    census: [
+      "1835,Hóll,Jón Einarsson,35,J",
+      "1840,Nes,Jón Einarsson,38,J",
+      "1845,Vík,Jón Einarsson,41,J",
+      "1850,Gil,Jón Einarsson,,J",
+    ],
+    options: "-t 1",
+  )
+
+  expect outcome == reported("""
+    Checked 1 entry against 4 census lines, with an age tolerance of 1 year.
+    Found 1 likely fused entry, 0 entries with other conflicts and 0 doubtful parents.
+
+    LIKELY FUSED ENTRIES
+
+    Jón Einarsson (J, register line 2) is probably 3 people.
+      Person 1, born about 1800:
+        census line 2  1835  Hóll  Jón Einarsson  age 35
+        census line 5  1850  Gil   Jón Einarsson  no age
+        Census line 5 could also be person 2 or 3.
+      Person 2, born about 1802:
+        census line 3  1840  Nes  Jón Einarsson  age 38
+      Person 3, born about 1804:
+        census line 4  1845  Vík  Jón Einarsson  age 41
+      Person 1 isn't person 2. Census lines 2 and 3 put the birth in 1800 and in 1802, 2 years apart.
+      Person 1 isn't person 3. Census lines 2 and 4 put the birth in 1800 and in 1804, 4 years apart.
+      Person 2 isn't person 3. Census lines 3 and 4 put the birth in 1802 and in 1804, 2 years apart.
     """)
 }
