@@ -1,5 +1,6 @@
 // Reads the historian's files. Each function fails with the first `sheet.Mistake` it finds.
 import unicode
+import ./dittos
 import ./farm { Entry, Farm, Resident, Role }
 import ./listings { Listing }
 import ./names { Name, NameForms }
@@ -22,9 +23,7 @@ pub fn read_name_forms(text: Str) -> NameForms {
 
 fn read_listed_name(row: Row) -> Text {
   words = typed.words(row.filled_cell("name"))
-
-  // A mark would make one name of all the rows that have it.
-  if not words.any(typed.has_letter) {
+  if dittos.may_stand_for_name(words) {
     fail row.mistake("the name has no letter in it (write out what a ditto mark stands for)")
   }
 
@@ -136,18 +135,11 @@ fn read_sighting(row: Row, forms: NameForms) -> Sighting {
 
 fn read_household(row: Row) -> Household {
   written = unicode.words(typed.visible(row.filled_cell("household"))).join(" ")
-
-  // As a label, it would put all who have one under one roof.
-  if is_ditto_mark(written) {
+  if dittos.stands_for_household(written) {
     fail row.mistake("the household is a ditto mark (write out what it stands for)")
   }
 
   Household { written, key: unicode.name_key(written) }
-}
-
-fn is_ditto_mark(cell: Str) -> Bool {
-  not cell.chars.any(each => unicode.is_letter(each) or unicode.is_digit(each))
-    and cell.chars.any(each => each == '\u{3003}' or typed.is_quote_mark(each))
 }
 
 fn read_name(row: Row, forms: NameForms) -> Name {

@@ -34,16 +34,3 @@ pub fn bare(folded: Str) -> Text {
 pub fn bare_words(name: Str) -> List<Text> {
   words(name).map(word => bare(key(word))).filter(word => not word.is_empty())
 }
-
-// Unicode's modifier letters don't count, since several of them look just like a quote mark.
-pub fn has_letter(word: Str) -> Bool {
-  word.chars.any(each => unicode.is_letter(each) and unicode.category(each) is not :modifier_letter)
-}
-
-// The first and the last code point of each range.
-const quote_marks: List<Int> =
-  unicode.property_ranges("Quotation_Mark") else panic("Unicode has this property")
-
-pub fn is_quote_mark(mark: Char) -> Bool {
-  quote_marks.chunks(2).any(range => range[0] <= Int(mark) <= range[1])
-}
