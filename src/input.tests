@@ -142,8 +142,9 @@ test "ditto marks in neighboring columns can't swallow a row" {
   expect read_name_forms(text) fails Mistake { line: 2, .. }
 }
 
-test "two ditto marks with a tab between them aren't a blank row" {
+test "two ditto marks with a tab between them are a blank row only above the header" {
   expect lines_read("x\ty\n\"\t\"\n") is none
+  expect lines_read("\"\t\"\nx\ty\n1\t2\n") == [3]
 }
 
 const typed_quotes: List<Text> = [`"`, `" `, ` "`, `" Jónsson`, `Páll "`, `"-`, `-"`, `-"-`, `"Á"`]

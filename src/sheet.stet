@@ -44,8 +44,7 @@ fn read_rows(text: Str, columns: [Str], handle: fn(Row) fails Mistake) {
       fail hidden_row(reader.line)
     }
 
-    // A tab between two ditto marks isn't a blank cell.
-    if reader.row.all(cell => cell.is_blank() and not cell.has(separator)) { continue }
+    if is_blank_below_header(reader.row, separator) { continue }
     if reader.row.size != header.size {
       fail csv.ParseError { line: reader.line, kind: :wrong_cell_count }
     }
@@ -90,9 +89,17 @@ fn lines_of(cells: [Text], separator: csv.Separator) -> List<Text> {
 // How many cells the text would make if it stood as a row.
 fn width_of(text: Str, separator: csv.Separator) -> Int { text.split(separator).count() }
 
-fn next_filled_row(edit reader: csv.Reader) -> Bool {
+fn is_blank(cells: [Text]) -> Bool { cells.all(cell => cell.is_blank()) }
+
+// In a file of tabs, a row of two ditto marks reads as one cell that has just a tab, and mustn't be
+// passed over. Above the header there's no row for them to repeat, so there `is_blank` is enough.
+fn is_blank_below_header(cells: [Text], separator: csv.Separator) -> Bool {
+  is_blank(cells) and not cells.any(cell => cell.has(separator))
+}
+
+fn advance_to_header(edit reader: csv.Reader) -> Bool {
   while reader.next() {
-    if reader.row.any(cell => not cell.is_blank()) { return true }
+    if not is_blank(reader.row) { return true }
   }
 
   false
@@ -100,7 +107,7 @@ fn next_filled_row(edit reader: csv.Reader) -> Bool {
 
 // Returns the names of the columns, folded by `unicode.name_key`.
 fn read_header(edit reader: csv.Reader) -> List<Text> {
-  if not next_filled_row(edit reader) { return [] }
+  if not advance_to_header(edit reader) { return [] }
   header = reader.row.map(unicode.name_key)
   named = header.filter(name => not name.is_empty())
   if Set.of(named).size < named.size {
