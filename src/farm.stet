@@ -1,6 +1,6 @@
 // The family register, and the census households that its people were seen in.
 import ./names { Name, Sex }
-import ./sightings { Sighting, Year }
+import ./sightings { Place, Sighting }
 
 // The ages are those at which someone can have a child.
 pub table Role | sex: Sex | youngest: Int | oldest: Int {
@@ -34,15 +34,13 @@ pub fn Entry.parent_id(self, role: Role) -> Text? {
 // Someone in a household, who needn't be in the register.
 pub data Resident { sighting: Sighting, entry_id: Text? }
 
-pub data Farm { entries: Map<Text, Entry>, households: Map<(Year, Text), List<Resident>> = Map() }
+pub data Farm { entries: Map<Text, Entry>, households: Map<Place, List<Resident>> = Map() }
 
 pub fn Farm.parent(self, child: Entry, role: Role) -> read Entry? {
   @entries.get(try child.parent_id(role)) else panic("the register was checked for unknown parents")
 }
 
-pub fn Farm.household_of(self, sighting: Sighting) -> [Resident] {
-  @households[(sighting.year, sighting.household.key)]
-}
+pub fn Farm.household_of(self, sighting: Sighting) -> [Resident] { @households[sighting.place] }
 
 // Returns the sightings of the resident's entry, if there is one.
 pub fn Farm.sightings_of(self, resident: Resident) -> [Sighting] {

@@ -19,7 +19,7 @@ pub spec fn Clash.is_between(
 ) -> Bool {
   ours.has(@first) and theirs.has(@second) and match @conflict {
     :ages => ages_conflict(@first, @second, criteria.tolerance)
-    :same_census => @first.year == @second.year
+    :same_census => @first.place.year == @second.place.year
       and @first.line != @second.line
       and not @first.is_second_count
       and not @second.is_second_count

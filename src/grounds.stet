@@ -139,7 +139,7 @@ pub spec fn is_other_sex(name: Name, role: Role) -> Bool {
 // The parent's age at the child's birth, going by these two sightings.
 pub spec fn age_at_birth(child: Sighting, parent: Sighting) -> Int? {
   (some(childs_age), some(parents_age)) = (child.age, parent.age) else return none
-  parents_age + (child.year - parent.year) - childs_age
+  parents_age + (child.place.year - parent.place.year) - childs_age
 }
 
 // By how many years someone is too young or too old to have a child. The limits are written out
@@ -198,13 +198,15 @@ pub spec fn census_rules_out(
   opaque
   (not has_age(children) and has_age(parents) and any child in children {
     every parent in parents {
-      if parent.age is some(age) { is_too_young(age + (child.year - parent.year), tolerance) }
+      if parent.age is some(age) {
+        is_too_young(age + (child.place.year - parent.place.year), tolerance)
+      }
     }
   })
     or (not has_age(parents) and has_age(children) and any parent in parents {
       every child in children {
         if child.age is some(age) {
-          is_too_old((child.year - parent.year) - age, role, tolerance)
+          is_too_old((child.place.year - parent.place.year) - age, role, tolerance)
         }
       }
     })
@@ -214,10 +216,10 @@ pub spec fn census_rules_out(
 pub spec fn gives_earliest_birth(cited: Sighting, life: [Sighting]) -> Bool {
   life.has(cited) and every seen in life {
     match (cited.age, seen.age) {
-      (some(ours), some(theirs)) => cited.year - ours <= seen.year - theirs
+      (some(ours), some(theirs)) => cited.place.year - ours <= seen.place.year - theirs
       (some(_), none) => true
       (none, some(_)) => false
-      (none, none) => cited.year <= seen.year
+      (none, none) => cited.place.year <= seen.place.year
     }
   }
 }
@@ -229,9 +231,7 @@ spec fn is_too_old(age: Int, role: Role, tolerance: Int) -> Bool {
 }
 
 // It takes two lines of a census, which matters when an entry is its own parent.
-spec fn are_housemates(a: Sighting, b: Sighting) -> Bool {
-  a.line != b.line and a.year == b.year and a.household.key == b.household.key
-}
+spec fn are_housemates(a: Sighting, b: Sighting) -> Bool { a.line != b.line and a.place == b.place }
 
 pub spec fn never_met(link: Link) -> Bool {
   every child in link.child.sightings {
@@ -246,7 +246,7 @@ pub spec fn has_likelier_parent(link: Link, farm: Farm, criteria: Criteria) -> B
 }
 
 pub spec fn residents_with(seen: Sighting, farm: Farm) -> [Resident] {
-  farm.households.get((seen.year, seen.household.key)) else []
+  farm.households.get(seen.place) else []
 }
 
 // Whether a child under 15 lives with this adult, who is of a fitting age and sex, and who has the
@@ -276,7 +276,7 @@ pub spec fn is_likelier(
 pub spec fn shows_a_child(dated: Sighting, child: Sighting, tolerance: Int) -> Bool {
   (dated == child or child.age is none)
     and dated.age is some(age)
-    and -tolerance <= age + (child.year - dated.year) < 15
+    and -tolerance <= age + (child.place.year - dated.place.year) < 15
 }
 
 spec fn are_namesakes(a: Name, b: Name, forms: NameForms) -> Bool {
@@ -306,7 +306,7 @@ pub spec fn is_of_age(
     not ages_rule_out(children, adults, link.role, tolerance)
   } else {
     not has_age(adults) or any seen in adults {
-      seen.age is some(age) and age + (child.year - seen.year) + tolerance >= 15
+      seen.age is some(age) and age + (child.place.year - seen.place.year) + tolerance >= 15
     }
   }
 }

@@ -36,7 +36,7 @@ pub fn split(seen: [Sighting], criteria: Criteria) -> List<Group>? {
 
   // Going by birth gives the fewest groups that the ages allow, but may part two sightings from one
   // household for no reason. So keep those together, unless that takes an extra person.
-  singles = one_each(seen.sorted_by(each => (each.born_by(), each.year)))
+  singles = one_each(seen.sorted_by(each => (each.born_by(), each.place.year)))
   by_birth = merge(singles, criteria, :anywhere)
   by_household = merge(merge(singles, criteria, :within_household), criteria, :anywhere)
   if by_household.size <= by_birth.size { return by_household }
@@ -105,7 +105,7 @@ spec fn fit_a_lifetime(life: [Sighting], tolerance: Int) -> Bool {
 
 spec fn could_be_born_in(born: Int, life: [Sighting], tolerance: Int) -> Bool {
   every seen in life {
-    (seen.age else 0) <= seen.year - born <= (seen.age else 110) + tolerance
+    (seen.age else 0) <= seen.place.year - born <= (seen.age else 110) + tolerance
   }
 }
 
@@ -164,7 +164,7 @@ type Reach = within_household | anywhere
 
 fn Reach.covers(self, ours: [Sighting], theirs: [Sighting]) -> Bool {
   match self {
-    :within_household => ours[0].household.key == theirs[0].household.key
+    :within_household => ours[0].place.household == theirs[0].place.household
     :anywhere => true
   }
 }

@@ -118,10 +118,10 @@ test "when only ages conflict, a household is parted only to save a person" {
   has_late_blanks = each(false, true)
   for seed in 0..500 {
     groups = split(draw_entry(u64(seed), has_late_blanks), criteria()) else continue
-    stays = groups.flat_map(group => group.group_by(each => each.household.key).values())
+    stays = groups.flat_map(group => group.group_by(each => each.place.household).values())
     for later, stay in stays {
       for earlier in 0..later {
-        if stays[earlier][0].household != stay[0].household { continue }
+        if stays[earlier][0].place.household != stay[0].place.household { continue }
         var joined = copy stays
         joined[earlier].extend(stay)
         _ = joined.remove(later)

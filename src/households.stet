@@ -11,11 +11,7 @@ const working_age = 15
 pub data Candidate { child: Sighting, adult: Resident }
 
 pub fn lived_together(ours: [Sighting], theirs: [Sighting]) -> Bool {
-  ours.any(
-    a => theirs.any(
-      b => a.line != b.line and a.year == b.year and a.household.key == b.household.key
-    )
-  )
+  ours.any(a => theirs.any(b => a.line != b.line and a.place == b.place))
 }
 
 // Looks for a likelier parent of a child who was never seen with the recorded one. Fostering was
@@ -67,7 +63,7 @@ fn ages_as_child(seen: Sighting, life: [Sighting], tolerance: Tolerance) -> List
 
   ages: [Sighting] = if seen.age is none { life } else { [seen] }
   ages.filter(dated => {
-    dated.birth_year() is some(born) and -tolerance <= seen.year - born < working_age
+    dated.birth_year() is some(born) and -tolerance <= seen.place.year - born < working_age
   })
 }
 
@@ -125,7 +121,7 @@ fn is_of_age(
   }
 
   // All that's known is that the child had been born by this census.
-  latest = child.year - link.role.youngest + tolerance
+  latest = child.place.year - link.role.youngest + tolerance
   adults.all(seen => seen.age is none)
     or adults.any(seen => seen.birth_year() is some(born) and born <= latest)
 }

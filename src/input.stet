@@ -4,9 +4,9 @@ import ./dittos
 import ./farm { Entry, Farm, Resident, Role }
 import ./listings { Listing }
 import ./names { Name, NameForms }
-import ./rulings { Place, Ruling, Subject }
+import ./rulings { Ruling, Subject }
 import ./sheet { Mistake, Row }
-import ./sightings { Age, Household, Sighting, Year }
+import ./sightings { Age, Place, Sighting, Year }
 import ./typed
 
 pub fn read_name_forms(text: Str) -> NameForms {
@@ -72,7 +72,7 @@ pub fn read_census(text: Str, take entries: Map<Text, Entry>, forms: NameForms) 
       entry.sightings.push(sighting)
     }
 
-    edit residents = farm.households.get_or_insert((sighting.year, sighting.household.key), [])
+    edit residents = farm.households.get_or_insert(sighting.place, [])
     residents.push(Resident { sighting, entry_id })
   })
 
@@ -115,31 +115,29 @@ fn refuse_filled(row: Row, word: Str, unused: [Str]) {
   }
 }
 
-fn read_place(row: Row) -> Place {
-  Place { year: read_year(row), household: read_household(row).key }
-}
+fn read_place(row: Row) -> Place { Place(read_year(row), read_household(row)) }
 
 fn unknown_id(column: Str, id: Str) -> Text { "the {column} \"{id}\" isn't an id in the register" }
 
 fn read_sighting(row: Row, forms: NameForms) -> Sighting {
-  household = read_household(row)
+  written_household = read_household(row)
   Sighting {
     line: row.line(),
-    year: read_year(row),
-    household,
+    place: Place(read_year(row), written_household),
+    written_household,
     name: read_name(row, forms),
     age: read_age(row),
     source: row.cell("source") else "",
   }
 }
 
-fn read_household(row: Row) -> Household {
+fn read_household(row: Row) -> Text {
   written = unicode.words(typed.visible(row.filled_cell("household"))).join(" ")
   if dittos.stands_for_household(written) {
     fail row.mistake("the household is a ditto mark (write out what it stands for)")
   }
 
-  Household { written, key: unicode.name_key(written) }
+  written
 }
 
 fn read_name(row: Row, forms: NameForms) -> Name {

@@ -76,8 +76,8 @@ test "a spreadsheet's file is read, with its columns in any order" {
   expect sightings_of_jon(text.replace(";", each(";", "\t", ","))) == [
     Sighting {
       line: 2,
-      year: 1835,
-      household: Household { written: "Hóll", key: "hóll" },
+      place: Place { year: 1835, household: "hóll" },
+      written_household: "Hóll",
       name: name("Jón"),
       age: 30,
       source: "p. 4",

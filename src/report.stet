@@ -90,7 +90,7 @@ fn describe_fusion(fused: Fusion, criteria: Criteria) -> Lines {
 }
 
 fn describe_person(fused: Fusion, person: Size, criteria: Criteria) -> Lines {
-  life = fused.people[person].sorted_by(sighting => sighting.year)
+  life = fused.people[person].sorted_by(sighting => sighting.place.year)
   var details = cite_sightings(life)
   for sighting in life {
     others = fused.other_fits(sighting, person, criteria).map(other => "{other + 1}")
@@ -124,7 +124,7 @@ fn describe_mismatch(found: Mismatch) -> Lines {
 fn describe_clash(clash: Clash) -> Text {
   reason: Text = match clash.conflict {
     :ages => describe_ages(clash.first, clash.second)
-    :same_census => "are both in the census of {clash.first.year}"
+    :same_census => "are both in the census of {clash.first.place.year}"
     :names => "have names that aren't listed as variants"
   }
 
@@ -215,8 +215,12 @@ fn cite_sightings(cited: [Sighting]) -> Lines {
 fn cells_of(sighting: Sighting) -> List<Text> {
   [
     "census line {sighting.line}",
-    if sighting.is_second_count { "{sighting.year} (twice)" } else { "{sighting.year}" },
-    sighting.household.written,
+    if sighting.is_second_count {
+      "{sighting.place.year} (twice)"
+    } else {
+      "{sighting.place.year}"
+    },
+    sighting.written_household,
     if sighting.has_slipped_name {
       "{sighting.name.written} (slip)"
     } else {

@@ -2,11 +2,8 @@
 import ./farm { Entry, Farm, Resident, Role }
 import ./names { Name }
 import ./settled
-import ./sightings { Age, Sighting, Year }
+import ./sightings { Age, Place, Sighting }
 import ./typed
-
-// A household in one census. `household` is its key.
-pub data Place { year: Year, household: Text }
 
 // What a ruling is about, as the other files have it. A name is in `typed.bare_words`.
 pub type Subject = age(Place, Age) | name(Place, List<Text>) | twice(Place) | parent(Role, Text)
@@ -72,15 +69,11 @@ fn Subject.is_parent(self, role: Role, child: Entry) -> Bool {
 
 fn Subject.is_line(self, seen: Sighting) -> Bool {
   match self {
-    :age(place, age) => place.has(seen) and seen.age == age
-    :name(place, words) => place.has(seen) and typed.bare_words(seen.name.written) == words
-    :twice(place) => place.has(seen)
+    :age(place, age) => seen.place == place and seen.age == age
+    :name(place, words) => seen.place == place and typed.bare_words(seen.name.written) == words
+    :twice(place) => seen.place == place
     :parent(_, _) => false
   }
-}
-
-fn Place.has(self, seen: Sighting) -> Bool {
-  seen.year == @year and seen.household.key == @household
 }
 
 fn by_entry(rulings: [Ruling]) -> Map<Text, List<Ruling>> {
@@ -91,7 +84,7 @@ fn by_entry(rulings: [Ruling]) -> Map<Text, List<Ruling>> {
 
 // The households have their own copies of the lines.
 fn rule_households(
-  edit households: Map<(Year, Text), List<Resident>>,
+  edit households: Map<Place, List<Resident>>,
   entries: Map<Text, Entry>,
   rulings: [Ruling],
 ) {

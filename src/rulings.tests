@@ -45,7 +45,7 @@ test "an age ruling takes the age from each line that it matches, and from no ot
 test "a housemate of the same age isn't ruled on" {
   var farm = farm_of(register, ["1835,Hóll,Jón,30,J", "1835,Hóll,Jón,30,K", "1835,Hóll,Jón,30,"])
   _ = apply(rulings_of(["age,J,1835,Hóll,30"]), edit farm)
-  expect farm.households[(1835, "hóll")].map(each => each.sighting.age) == [none, 30, 30]
+  expect farm.households[Place(1835, "hóll")].map(each => each.sighting.age) == [none, 30, 30]
   expect farm.entries["K"].sightings[0].age == 30
 }
 

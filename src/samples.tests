@@ -5,7 +5,7 @@ import ./input
 import ./listings { Listing }
 import ./names { Name, NameForms }
 import ./rulings { Ruling }
-import ./sightings { Age, Criteria, Household, Sighting, Tolerance, Year }
+import ./sightings { Age, Criteria, Place, Sighting, Tolerance, Year }
 
 pub fn forms() -> NameForms {
   NameForms([
@@ -29,7 +29,7 @@ pub fn seen(
   called: Str = "Jón Jónsson",
   at: Str = "hóll",
 ) -> Sighting {
-  Sighting { line, year, household: Household { written: at, key: at }, name: name(called), age }
+  Sighting { line, place: Place(year, at), written_household: at, name: name(called), age }
 }
 
 // Each file's rows are from line 2 on.

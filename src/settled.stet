@@ -2,7 +2,7 @@
 // code that it checks so that one slip can't change both.
 import ./farm { Entry, Farm, Resident, Role }
 import ./names { Name }
-import ./rulings { Place, Ruling }
+import ./rulings { Ruling }
 import ./sightings { Criteria, Sighting }
 import ./slips
 import ./typed
@@ -19,21 +19,17 @@ spec fn is_on_line(ruling: Ruling, seen: Sighting) -> Bool {
 }
 
 spec fn is_on_age(ruling: Ruling, seen: Sighting) -> Bool {
-  ruling.subject is :age(place, age) and is_at(place, seen) and seen.age == age
+  ruling.subject is :age(place, age) and seen.place == place and seen.age == age
 }
 
 spec fn is_on_name(ruling: Ruling, seen: Sighting) -> Bool {
   ruling.subject is :name(place, words)
-    and is_at(place, seen)
+    and seen.place == place
     and words == typed.bare_words(seen.name.written)
 }
 
 spec fn is_on_count(ruling: Ruling, seen: Sighting) -> Bool {
-  ruling.subject is :twice(place) and is_at(place, seen)
-}
-
-spec fn is_at(place: Place, seen: Sighting) -> Bool {
-  place.year == seen.year and place.household == seen.household.key
+  ruling.subject is :twice(place) and seen.place == place
 }
 
 spec fn confirms(ruling: Ruling, role: Role, child: Entry) -> Bool {

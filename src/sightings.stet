@@ -1,4 +1,5 @@
 // A line of a census, and the reasons that two such lines can't be about one person.
+import unicode
 import ./names { Name, NameForms }
 
 // These ranges are wide enough for any real record, and catch a slip such as a year typed as an
@@ -9,12 +10,17 @@ pub type Age = Int where 0 <= it <= 150
 // By how many years the births that two sightings imply may differ.
 pub type Tolerance = Int where 0 <= it <= 150
 
-pub data Household { written: Text, key: Text }
+// A household in one census. Its label is folded, ready to be compared.
+pub data Place { year: Year, household: Text }
+
+pub fn Place.new(year: Year, written_household: Str) -> Place {
+  Place { year, household: unicode.name_key(written_household) }
+}
 
 pub data Sighting {
   line: Size,  // in the census file
-  year: Year,
-  household: Household,
+  place: Place,
+  written_household: Text,
   name: Name,
   age: Age?,
   source: Text = "",  // the historian's own reference, such as a page number
@@ -27,11 +33,11 @@ pub data Sighting {
 const oldest_blank_age = 110
 
 // The latest and the earliest birth that the sighting allows. They differ only if its age is blank.
-pub fn Sighting.born_by(self) -> Int { @birth_year() else @year }
+pub fn Sighting.born_by(self) -> Int { @birth_year() else @place.year }
 
-pub fn Sighting.born_from(self) -> Int { @year - (@age else oldest_blank_age) }
+pub fn Sighting.born_from(self) -> Int { @place.year - (@age else oldest_blank_age) }
 
-pub fn Sighting.birth_year(self) -> Int? { @year - (try @age) }
+pub fn Sighting.birth_year(self) -> Int? { @place.year - (try @age) }
 
 // What the historian has said that sightings are to be judged by.
 pub data Criteria { forms: NameForms, tolerance: Tolerance }
@@ -41,7 +47,7 @@ pub type Conflict = ages | same_census | names
 // The rule on ages as a historian would put it: between two censuses, a person grows older by the
 // years that have passed, give or take the tolerance. A blank age is 0 to 110.
 pub spec fn ages_conflict(a: Sighting, b: Sighting, tolerance: Int) -> Bool {
-  years_passed = b.year - a.year
+  years_passed = b.place.year - a.place.year
   match (a.age, b.age) {
     (some(first), some(second)) => (second - first - years_passed).abs() > tolerance
     (none, some(second)) => not (-tolerance <= second - years_passed <= 110 + tolerance)
@@ -61,7 +67,9 @@ pub fn Criteria.conflict(self, a: Sighting, b: Sighting) -> Conflict? {
 
   if @is_born_too_late(a, b) or @is_born_too_late(b, a) {
     :ages
-  } else if a.year == b.year and a.line != b.line and not (a.is_second_count or b.is_second_count) {
+  } else if a.place.year == b.place.year
+      and a.line != b.line
+      and not (a.is_second_count or b.is_second_count) {
     :same_census
   } else if not @forms.agree(a.name, b.name) {
     :names
@@ -73,7 +81,7 @@ pub fn Criteria.conflict(self, a: Sighting, b: Sighting) -> Conflict? {
 // Whether both sightings can belong to one life.
 pub spec fn Criteria.allow(self, a: Sighting, b: Sighting) -> Bool {
   not ages_conflict(a, b, @tolerance)
-    and (a.year != b.year or a.line == b.line or a.is_second_count or b.is_second_count)
+    and (a.place.year != b.place.year or a.line == b.line or a.is_second_count or b.is_second_count)
     and @forms.differ_only_by_variants(a.name, b.name)
 }
 

@@ -17,7 +17,7 @@ pub fn among(life: [Sighting], criteria: Criteria) -> List<Sighting> {
   life.filter(seen => {
     (seen == one or seen == other)
       and is_near_another_birth(seen, life)
-      and life.any(each => each.line != seen.line and each.household.key == seen.household.key)
+      and life.any(each => each.line != seen.line and each.place.household == seen.place.household)
       and agree_without_age(seen, life, criteria)
   })
 }
@@ -41,10 +41,10 @@ pub spec fn is_possible_slip(seen: Sighting, life: [Sighting], criteria: Criteri
     and (any other in life {
       other.line != seen.line
         and (seen.age, other.age) is (some(ours), some(theirs))
-        and -10 <= (seen.year - ours) - (other.year - theirs) <= 10
+        and -10 <= (seen.place.year - ours) - (other.place.year - theirs) <= 10
     })
     and any other in life {
-      other.line != seen.line and other.household.key == seen.household.key
+      other.line != seen.line and other.place.household == seen.place.household
     }
 }
 
@@ -57,7 +57,7 @@ pub spec fn were_blank(suspect: Sighting, seen: Sighting) -> Sighting {
 pub proof fn has_no_twin(slip: Sighting, life: [Sighting], criteria: Criteria) {
   require is_possible_slip(slip, life, criteria)
   claim every seen in life {
-    if seen.year == slip.year and seen.age == slip.age { seen == slip }
+    if seen.place.year == slip.place.year and seen.age == slip.age { seen == slip }
   }
 }
 
