@@ -6,6 +6,7 @@ import ./grounds
 import ./grouping
 import ./mismatch { Mismatch }
 import ./parents { Doubt, Link }
+import ./rulings { Ruling, Tally }
 import ./sightings { Criteria }
 import ./slips
 
@@ -15,9 +16,11 @@ pub data Findings {
   mismatches: List<Mismatch> = [],
   doubts: List<Doubt> = [],
   unchecked: List<Link> = [],  // fathers whose genitive has to be listed
+  tally: Tally?,               // none if there's no file of rulings
 }
 
-pub fn of(farm: Farm, criteria: Criteria) -> Findings {
+// `tally` is from applying the rulings to this farm.
+pub fn of(farm: Farm, take tally: Tally?, criteria: Criteria) -> Findings {
   // An entry is reported as fused just if two of its ages conflict, and then with sound groups,
   // all of its children and all of its possible slips.
   claim every fused in result.fusions { is_sound(fused, farm, criteria) }
@@ -53,10 +56,13 @@ pub fn of(farm: Farm, criteria: Criteria) -> Findings {
       == (grounds.is_recorded(link, farm) and grounds.is_unchecked(link, farm, criteria.forms))
   }
 
+  // The rulings that match nothing are passed on.
+  claim result.tally == tally
+
   links = parents.links(farm)
   links_by_parent = links.group_by(link => link.parent.id)
 
-  var found = Findings {}
+  var found = Findings { tally }
   for _, entry in farm.entries {
     invariant every each in found.fusions { is_sound(each, farm, criteria) }
     invariant every each in found.mismatches {
@@ -134,6 +140,14 @@ spec fn is_judged(link: Link, doubts: [Doubt], farm: Farm, criteria: Criteria) -
   grounds.are_the_reasons([], link, farm, criteria) or any doubt in doubts { doubt.link == link }
 }
 
+pub fn Findings.unmatched_rulings(self) -> [Ruling] {
+  if @tally is some(counted) { counted.unmatched } else { [] }
+}
+
 pub fn Findings.are_clean(self) -> Bool {
-  @fusions.is_empty() and @mismatches.is_empty() and @doubts.is_empty() and @unchecked.is_empty()
+  @fusions.is_empty()
+    and @mismatches.is_empty()
+    and @doubts.is_empty()
+    and @unchecked.is_empty()
+    and @unmatched_rulings().is_empty()
 }

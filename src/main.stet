@@ -59,13 +59,12 @@ fn run(options: Options) -> Exit {
   }
 
   criteria = Criteria { forms, tolerance: options.tolerance }
-  found = findings.of(farm, criteria)
-  io.with_stdout(print => print(report.write(found, tally, farm, criteria))) catch e {
+  found = findings.of(farm, tally, criteria)
+  io.with_stdout(print => print(report.write(found, farm, criteria))) catch e {
     fail Failure { exit: :output_lost, message: "the report is incomplete: {e}" }
   }
 
-  has_unmatched = tally is some(counted) and not counted.unmatched.is_empty()
-  if found.are_clean() and not has_unmatched { :clean } else { :has_findings }
+  if found.are_clean() { :clean } else { :has_findings }
 }
 
 fn main() -> u8 {

@@ -6,27 +6,25 @@ import ./findings { Findings }
 import ./fusion { Clash, Fusion }
 import ./mismatch { Mismatch }
 import ./parents { AgeGap, Doubt, Link, Reason }
-import ./rulings { Ruling, Tally }
+import ./rulings { Ruling }
 import ./sightings { Criteria, Sighting }
 
 type Lines = List<Text>
 
-// `tally` is none if there's no file of rulings.
-pub fn write(found: Findings, tally: Tally?, farm: Farm, criteria: Criteria) -> Text {
-  unmatched: [Ruling] = if tally is some(counted) { counted.unmatched } else { [] }
-  lines = summary(found, tally, farm, criteria)
+pub fn write(found: Findings, farm: Farm, criteria: Criteria) -> Text {
+  lines = summary(found, farm, criteria)
     + section("LIKELY FUSED ENTRIES", describe_fusions(found, criteria, as_slips: false))
     + section("POSSIBLE SLIPS", describe_fusions(found, criteria, as_slips: true))
     + section("OTHER CONFLICTS", found.mismatches.map(describe_mismatch))
     + section("DOUBTFUL PARENTS", found.doubts.map(describe_doubt))
     + section("PATRONYMICS THAT COULDN'T BE CHECKED", found.unchecked.map(describe_unchecked))
-    + section("RULINGS THAT MATCH NOTHING", unmatched.map(describe_unmatched))
+    + section("RULINGS THAT MATCH NOTHING", found.unmatched_rulings().map(describe_unmatched))
 
   // Cells may hold anything, and mustn't be able to control the terminal.
   lines.map(line => "{printf.replace_control_chars(line)}\n").join("")
 }
 
-fn summary(found: Findings, tally: Tally?, farm: Farm, criteria: Criteria) -> Lines {
+fn summary(found: Findings, farm: Farm, criteria: Criteria) -> Lines {
   entries = farm.entries.size.with_noun("entry", "entries")
   census_lines = farm.census_line_count().with_noun("census line")
   tolerance = criteria.tolerance.with_noun("year")
@@ -40,7 +38,7 @@ fn summary(found: Findings, tally: Tally?, farm: Farm, criteria: Criteria) -> Li
     "Found {splits}, {mismatches} with other conflicts and {doubts}.",
   ]
 
-  if tally is some(counted) {
+  if found.tally is some(counted) {
     applied = counted.total - counted.unmatched.size
     lines.push("Applied {applied.with_commas()} of {counted.total.with_noun("ruling")}.")
   }

@@ -3,7 +3,7 @@ import ./samples { criteria }
 fn report_on(register: [Str], census: [Str], ruled: [Str] = []) -> Text {
   var farm = samples.farm_of(register, census)
   _ = rulings.apply(samples.rulings_of(ruled), edit farm)
-  write(findings.of(farm, criteria()), none, farm, criteria())
+  write(findings.of(farm, none, criteria()), farm, criteria())
 }
 
 fn report_on_jon(census: [Str]) -> Text { report_on(["J,Jón Jónsson,,"], census) }
