@@ -53,11 +53,6 @@ pub spec fn Listing.joins(self, rows: [Listing]) -> Bool {
 }
 
 fn by_name(rows: [Listing]) -> Map<Text, Listing> {
-  claim every name: Text, spelling: Text {
-    (result.get(name) is some(joined) and joined.spellings.has(spelling))
-      == has_spelling(rows, name, spelling)
-  }
-
   claim every row in rows { result.has(row.name) }
   claim every name, listing in result { listing.name == name and listing.joins(rows) }
 

@@ -9,7 +9,6 @@ pub spec fn NameForms.differ_only_by_variants(self, a: Name, b: Name) -> Bool {
     and (if a.middle is some(ours) and b.middle is some(theirs) {
       shared = min(ours.size, theirs.size)
       ours.bytes[..shared] == theirs.bytes[..shared]
-        or @bare_spellings.are_listed_together(ours, theirs)
         or @bare_spellings.is_listed_with_start(ours, theirs)
         or @bare_spellings.is_listed_with_start(theirs, ours)
     } else {
