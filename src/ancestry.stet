@@ -22,7 +22,7 @@ pub fn Loops.new(farm: Farm) -> Loops {
   Loops { number_by_id }
 }
 
-// Whether an entry's parent is also its descendant, or the entry itself.
-pub fn Loops.join(self, child: Entry, parent: Entry) -> Bool {
+// Whether a loop runs through this link, since the parent is the child or one of its descendants.
+pub fn Loops.has_link(self, child: Entry, parent: Entry) -> Bool {
   @number_by_id[child.id] == @number_by_id[parent.id]
 }

@@ -1,5 +1,5 @@
 // The grounds on which a parent is doubted or proposed, stated for claims. None of this is built,
-// and it's kept apart from the code that it checks so that one slip can't change both.
+// and it's kept apart from the code that it checks so that one mistake can't change both.
 import ./farm { Entry, Farm, Resident, Role }
 import ./names { Name, NameForms }
 import ./parents { AgeGap, Link, Reason }
@@ -143,7 +143,7 @@ pub spec fn age_at_birth(child: Sighting, parent: Sighting) -> Int? {
 }
 
 // By how many years someone is too young or too old to have a child. The limits are written out
-// here, so that a slip in `Role` can't change them too.
+// here, so that a mistake in `Role` can't change them too.
 pub spec fn years_off(age: Int, role: Role) -> Int {
   oldest = match role {
     :father => 80

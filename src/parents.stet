@@ -64,7 +64,7 @@ pub fn Link.doubt(self, farm: Farm, loops: Loops, criteria: Criteria) -> Doubt? 
   claim NameForms.middle_names_agree never called
 
   if @is_confirmed() {
-    if not loops.join(@child, @parent) { return none }
+    if not loops.has_link(@child, @parent) { return none }
     return Doubt { link: self, reasons: [:own_ancestor] }
   }
 
@@ -84,7 +84,7 @@ pub fn Link.doubt(self, farm: Farm, loops: Loops, criteria: Criteria) -> Doubt? 
     reasons.push(:seen_too_early(cited))
   }
 
-  if loops.join(@child, @parent) { reasons.push(:own_ancestor) }
+  if loops.has_link(@child, @parent) { reasons.push(:own_ancestor) }
   if households.likelier_parent(self, farm, criteria) is some(candidate) {
     reasons.push(:household(candidate))
   }

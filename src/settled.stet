@@ -1,5 +1,5 @@
 // What rulings do to a farm, stated for claims. None of this is built, and it's kept apart from the
-// code that it checks so that one slip can't change both.
+// code that it checks so that one mistake can't change both.
 import ./farm { Entry, Farm, Resident, Role }
 import ./names { Name }
 import ./rulings { Ruling }

@@ -2,7 +2,7 @@
 import unicode
 import ./names { Name, NameForms }
 
-// These ranges are wide enough for any real record, and catch a slip such as a year typed as an
+// These ranges are wide enough for any real record, and catch a mistake such as a year typed as an
 // age.
 pub type Year = Int where 1000 <= it <= 9999
 pub type Age = Int where 0 <= it <= 150

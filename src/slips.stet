@@ -28,7 +28,7 @@ pub spec fn are_all_among(found: [Sighting], life: [Sighting], criteria: Criteri
   every seen: Sighting { found.has(seen) == is_possible_slip(seen, life, criteria) }
 }
 
-// The limits are written out here, so that a slip in the constants can't change them too.
+// The limits are written out here, so that a mistake in the constants can't change them too.
 pub spec fn is_possible_slip(seen: Sighting, life: [Sighting], criteria: Criteria) -> Bool {
   life.has(seen)
     and (any a in life {
