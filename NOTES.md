@@ -26,11 +26,11 @@ README.md gives most of the rules. These are the rest.
 - A year is from 1000 to 9999, and an age or a tolerance from 0 to 150. Ids must match exactly.
 - The first mistake in a file stops the run. Two columns of one name are a mistake, even ignored ones, and so is an id that isn't in the register, unless it's in a ruling. Rows with nothing in them are passed over, however many cells they have.
 - Stray quotes in several columns may leave no one cell with a whole row's separators. So a row, or the header, also stops the run if two of its lines would each be exactly one whole row without the quotes.
-- A household that has a quote mark or 〃, and no letter or digit, is a ditto mark and stops the run. Unicode's modifier letters count as letters there, but as marks in the names file's `name` column, since several look like a quote mark.
+- In telling a ditto mark, Unicode's modifier letters count as marks in the names file's `name` column, since several look like a quote mark. In a household they count as letters.
 
 ### Names
 - Names and households are compared without regard to case, or to unseen characters such as a soft hyphen. Accents count, so Arni has to be listed to match Árni.
-- Punctuation in a name is ignored, as in "[Jónsson?]" or "Jónsson, yngri", but for a period after s or d. That period counts when a title is looked up among the spellings, so with only "Mad." listed, "Mad" is still a title. It doesn't count in a middle name, or in a `name` ruling, which has to match the whole name word by word.
+- Punctuation in a name is ignored, as in "[Jónsson?]" or "Jónsson, yngri", but for a period after s or d. That period counts when a title is looked up among the spellings, so with only "Mad." listed, "Mad" is still a title. It doesn't count in a middle name or a `name` ruling.
 - A spelling that's listed under two names matches both, and doesn't make them one name, even if it's the `name` of one of them.
 - A name with no patronymic agrees with any patronymic, and Jónson is the same as Jónsson.
 - If several words of a name could be its patronymic, it's the first that comes from a listed name, or else the first of all. A -sen or a -d after another of them is a family name.
@@ -39,14 +39,9 @@ README.md gives most of the rules. These are the rest.
 - A last name that's listed whole may have any ending but a -d with no period. It also fits a parent whose own regular genitive is listed with it, as Bjarnarson fits Björn when it's a variant of Björnsson. "Rósen" under Rósenberg is a short form with or without its period, and so isn't a whole last name.
 
 ### Splits
-- The tolerance is for a pair of sightings: with 2, births in 1800 and 1802 agree, and births in 1800 and 1803 conflict.
-- A split tries to keep the sightings from one household in one group, unless that would take an extra person. It doesn't always find the way to.
 - A sighting with no age and a new household goes to the eldest person that it fits.
 - An age that's been ruled a slip isn't one of the three written ages that a possible slip needs. The sighting that shares a possible slip's household label may be from any census, and may have no age.
-- A child of a split entry is shown under each of its people who shared a household with the child and is of an age to be the parent.
 
 ### Parents
-- A last name counts only against a father. It's left unchecked if the names file has neither his genitive nor the name that it comes from.
-- A father is 15 to 80 at a birth, and a mother 15 to 50, give or take the tolerance. A recorded parent is doubted when no two births on record, one the parent's and one the child's, fit that. If just one of them has an age on record, the other was born by their earliest census, however long before, and if neither has, there's no such doubt. The doubt cites the nearest miss, the child first, with the earliest sighting for someone who has no age. A tie goes to the first in the file.
-- Living apart from a parent isn't doubtful by itself. It is when a child under 15, who is never seen with that parent, lives with someone of a fitting age and sex who has the parent's first name or explains a last name that neither parent does.
+- A recorded parent is doubted for their age only when no pair of ages on record fits, one the parent's and one the child's. If just one of them has an age on record, the other was born by their earliest census, however long before, and if neither has, there's no such doubt. The doubt cites the nearest miss, the child first, with the earliest sighting for someone who has no age. A tie goes to the first in the file.
 - In offering a likelier parent, and in giving a child to one of a split entry's people, a blank age is taken from that person's other sightings. Someone with no age on record may then be anyone's parent, and may be the child of anyone who was old enough by that census, but isn't taken to be under 15.
