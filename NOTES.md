@@ -43,5 +43,5 @@ README.md gives most of the rules. These are the rest.
 - An age that's been ruled a slip isn't one of the three written ages that a possible slip needs. The sighting that shares a possible slip's household label may be from any census, and may have no age.
 
 ### Parents
-- A recorded parent is doubted for their age only when no pair of ages on record fits, one the parent's and one the child's. If just one of them has an age on record, the other was born by their earliest census, however long before, and if neither has, there's no such doubt. The doubt cites the nearest miss, the child first, with the earliest sighting for someone who has no age. A tie goes to the first in the file.
+- If a child and a recorded parent both have an age on record, the parent is doubted when no pair of their ages fits. If just one has, the other was born by their earliest census, however long before, and if neither has, there's no such doubt. The doubt cites the nearest miss, the child first, with the earliest sighting for someone who has no age. A tie goes to the first in the file.
 - In offering a likelier parent, and in giving a child to one of a split entry's people, a blank age is taken from that person's other sightings. Someone with no age on record may then be anyone's parent, and may be the child of anyone who was old enough by that census, but isn't taken to be under 15.
